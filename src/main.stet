@@ -1,0 +1,60 @@
+// A customs brokerage's desk for import declarations. routes/ has the handlers, and state.stet has
+// the stored data. NOTES.md lists what must always hold.
+
+import cores
+import keys { Keys }
+import settings
+import system
+import server/auth
+import server/config
+import server/http
+import server/saved_state
+import ./people { admin_rank }
+import ./routes/clients
+import ./state { database }
+
+fn add_routes(edit router: http.Router<Text>) {
+  clients.add_routes(edit router)
+  router.health("/healthz", () => true)
+}
+
+fn read_admin_token() -> keys.Key {
+  token = Keys.get("ADMIN_TOKEN") else fail settings.invalid("ADMIN_TOKEN", "is required")
+  if not keys.has_min_size(token, 16) {
+    fail settings.invalid("ADMIN_TOKEN", "must have at least 16 bytes")
+  }
+
+  token
+}
+
+fn sign_in(request: http.SignInRequest, admin_token: keys.Key) -> auth.SignIn<Text> {
+  admin = auth.verify_key("admin", request.bearer(), admin_token) catch e {
+    return auth.key_unavailable(e)
+  }
+
+  auth.by_proof(admin, admin_rank)
+}
+
+fn main() {
+  system.private_file_modes()  // so that this machine's other users can't read what it saves
+  host = settings.host("HOST") else "127.0.0.1"
+  port = settings.port("PORT") else 8080
+  admin_token = read_admin_token()
+  http_config = http.Config { max_body: 65_536, staff_role: admin_rank }
+
+  // Check the settings first, since opening the data may upgrade it, and that can't be undone.
+  http_config.validate(host)
+  with saved_state.Store = database.open() {
+    cores.each(config.core_count(port), _ => {
+      http.serve(
+        host,
+        port,
+        http_config,
+        request => sign_in(request, admin_token),
+        http.coded_errors,
+        add_routes,
+        store: database.upkeep(),
+      )
+    })
+  }
+}
