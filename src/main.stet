@@ -5,16 +5,18 @@ import cores
 import keys { Keys }
 import settings
 import system
-import server/auth
 import server/config
 import server/http
 import server/saved_state
+import ./access
 import ./people { admin_rank }
 import ./routes/clients
+import ./routes/users
 import ./state { database }
 
 fn add_routes(edit router: http.Router<Text>) {
   clients.add_routes(edit router)
+  users.add_routes(edit router)
   router.health("/healthz", () => true)
 }
 
@@ -25,14 +27,6 @@ fn read_admin_token() -> keys.Key {
   }
 
   token
-}
-
-fn sign_in(request: http.SignInRequest, admin_token: keys.Key) -> auth.SignIn<Text> {
-  admin = auth.verify_key("admin", request.bearer(), admin_token) catch e {
-    return auth.key_unavailable(e)
-  }
-
-  auth.by_proof(admin, admin_rank)
 }
 
 fn main() {
@@ -50,7 +44,7 @@ fn main() {
         host,
         port,
         http_config,
-        request => sign_in(request, admin_token),
+        request => access.sign_in(request, admin_token),
         http.coded_errors,
         add_routes,
         store: database.upkeep(),

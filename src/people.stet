@@ -7,3 +7,11 @@ pub type Name = Text where it.size <= 200 and not it.is_blank(), "must be 1 to 2
 
 // An importer that the brokerage acts for.
 pub data Client { name: Name }
+
+// Nobody has two roles, so whoever approves a draft is never the one who prepared it.
+pub type Role = broker | supervisor | client
+
+// `client` is the client that a user with that role belongs to. A deactivated user is kept, since
+// the records that they made name them.
+pub data User { name: Name, role: Role, client: Text?, token_hash: Text, is_active: Bool = true }
+  where (role is :client) == (client is not none)

@@ -1,6 +1,8 @@
 // Helpers for the tests that run the real server on a simulated network, disk and clock.
+import json
 import server/scenarios { TestClient, as_user }
 import ./main
+import ./people { Role }
 
 const admin_token = "a-token-for-the-administrator"
 
@@ -11,4 +13,30 @@ pub fn with_server(scene: fn()) {
 
 pub fn admin() -> TestClient {
   as_user("admin").with_header("authorization", "Bearer {admin_token}")
+}
+
+pub fn add_user(name: Str, role: Role, client: Text? = none) -> TestClient {
+  var body = json.object().put("name", name).put("role", role.name)
+  if client is some(id) { body = body.put("client", id) }
+  as_user(name).with_login(admin().post("/users", body.finish()), token_at: "token")
+}
+
+// A client, and someone in each role. `path` is where the client's records are.
+pub data Desk {
+  name: Text,
+  path: Text,
+  broker: TestClient,
+  supervisor: TestClient,
+  client: TestClient,
+}
+
+pub fn open_desk(name: Str) -> Desk {
+  id = admin().post("/clients", json.object().put("name", name).finish()).text_at("id")
+  Desk {
+    name,
+    path: "/clients/{id}",
+    broker: add_user("{name}-broker", :broker),
+    supervisor: add_user("{name}-supervisor", :supervisor),
+    client: add_user("{name}-client", :client, id),
+  }
 }

@@ -1,5 +1,5 @@
 import server/scenarios { anonymous }
-import ../scenes { admin, with_server }
+import ../scenes { admin, open_desk, with_server }
 
 with scenarios
 
@@ -12,5 +12,18 @@ test "the administrator adds a client, and a stranger can't" {
     guesser = anonymous().with_header("authorization", "Bearer [REDACTED]")
     expect guesser.post("/clients", `{"name":"Acme"}`).status() == 401
     expect anonymous().post("/clients", `{"name":"Acme"}`).status() == 401
+  })
+}
+
+test "staff list every client a page at a time, and a client lists only itself" {
+  with_server(() => {
+    (acme, bolt) = (open_desk("acme"), open_desk("bolt"))
+    first = acme.broker.get("/clients?limit=1")
+    second = acme.broker.get("/clients?limit=1&from={first.text_at("next")}")
+    expect first.text_at("items.0.name") == "acme" and second.text_at("items.0.name") == "bolt"
+    expect second.json_at("next") == "null"
+
+    own = bolt.client.get("/clients")
+    expect own.int_at("items.size") == 1 and own.text_at("items.0.name") == "bolt"
   })
 }

@@ -1,0 +1,41 @@
+import server/scenarios { as_user, kill, start }
+import ../scenes { admin, open_desk, with_server }
+
+with scenarios
+
+test "a token works until its user is deactivated, even across restarts" {
+  with_server(() => {
+    added = admin().post("/users", `{"name":"Bo","role":"broker"}`)
+    bo = as_user("bo").with_login(added, token_at: "token")
+    kill()
+    start([])
+    expect bo.get("/clients").status() == 200
+    expect not admin().get("/users").contains(added.text_at("token"))
+
+    expect admin().post("/users/{added.text_at("id")}/deactivate", "").status() == 200
+    expect bo.get("/clients").status() == 401
+    kill()
+    start([])
+    expect bo.get("/clients").status() == 401
+  })
+}
+
+test "a client's user needs a client that exists, and staff have none" {
+  with_server(() => {
+    expect admin().post("/users", `{"name":"Cy","role":"client"}`).status() == 400
+    expect admin().post("/users", `{"name":"Cy","role":"client","client":"x"}`).status() == 422
+    expect admin().post("/users", `{"name":"Cy","role":"broker","client":"x"}`).status() == 400
+    expect admin().post("/users", `{"name":"Cy","role":"admin"}`).status() == 400
+  })
+}
+
+test "only the administrator manages users and clients" {
+  with_server(() => {
+    desk = open_desk("acme")
+    for person in [desk.broker, desk.supervisor, desk.client] {
+      expect person.post("/users", `{"name":"Sy","role":"supervisor"}`).status() == 403
+      expect person.get("/users").status() == 403
+      expect person.post("/clients", `{"name":"Bolt"}`).status() == 403
+    }
+  })
+}
