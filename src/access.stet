@@ -1,10 +1,14 @@
-// Who may do what. Handlers don't test the caller themselves.
+// Who may do what. Handlers look inside a client's records only through these functions, and don't
+// test the caller themselves.
 import codec
+import error
 import keys
 import server/auth
 import server/http
-import ./people { admin_rank }
-import ./state { database, State }
+import server/private_rows { Private, Reader }
+import server/saved_state { Tx }
+import ./people { admin_rank, Role, Stamp }
+import ./state { database, Key, State }
 
 // The caller of a route that's only for the administrator, who manages clients and users.
 pub type Admin = http.Staff<Text>
@@ -28,4 +32,70 @@ pub fn own_client(state: State, caller: http.SignedIn<Text>) -> Text? {
   if caller.role == admin_rank { return none }
   user = state.users.get(caller.id) else panic("users are never removed")
   user.client
+}
+
+// Someone who may read one client's records. A check can't be saved, so each request makes its own.
+pub check Viewer { reader: Reader }
+
+// Says whether the user works at the brokerage, or for this client.
+spec fn belongs(state: State, user_id: Str, client: Str) -> Bool {
+  state.users.row(user_id) is some(user)
+    and user.is_active
+    and (user.role is :broker | :supervisor or user.client is some(own) and own == client)
+}
+
+// Returns the user's role. Another client's records get 404, as if they didn't exist.
+fn admit(state: State, user_id: Str, client: Str) -> Role {
+  user = state.users.get(user_id) else fail not_allowed()
+  if not user.is_active { fail not_allowed() }
+  if not state.clients.has(client) or (user.client is some(own) and own != client) {
+    fail error.not_found()
+  }
+
+  user.role
+}
+
+fn not_allowed() -> error.Error {
+  error.forbidden("your role may not do this", code: "not_allowed")
+}
+
+pub fn viewer_for(state: State, caller: http.SignedIn<Text>, client: Str) -> Viewer {
+  claim succeeds == (state.clients.has(client) and belongs(state, caller.id, client))
+  claim if succeeds { result.reader.owner == client }
+
+  _ = admit(state, caller.id, client)
+  Viewer { reader: private_rows.read_as(client) }
+}
+
+pub type Action = record_invoice
+
+table may(role: Role, action: Action) -> Bool {
+  :broker | :record_invoice => true
+  _       | _               => false
+}
+
+// Clients only read.
+claim every action: Action { not may(:client, action) }
+
+// Fails unless the user that the change is for may take this action on the client's records.
+pub fn writer_for(state: State, tx: Tx, client: Str, action: Action) -> Viewer {
+  claim if succeeds {
+    belongs(state, tx.user_id, client) and result.reader.owner == client
+  }
+
+  if not may(admit(state, tx.user_id, client), action) { fail not_allowed() }
+  Viewer { reader: private_rows.read_as(client) }
+}
+
+pub fn stamp(tx: Tx) -> Stamp { Stamp { by: tx.user_id, at: tx.now } }
+
+pub fn Viewer.client(self) -> Str { @reader.owner }
+
+pub fn Viewer.key(self, id: Str) -> Key { (@client(), id) }
+
+// Opens a row that was found under the viewer's client.
+pub fn Viewer.open<T>(self, stored: Private<T>) -> read T {
+  from stored
+
+  stored.read(@reader) else panic("a record belongs to the client that it's filed under")
 }

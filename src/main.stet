@@ -7,16 +7,27 @@ import settings
 import system
 import server/config
 import server/http
+import server/private_rows
 import server/saved_state
 import ./access
 import ./people { admin_rank }
 import ./routes/clients
+import ./routes/invoices
 import ./routes/users
 import ./state { database }
+
+// A client's record can only be opened for staff or that client's own users, as the claims on these
+// two functions in access.stet say, or by the rules, which show it to nobody.
+claim never uses private_rows.read_as except [
+  access.viewer_for,
+  access.writer_for,
+  state.State.rules,
+]
 
 fn add_routes(edit router: http.Router<Text>) {
   clients.add_routes(edit router)
   users.add_routes(edit router)
+  invoices.add_routes(edit router)
   router.health("/healthz", () => true)
 }
 

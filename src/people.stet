@@ -1,4 +1,5 @@
 // The brokerage's clients, and the people who sign in.
+import json { Json }
 
 // The rank that the administrator's token signs in with.
 pub const admin_rank = 1
@@ -15,3 +16,6 @@ pub type Role = broker | supervisor | client
 // the records that they made name them.
 pub data User { name: Name, role: Role, client: Text?, token_hash: Text, is_active: Bool = true }
   where (role is :client) == (client is not none)
+
+// Which user did something, and when.
+pub data Stamp is Json { by: Text, at: Moment }

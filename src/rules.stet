@@ -1,8 +1,12 @@
 // The rules that every change to the stored data has to pass. Routes refuse bad requests with their
 // own errors, so these are for the day that a route has a bug.
 import server/saved_state { Tx }
-import ./people { admin_rank, User }
+import ./people { admin_rank, Role, User }
 import ./state { State }
+
+fn is_by(role: Role, state: State, tx: Tx) -> Bool {
+  state.users.get(tx.user_id) is some(user) and user.is_active and user.role == role
+}
 
 pub fn guard_people(before: State, after: State, edit tx: Tx) {
   clients_ok =
@@ -14,4 +18,12 @@ pub fn guard_people(before: State, after: State, edit tx: Tx) {
   })
 
   tx.guard_rule("only the administrator adds users, who can then only be deactivated", users_ok)
+}
+
+pub fn guard_invoices(before: State, after: State, edit tx: Tx) {
+  invoices_ok = after.invoices.all_changes(before.invoices, ((client, _), was, now) => {
+    was is none and now is some(row) and row.owner == client and is_by(:broker, before, tx)
+  })
+
+  tx.guard_rule("a broker records an invoice, and it never changes", invoices_ok)
 }

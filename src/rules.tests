@@ -1,7 +1,9 @@
 // These tests break each rule on purpose. The routes never do, so nothing else would notice if a
 // rule were weakened or removed.
+import server/private_rows { Private }
 import server/saved_state
-import ./people { Client, Role }
+import ./invoice { Goods, Invoice }
+import ./people { Client, Stamp }
 
 fn user(role: Role) -> User {
   User {
@@ -45,4 +47,23 @@ test "only the administrator adds users, who can then only be deactivated" {
   promoted = User { ..user(:broker), role: :supervisor }
   expect not is_allowed(staffed(), who, state => state.users.put("broker", promoted))
   expect not is_allowed(staffed(), who, state => state.users.remove("broker"))
+}
+
+const stamp = Stamp { by: "broker", at: Moment.epoch() }
+
+fn invoice(number: Str) -> Invoice {
+  goods = Goods { description: "Bolts", value: 10, weight_kg: 1 }
+  Invoice { number, supplier: "Forge", currency: "USD", lines: [goods], recorded: stamp }
+}
+
+test "a broker records an invoice, and it never changes" {
+  who = each("admin", "broker", "supervisor", "client")
+  var before = staffed()
+  before.invoices.insert(("acme", "1"), Private("acme", invoice("A")))
+  (own, foreign) = (Private("acme", invoice("B")), Private("bolt", invoice("B")))
+  expect is_allowed(before, who, state => state.invoices.put(("acme", "2"), own))
+    == (who == "broker")
+  expect not is_allowed(before, who, state => state.invoices.put(("acme", "2"), foreign))
+  expect not is_allowed(before, who, state => state.invoices.put(("acme", "1"), own))
+  expect not is_allowed(before, who, state => state.invoices.remove(("acme", "1")))
 }

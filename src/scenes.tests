@@ -40,3 +40,14 @@ pub fn open_desk(name: Str) -> Desk {
     client: add_user("{name}-client", :client, id),
   }
 }
+
+// Three lines of equal value, which weigh 1, 2 and 7 kg.
+pub fn Desk.invoice_body(self, currency: Str = "USD") -> Text {
+  lines =
+    [1, 2, 7].map(kg => "\{\"description\":\"{@name} goods\",\"value\":100,\"weight_kg\":{kg}}")
+  "\{\"number\":\"A-1\",\"supplier\":\"Forge\",\"currency\":\"{currency}\",\"lines\":[{lines.join(",")}]}"
+}
+
+pub fn Desk.add_invoice(self, currency: Str = "USD") -> Text {
+  @broker.post("{@path}/invoices", @invoice_body(currency)).text_at("id")
+}

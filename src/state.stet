@@ -1,13 +1,20 @@
 // The stored data. rules.stet has the rules that every change to it has to pass.
 import error
+import server/private_rows { Private }
 import server/saved_state { Tx }
 import server/store
+import ./invoice { Invoice }
 import ./people { admin_rank, Client, User }
 import ./rules
 
+// The key of one of a client's records, which is the client's id and then its own.
+pub type Key = (Text, Text)
+
+// A `Private` row belongs to a client, and a handler can only look inside it through access.stet.
 pub type State {
   pub clients: store.Table<Text, Client> = store.Table(),
   pub users: store.Table<Text, User, store.InMemory, UserIndexes> = store.Table(),
+  pub invoices: store.Table<Key, Private<Invoice>> = store.Table(),
 }
 
 pub State is store.Tables
@@ -30,8 +37,10 @@ pub State is saved_state.Stored {
 
   // This runs after every change, whichever route made it. If a rule is broken, nothing is saved.
   fn rules(before: State, after: State, edit tx: Tx) {
-    State { clients: _, users: _ } = after  // A new table won't compile until it's listed here.
+    // A new table won't compile until it's listed here.
+    State { clients: _, users: _, invoices: _ } = after
 
     rules.guard_people(before, after, edit tx)
+    rules.guard_invoices(before, after, edit tx)
   }
 }

@@ -1,0 +1,15 @@
+// A supplier's invoice to a client. Once it's stored, it never changes.
+import json { Json }
+import ./amounts { Amount, Currency, max_lines, Weight }
+import ./people { Name, Stamp }
+
+pub type Description = Text
+  where it.size <= 500 and not it.is_blank(), "must be 1 to 500 bytes of text"
+
+// One line of an invoice. The value and the weight are those of the whole line.
+pub data Goods is Json { description: Description, value: Amount, weight_kg: Weight }
+
+pub type Lines = List<Goods> where 1 <= it.size <= max_lines, "must have 1 to 999 lines"
+
+// `number` is the supplier's own reference.
+pub data Invoice { number: Name, supplier: Name, currency: Currency, lines: Lines, recorded: Stamp }

@@ -1,0 +1,80 @@
+// The routes for a client's invoices.
+import error
+import format
+import json { Json }
+import server/http { Created, Reply, Request, Response, SignedIn }
+import server/private_rows { Private }
+import server/verbs { Verbs }
+import ../access
+import ../amounts { Amount, Currency, Money, Weight }
+import ../invoice { Goods, Invoice, Lines }
+import ../people { Name, Stamp }
+import ../state { database }
+import ./paging { Listing, listing, Wanted }
+
+pub fn add_routes(edit router: http.Router<Text>) {
+  // This has room for the longest invoice, even if all of its text is escaped.
+  router.with(http.Options { max_body: 4 << 20 }, group => {
+    group.write("POST /clients/:client/invoices", add)
+  })
+
+  router.read("GET /clients/:client/invoices", list)
+  router.read("GET /clients/:client/invoices/:id", show)
+}
+
+data NewInvoice is Json { number: Name, supplier: Name, currency: Currency, lines: Lines }
+
+data Summary is Json {
+  id: Text,
+  number: Text,
+  supplier: Text,
+  currency: Text,
+  value: Money,
+  recorded: Stamp,
+}
+
+data LineView is Json { line: Int, description: Text, value: Amount, weight_kg: Weight }
+data InvoiceView is Json { summary: format.Flat<Summary>, lines: List<LineView> }
+
+fn summary_of(id: Str, invoice: Invoice) -> Summary {
+  Invoice { number, supplier, currency, lines, recorded } = invoice
+  Summary { id, number, supplier, currency, value: lines.sum(goods => goods.value), recorded }
+}
+
+fn view_of(id: Str, invoice: Invoice) -> InvoiceView {
+  var lines = List<LineView>()
+  for index, goods in invoice.lines {
+    Goods { description, value, weight_kg } = goods
+    lines.push(LineView { line: index + 1, description, value, weight_kg })
+  }
+
+  InvoiceView { summary: format.Flat(summary_of(id, invoice)), lines }
+}
+
+fn add(caller: SignedIn<Text>, request: Request, client: Str, new: NewInvoice) -> Response {
+  database.write(request, caller, (state, tx) => {
+    viewer = access.writer_for(state, tx, client, :record_invoice)
+    NewInvoice { number, supplier, currency, lines } = new
+    invoice = Invoice { number, supplier, currency, lines, recorded: access.stamp(tx) }
+    id = tx.new_id()
+    state.invoices.insert(viewer.key(id), Private(client, invoice))
+    Created(view_of(id, invoice)).respond()
+  })
+}
+
+fn list(caller: SignedIn<Text>, request: Request, client: Str, wanted: Wanted) -> Listing<Summary> {
+  database.read(request, state => {
+    viewer = access.viewer_for(state, caller, client)
+    rows = state.invoices.all().under(client)
+    listing(
+      rows.page(wanted.from, wanted.limit, ((_, id), row) => summary_of(id, viewer.open(row)))
+    )
+  })
+}
+
+fn show(caller: SignedIn<Text>, request: Request, client: Str, id: Str) -> InvoiceView {
+  database.read(request, state => {
+    viewer = access.viewer_for(state, caller, client)
+    error.found(state.invoices.read(viewer.key(id), row => view_of(id, viewer.open(row))))
+  })
+}

@@ -1,0 +1,48 @@
+import server/scenarios
+import ../scenes { admin, open_desk, with_server }
+
+with scenarios
+
+test "an invoice is read back with numbered lines, by staff and by its own client" {
+  with_server(() => {
+    (acme, bolt) = (open_desk("acme"), open_desk("bolt"))
+    path = "{acme.path}/invoices/{acme.add_invoice()}"
+    for person in [acme.broker, bolt.supervisor, acme.client] {
+      expect person.get(path).json_at("lines.2")
+        == `{"line":3,"description":"acme goods","value":100.00,"weight_kg":7.000}`
+      expect person.get("{acme.path}/invoices").json_at("items.0.value") == "300.00"
+    }
+
+    expect bolt.client.get(path).status() == 404
+    expect bolt.client.get(path.replace(acme.path, bolt.path)).status() == 404
+    expect admin().get(path).status() == 403
+  })
+}
+
+test "only a broker records an invoice, and only for a client that exists" {
+  with_server(() => {
+    desk = open_desk("acme")
+    for person in [desk.supervisor, desk.client, admin()] {
+      expect person.post("{desk.path}/invoices", desk.invoice_body()).status() == 403
+    }
+
+    expect desk.broker.post("/clients/nobody/invoices", desk.invoice_body()).status() == 404
+  })
+}
+
+test "an amount that's negative, too large or too fine is refused, and never rounded" {
+  with_server(() => {
+    desk = open_desk("acme")
+    path = "{desk.path}/invoices"
+    for value in ["-0.01", "10000000000", "1.005", "1e30", "null"] {
+      expect desk.broker.post(path, desk.invoice_body().replace("100", value)).status() == 400
+    }
+
+    expect desk.broker.post(path, desk.invoice_body().replace(":7", ":0.0005")).status() == 400
+    expect desk.broker.post(path, desk.invoice_body("usd")).status() == 400
+
+    no_lines = `{"number":"A-1","supplier":"Forge","currency":"USD","lines":[]}`
+    expect desk.broker.post(path, no_lines).status() == 400
+    expect desk.broker.get(path).int_at("items.size") == 0
+  })
+}
