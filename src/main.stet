@@ -13,6 +13,7 @@ import ./access
 import ./people { admin_rank }
 import ./routes/clients
 import ./routes/invoices
+import ./routes/powers
 import ./routes/users
 import ./state { database }
 
@@ -28,6 +29,7 @@ fn add_routes(edit router: http.Router<Text>) {
   clients.add_routes(edit router)
   users.add_routes(edit router)
   invoices.add_routes(edit router)
+  powers.add_routes(edit router)
   router.health("/healthz", () => true)
 }
 

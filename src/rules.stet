@@ -1,8 +1,15 @@
 // The rules that every change to the stored data has to pass. Routes refuse bad requests with their
 // own errors, so these are for the day that a route has a bug.
+import server/private_rows { Private }
 import server/saved_state { Tx }
+import ./attorney { Power }
 import ./people { admin_rank, Role, User }
 import ./state { State }
+
+// The rules may read any client's rows. Keep this private, or a handler could too.
+fn opened<T>(row: Private<T>) -> read T {
+  row.read(private_rows.read_as(row.owner)) else panic("a row's owner can read it")
+}
 
 fn is_by(role: Role, state: State, tx: Tx) -> Bool {
   state.users.get(tx.user_id) is some(user) and user.is_active and user.role == role
@@ -26,4 +33,15 @@ pub fn guard_invoices(before: State, after: State, edit tx: Tx) {
   })
 
   tx.guard_rule("a broker records an invoice, and it never changes", invoices_ok)
+}
+
+pub fn guard_powers(before: State, after: State, edit tx: Tx) {
+  powers_ok = after.powers.all_changes(before.powers, ((client, _), was, now) => {
+    row = now else return false
+    if row.owner != client { return false }
+    old_row = was else return is_by(:supervisor, before, tx)
+    opened(old_row) == Power { ..opened(row), revoked: none }
+  })
+
+  tx.guard_rule("a supervisor records a power, which can then only be revoked", powers_ok)
 }

@@ -1,9 +1,10 @@
 // These tests break each rule on purpose. The routes never do, so nothing else would notice if a
 // rule were weakened or removed.
-import server/private_rows { Private }
+import time
 import server/saved_state
 import ./invoice { Goods, Invoice }
 import ./people { Client, Stamp }
+import ./state { Key }
 
 fn user(role: Role) -> User {
   User {
@@ -66,4 +67,27 @@ test "a broker records an invoice, and it never changes" {
   expect not is_allowed(before, who, state => state.invoices.put(("acme", "2"), foreign))
   expect not is_allowed(before, who, state => state.invoices.put(("acme", "1"), own))
   expect not is_allowed(before, who, state => state.invoices.remove(("acme", "1")))
+}
+
+fn power(last_day: Int, revoked: Stamp? = none) -> Private<Power> {
+  (valid_from, valid_through) =
+    (time.Date.from_day_number(-10), time.date(Moment.epoch() + 24h * last_day))
+  Private("acme", Power { signed_by: "Cy", valid_from, valid_through, recorded: stamp, revoked })
+}
+
+test "a supervisor records a power, which can then only be revoked" {
+  who = each("admin", "broker", "supervisor", "client")
+  key: Key = ("acme", "p")
+  expect is_allowed(staffed(), who, state => state.powers.put(key, power(1)))
+    == (who == "supervisor")
+  expect not is_allowed(staffed(), who, state => state.powers.put(("bolt", "p"), power(1)))
+
+  var before = staffed()
+  before.powers.put(key, power(1))
+  expect is_allowed(before, "broker", state => state.powers.put(key, power(1, stamp)))
+  expect not is_allowed(before, who, state => state.powers.put(key, power(2)))
+  expect not is_allowed(before, who, state => state.powers.remove(key))
+
+  before.powers.put(key, power(1, stamp))
+  expect not is_allowed(before, who, state => state.powers.put(key, power(1)))
 }

@@ -51,3 +51,11 @@ pub fn Desk.invoice_body(self, currency: Str = "USD") -> Text {
 pub fn Desk.add_invoice(self, currency: Str = "USD") -> Text {
   @broker.post("{@path}/invoices", @invoice_body(currency)).text_at("id")
 }
+
+pub fn power_body(first: Str, last: Str) -> Text {
+  json.object().put("signed_by", "Cy").put("valid_from", first).put("valid_through", last).finish()
+}
+
+pub fn Desk.add_power(self, first: Str = "2027-01-01", last: Str = "2027-12-31") -> Text {
+  @supervisor.post("{@path}/powers", power_body(first, last)).text_at("id")
+}

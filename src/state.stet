@@ -3,6 +3,7 @@ import error
 import server/private_rows { Private }
 import server/saved_state { Tx }
 import server/store
+import ./attorney { Power }
 import ./invoice { Invoice }
 import ./people { admin_rank, Client, User }
 import ./rules
@@ -15,6 +16,7 @@ pub type State {
   pub clients: store.Table<Text, Client> = store.Table(),
   pub users: store.Table<Text, User, store.InMemory, UserIndexes> = store.Table(),
   pub invoices: store.Table<Key, Private<Invoice>> = store.Table(),
+  pub powers: store.Table<Key, Private<Power>> = store.Table(),
 }
 
 pub State is store.Tables
@@ -38,9 +40,10 @@ pub State is saved_state.Stored {
   // This runs after every change, whichever route made it. If a rule is broken, nothing is saved.
   fn rules(before: State, after: State, edit tx: Tx) {
     // A new table won't compile until it's listed here.
-    State { clients: _, users: _, invoices: _ } = after
+    State { clients: _, users: _, invoices: _, powers: _ } = after
 
     rules.guard_people(before, after, edit tx)
     rules.guard_invoices(before, after, edit tx)
+    rules.guard_powers(before, after, edit tx)
   }
 }
