@@ -1,0 +1,105 @@
+// What a declaration says: which goods are entering, what they're worth, and each line's share of
+// the freight charge.
+import json { Json }
+import server/store
+import ./amounts { Amount, Currency, max_lines, Money }
+import ./invoice { Goods }
+
+// What the freight is spread by.
+pub type Basis = value | weight
+pub Basis is Json
+
+// An invoice's id, and the number of one of its lines, counting from 1.
+pub data Source is Json { invoice: Text, line: Int }
+pub Source is Ordered
+
+// A line that a broker has picked for a declaration.
+pub data Pick { source: Source, goods: Goods }
+
+pub data Line { source: Source, goods: Goods, freight: Amount }
+
+// Every amount is in `currency`.
+pub type Statement {
+  pub readonly currency: Currency,
+  pub readonly freight: Amount,
+  pub readonly basis: Basis,
+  pub readonly lines: List<Line>,
+}
+  claim 1 <= @lines.size <= max_lines
+  // The shares add up to the charge, to the cent.
+  claim @lines.sum(line => line.freight.units) == @freight.units
+
+pub Statement is store.Row
+
+pub type Refusal = repeated_line | nothing_to_spread_by
+
+// The lines are put in the order of their sources, so that the order in which they were picked
+// doesn't decide which of them gets a leftover cent.
+pub fn assemble(currency: Currency, freight: Amount, basis: Basis, picks: [Pick]) -> Statement {
+  require 1 <= picks.size <= max_lines
+  claim if succeeds {
+    result.currency == currency and result.freight == freight and result.basis == basis
+  }
+
+  claim if succeeds { result.lines.size == picks.size }
+
+  sorted = picks.sorted_by(pick => pick.source)
+  for i in 1..sorted.size {
+    if sorted[i - 1].source == sorted[i].source { fail Refusal.repeated_line }
+  }
+
+  lines = apportion(freight, basis, sorted) else fail Refusal.nothing_to_spread_by
+  Statement { currency, freight, basis, lines }
+}
+
+// A line's value in cents, or its weight in grams.
+spec fn portion(goods: Goods, basis: Basis) -> Int {
+  match basis {
+    :value => goods.value.units
+    :weight => goods.weight_kg.units
+  }
+}
+
+// Spreads the charge by the largest remainder method. Each share is rounded down, and the leftover
+// cents go to the lines that lost most by that, or to the earlier of two that lost the same.
+fn apportion(charge: Amount, basis: Basis, picks: [Pick]) -> List<Line>? {
+  spec whole = picks.sum(pick => portion(pick.goods, basis))
+  claim (result is none) == (charge > 0 and whole == 0)
+  claim if result is some(lines) {
+    lines.size == picks.size
+      and lines.sum(line => line.freight.units) == charge.units
+      and every i in 0..picks.size {
+        lines[i].source == picks[i].source and lines[i].goods == picks[i].goods
+      }
+  }
+
+  // No line is over- or undercharged by as much as a cent.
+  claim if result is some(lines) and whole > 0 {
+    every line in lines {
+      -whole < line.freight.units * whole - charge.units * portion(line.goods, basis) < whole
+    }
+  }
+
+  if charge == 0 {
+    return picks.map(pick => Line { source: pick.source, goods: pick.goods, freight: 0 })
+  }
+
+  weights = picks.map(pick => if basis is :value {
+    pick.goods.value.units
+  } else {
+    pick.goods.weight_kg.units
+  })
+
+  shares = try Money(charge).split_by_weights(weights)
+  List.filled_by(picks.size, i => Line {
+    source: picks[i].source,
+    goods: picks[i].goods,
+    freight: shares[i],
+  })
+}
+
+pub fn Line.customs_value(self) -> Money { @goods.value + @freight }
+
+pub fn Statement.goods_value(self) -> Money { @lines.sum(line => line.goods.value) }
+
+pub fn Statement.customs_value(self) -> Money { @goods_value() + @freight }
