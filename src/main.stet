@@ -12,6 +12,7 @@ import server/saved_state
 import ./access
 import ./people { admin_rank }
 import ./routes/clients
+import ./routes/drafts
 import ./routes/invoices
 import ./routes/powers
 import ./routes/users
@@ -30,6 +31,7 @@ fn add_routes(edit router: http.Router<Text>) {
   users.add_routes(edit router)
   invoices.add_routes(edit router)
   powers.add_routes(edit router)
+  drafts.add_routes(edit router)
   router.health("/healthz", () => true)
 }
 
@@ -47,7 +49,7 @@ fn main() {
   host = settings.host("HOST") else "127.0.0.1"
   port = settings.port("PORT") else 8080
   admin_token = read_admin_token()
-  http_config = http.Config { max_body: 65_536, staff_role: admin_rank }
+  http_config = http.Config { max_body: 256 << 10, staff_role: admin_rank }
 
   // Check the settings first, since opening the data may upgrade it, and that can't be undone.
   http_config.validate(host)

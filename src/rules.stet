@@ -45,3 +45,9 @@ pub fn guard_powers(before: State, after: State, edit tx: Tx) {
 
   tx.guard_rule("a supervisor records a power, which can then only be revoked", powers_ok)
 }
+
+pub fn guard_drafts(before: State, after: State, edit tx: Tx) {
+  drafts_stay =
+    after.drafts.all_changes(before.drafts, ((client, _), _, now) => now?.owner == client)
+  tx.guard_rule("a draft stays with its client", drafts_stay)
+}

@@ -2,9 +2,12 @@
 // rule were weakened or removed.
 import time
 import server/saved_state
+import ./amounts { Amount }
+import ./draft { Draft }
 import ./invoice { Goods, Invoice }
 import ./people { Client, Stamp }
 import ./state { Key }
+import ./statement { Pick, Source, Statement }
 
 fn user(role: Role) -> User {
   User {
@@ -90,4 +93,27 @@ test "a supervisor records a power, which can then only be revoked" {
 
   before.powers.put(key, power(1, stamp))
   expect not is_allowed(before, who, state => state.powers.put(key, power(1)))
+}
+
+fn statement_of(freight: Amount) -> Statement {
+  pick = Pick { source: Source { invoice: "1", line: 1 }, goods: invoice("A").lines[0] }
+  statement.assemble("USD", freight, :value, [pick])
+}
+
+fn put_draft(edit state: State, draft: Draft) {
+  state.drafts.put(("acme", "d"), Private("acme", draft))
+}
+
+test "a draft stays with its client" {
+  draft = Draft(statement_of(1), stamp)
+  var before = staffed()
+  expect is_allowed(before, "broker", state => put_draft(edit state, draft))
+  expect not is_allowed(
+    before,
+    "broker",
+    state => state.drafts.put(("acme", "d"), Private("bolt", draft)),
+  )
+
+  put_draft(edit before, draft)
+  expect not is_allowed(before, "broker", state => state.drafts.remove(("acme", "d")))
 }

@@ -1,6 +1,6 @@
 // Helpers for the tests that run the real server on a simulated network, disk and clock.
 import json
-import server/scenarios { TestClient, as_user }
+import server/scenarios { Reply, TestClient, as_user }
 import ./main
 import ./people { Role }
 
@@ -58,4 +58,26 @@ pub fn power_body(first: Str, last: Str) -> Text {
 
 pub fn Desk.add_power(self, first: Str = "2027-01-01", last: Str = "2027-12-31") -> Text {
   @supervisor.post("{@path}/powers", power_body(first, last)).text_at("id")
+}
+
+// Asks for a statement of these lines of the invoice.
+pub fn statement_json(
+  invoice: Str,
+  freight: Str,
+  basis: Str = "value",
+  lines: [Int] = [1, 2, 3],
+) -> Text {
+  sources = lines.map(line => json.object().put("invoice", invoice).put("line", line).finish())
+  "\{\"currency\":\"USD\",\"freight\":{freight},\"basis\":\"{basis}\",\"lines\":[{sources.join(",")}]}"
+}
+
+pub fn Desk.post_draft(self, statement: Str) -> Reply {
+  @broker.post("{@path}/drafts", "\{\"statement\":{statement}}")
+}
+
+// The three lines' shares of the freight.
+pub fn shares(reply: Reply) -> List<Text> { [0, 1, 2].map(i => reply.json_at("lines.{i}.freight")) }
+
+pub fn is_refusal(reply: Reply, status: Int, code: Str) -> Bool {
+  reply.status() == status and reply.text_at("error") == code
 }

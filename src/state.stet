@@ -4,6 +4,7 @@ import server/private_rows { Private }
 import server/saved_state { Tx }
 import server/store
 import ./attorney { Power }
+import ./draft { Draft }
 import ./invoice { Invoice }
 import ./people { admin_rank, Client, User }
 import ./rules
@@ -17,6 +18,7 @@ pub type State {
   pub users: store.Table<Text, User, store.InMemory, UserIndexes> = store.Table(),
   pub invoices: store.Table<Key, Private<Invoice>> = store.Table(),
   pub powers: store.Table<Key, Private<Power>> = store.Table(),
+  pub drafts: store.Table<Key, Private<Draft>> = store.Table(),
 }
 
 pub State is store.Tables
@@ -40,10 +42,11 @@ pub State is saved_state.Stored {
   // This runs after every change, whichever route made it. If a rule is broken, nothing is saved.
   fn rules(before: State, after: State, edit tx: Tx) {
     // A new table won't compile until it's listed here.
-    State { clients: _, users: _, invoices: _, powers: _ } = after
+    State { clients: _, users: _, invoices: _, powers: _, drafts: _ } = after
 
     rules.guard_people(before, after, edit tx)
     rules.guard_invoices(before, after, edit tx)
     rules.guard_powers(before, after, edit tx)
+    rules.guard_drafts(before, after, edit tx)
   }
 }

@@ -9,8 +9,10 @@ import ./invoice { Goods }
 pub type Basis = value | weight
 pub Basis is Json
 
-// An invoice's id, and the number of one of its lines, counting from 1.
-pub data Source is Json { invoice: Text, line: Int }
+pub type LineNumber = Int where 1 <= it <= max_lines
+
+// An invoice's id, and the number of one of its lines.
+pub data Source is Json { invoice: Text, line: LineNumber }
 pub Source is Ordered
 
 // A line that a broker has picked for a declaration.

@@ -1,0 +1,65 @@
+import server/scenarios
+import ../scenes { is_refusal, open_desk, shares, statement_json, with_server }
+
+with scenarios
+
+test "a draft spreads its freight by value or by weight, however its lines are listed" {
+  with_server(() => {
+    desk = open_desk("acme")
+    invoice = desk.add_invoice()
+    by_value = desk.post_draft(statement_json(invoice, "100", lines: [3, 1, 2]))
+    expect by_value.status() == 201 and shares(by_value) == ["33.34", "33.33", "33.33"]
+    expect by_value.int_at("lines.0.line") == 1
+      and by_value.json_at("lines.0.customs_value") == "133.34"
+    expect ["goods_value", "freight", "customs_value"].map(name => by_value.json_at(name))
+      == ["300.00", "100.00", "400.00"]
+    expect shares(desk.post_draft(statement_json(invoice, "100", "weight")))
+      == ["10.00", "20.00", "70.00"]
+
+    expect desk.client.get("{desk.path}/drafts/{by_value.text_at("id")}").body == by_value.body
+    expect desk.client.get("{desk.path}/drafts").int_at("items.size") == 2
+  })
+}
+
+test "a draft can join two invoices, and the earlier one wins a tie" {
+  with_server(() => {
+    desk = open_desk("acme")
+    (earlier, later) = (desk.add_invoice(), desk.add_invoice())
+    joined = statement_json(later, "0.01", lines: [1, 2])
+      .replace("{later}\",\"line\":2", "{earlier}\",\"line\":2")
+    reply = desk.post_draft(joined)
+    expect reply.text_at("lines.0.invoice") == earlier
+      and reply.json_at("lines.0.freight") == "0.01"
+    expect reply.text_at("lines.1.invoice") == later and reply.json_at("lines.1.freight") == "0.00"
+  })
+}
+
+test "a draft takes only its own client's lines, once each, in one currency" {
+  with_server(() => {
+    (acme, bolt) = (open_desk("acme"), open_desk("bolt"))
+    invoice = acme.add_invoice()
+    expect is_refusal(bolt.post_draft(statement_json(invoice, "1")), 422, "no_such_line")
+    expect is_refusal(
+      acme.post_draft(statement_json(invoice, "1", lines: [4])),
+      422,
+      "no_such_line",
+    )
+    expect is_refusal(
+      acme.post_draft(statement_json(invoice, "1", lines: [1, 2, 1])),
+      422,
+      "repeated_line",
+    )
+    expect is_refusal(
+      acme.post_draft(statement_json(acme.add_invoice("EUR"), "1")),
+      422,
+      "wrong_currency",
+    )
+    expect acme.post_draft(statement_json(invoice, "1", lines: [])).status() == 400
+    expect acme.post_draft(statement_json(invoice, "1", lines: [0])).status() == 400
+    expect acme.post_draft(statement_json(invoice, "-1")).status() == 400
+
+    samples = acme.broker.post("{acme.path}/invoices", acme.invoice_body().replace("100", "0"))
+      .text_at("id")
+    expect is_refusal(acme.post_draft(statement_json(samples, "1")), 422, "nothing_to_spread_by")
+  })
+}

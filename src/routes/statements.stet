@@ -1,0 +1,95 @@
+// How a broker asks for a statement, and how one is shown.
+import error
+import format
+import json { Json }
+import ../access { Viewer }
+import ../amounts { Amount, Currency, max_lines, Money, Weight }
+import ../invoice { Goods }
+import ../state { State }
+import ../statement { Basis, Pick, Source, Statement }
+
+pub type Sources = List<Source> where 1 <= it.size <= max_lines, "must have 1 to 999 lines"
+
+// `currency` is the freight's, which the invoices have to share, since nothing is converted.
+pub data NewStatement is Json { currency: Currency, freight: Amount, basis: Basis, lines: Sources }
+
+// Builds the statement from the client's stored invoices.
+pub fn NewStatement.assemble(self, state: State, viewer: Viewer) -> Statement {
+  var picks = List<Pick>()
+  for index, source in @lines {
+    (currency, goods) = find_line(state, viewer, source)
+      else fail refusal("this client has no such invoice line", "no_such_line", "lines[{index}]")
+    if currency != @currency {
+      fail refusal("its invoice is in another currency", "wrong_currency", "lines[{index}]")
+    }
+
+    picks.push(Pick { source, goods })
+  }
+
+  statement.assemble(@currency, @freight, @basis, picks) catch e {
+    fail match e {
+      :repeated_line => refusal("an invoice line is listed twice", "repeated_line", "lines")
+      :nothing_to_spread_by => refusal("it's zero for every line", "nothing_to_spread_by", "basis")
+    }
+  }
+}
+
+fn find_line(state: State, viewer: Viewer, source: Source) -> (Currency, Goods)? {
+  try state.invoices.read(viewer.key(source.invoice), row => {
+    invoice = viewer.open(row)
+    invoice.lines.get(source.line - 1).map(goods => (copy invoice.currency, copy goods))
+  })
+}
+
+fn refusal(reason: error.Sentence, code: error.Sentence, field: Str) -> error.Error {
+  error.with_field(error.new(422, reason, code: code), field)
+}
+
+pub data Totals is Json {
+  currency: Text,
+  basis: Basis,
+  goods_value: Money,
+  freight: Amount,
+  customs_value: Money,
+}
+
+pub fn totals_of(stated: Statement) -> Totals {
+  Totals {
+    currency: stated.currency,
+    basis: stated.basis,
+    goods_value: stated.goods_value(),
+    freight: stated.freight,
+    customs_value: stated.customs_value(),
+  }
+}
+
+pub data LineView is Json {
+  invoice: Text,
+  line: Int,
+  description: Text,
+  weight_kg: Weight,
+  value: Amount,
+  freight: Amount,
+  customs_value: Money,
+}
+
+// The reply to a request for one draft or version. A list has only the summaries.
+pub data WithLines<T> { summary: format.Flat<T>, lines: List<LineView> }
+pub WithLines<T: Json> is Json
+
+pub fn with_lines<T: Owned>(take summary: T, stated: Statement) -> WithLines<T> {
+  // The shares that are shown add up to the charge too.
+  claim result.lines.sum(line => line.freight.units) == stated.freight.units
+
+  lines = stated.lines.map(line => LineView {
+    invoice: line.source.invoice,
+    line: line.source.line,
+    description: line.goods.description,
+    weight_kg: line.goods.weight_kg,
+    value: line.goods.value,
+    freight: line.freight,
+    customs_value: line.customs_value(),
+  })
+
+  WithLines { summary: format.Flat(summary), lines }
+}
