@@ -1,12 +1,75 @@
-// A statement on its way to being lodged.
+// A statement on its way to being lodged, and the steps that take it there.
+import json { Json }
 import server/store
-import ./people { Stamp }
+import ./people { Note, Stamp }
 import ./statement { Statement }
 
-pub type Draft { pub readonly statement: Statement, pub readonly prepared: Stamp }
+pub type Status = preparing | submitted | returned | approved | withdrawn
+pub Status is Json
+
+// A supervisor's reason for sending a draft back.
+pub data Return is Json { by: Text, at: Moment, note: Note }
+
+// `revision` counts the statements that the draft has had, and `prepared` is the latest one's.
+// `returned` is the last return, which is kept so that the next review can check it.
+pub type Draft {
+  pub readonly statement: Statement,
+  pub readonly prepared: Stamp,
+  pub readonly revision: Int = 1,
+  pub readonly status: Status = :preparing,
+  pub readonly approved: Stamp? = none,
+  pub readonly returned: Return? = none,
+}
+  claim (@approved is not none) == (@status is :approved)
 
 pub Draft is store.Row
+pub Draft is Equal
 
 pub fn Draft.new(take statement: Statement, prepared: Stamp) -> Draft {
   Draft { statement, prepared }
+}
+
+pub type Step = revise(Statement) | submit | approve | send_back(Note) | withdraw
+
+// The status that a step leads to, or none if the step can't be taken.
+table after_step(status: Status, step: Step) -> Status? {
+  :withdrawn              | _             => none
+  _                       | :revise(_)    => :preparing
+  :preparing or :returned | :submit       => :submitted
+  :submitted              | :approve      => :approved
+  :submitted or :approved | :send_back(_) => :returned
+  _                       | :withdraw     => :withdrawn
+  _                       | _             => none
+}
+
+pub type Refusal = stale_revision | wrong_status(Status)
+
+// `seen` is the revision that the user was looking at when they decided on the step.
+pub fn Draft.advance(edit self, step: Step, seen: Int, stamp: Stamp) {
+  claim if fails { self == old self }
+  claim succeeds == (seen == old @revision and after_step(old @status, step) is not none)
+
+  // A supervisor only ever approves the statement that they saw.
+  claim if succeeds and @status is :approved {
+    step is :approve and old @status is :submitted and seen == @revision and @approved == stamp
+  }
+
+  // A different statement always has a new revision, and has to be approved afresh.
+  claim @revision >= old @revision
+  claim if @statement != old @statement { @revision > old @revision and @approved is none }
+
+  if seen != @revision { fail Refusal.stale_revision }
+  status = after_step(@status, step) else fail Refusal.wrong_status(@status)
+  match step {
+    :revise(statement) => {
+      @revision += 1
+      @statement = statement
+      @prepared = stamp
+    }
+    :send_back(note) => @returned = Return { by: stamp.by, at: stamp.at, note }
+    :submit | :approve | :withdraw => {}
+  }
+
+  @approved = if step is :approve { stamp } else { none }
+  @status = status
 }

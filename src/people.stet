@@ -6,6 +6,9 @@ pub const admin_rank = 1
 
 pub type Name = Text where it.size <= 200 and not it.is_blank(), "must be 1 to 200 bytes of text"
 
+pub type Note = Text
+  where it.size <= 2_000 and not it.is_blank(), "must be 1 to 2,000 bytes of text"
+
 // An importer that the brokerage acts for.
 pub data Client { name: Name }
 

@@ -2,12 +2,11 @@
 // rule were weakened or removed.
 import time
 import server/saved_state
-import ./amounts { Amount }
 import ./draft { Draft }
-import ./invoice { Goods, Invoice }
+import ./invoice { Invoice }
 import ./people { Client, Stamp }
+import ./samples { bolts, stamp_of, statement_of }
 import ./state { Key }
-import ./statement { Pick, Source, Statement }
 
 fn user(role: Role) -> User {
   User {
@@ -53,11 +52,10 @@ test "only the administrator adds users, who can then only be deactivated" {
   expect not is_allowed(staffed(), who, state => state.users.remove("broker"))
 }
 
-const stamp = Stamp { by: "broker", at: Moment.epoch() }
+const stamp = stamp_of("broker")
 
 fn invoice(number: Str) -> Invoice {
-  goods = Goods { description: "Bolts", value: 10, weight_kg: 1 }
-  Invoice { number, supplier: "Forge", currency: "USD", lines: [goods], recorded: stamp }
+  Invoice { number, supplier: "Forge", currency: "USD", lines: [bolts()], recorded: stamp }
 }
 
 test "a broker records an invoice, and it never changes" {
@@ -93,11 +91,6 @@ test "a supervisor records a power, which can then only be revoked" {
 
   before.powers.put(key, power(1, stamp))
   expect not is_allowed(before, who, state => state.powers.put(key, power(1)))
-}
-
-fn statement_of(freight: Amount) -> Statement {
-  pick = Pick { source: Source { invoice: "1", line: 1 }, goods: invoice("A").lines[0] }
-  statement.assemble("USD", freight, :value, [pick])
 }
 
 fn put_draft(edit state: State, draft: Draft) {

@@ -1,0 +1,14 @@
+// Values for the tests that run without a server.
+import ./amounts { Amount }
+import ./invoice { Goods }
+import ./people { Stamp }
+import ./statement { Pick, Source, Statement }
+
+pub fn stamp_of(user_id: Str) -> Stamp { Stamp { by: user_id, at: Moment.epoch() } }
+
+pub fn bolts() -> Goods { Goods { description: "Bolts", value: 10, weight_kg: 1 } }
+
+pub fn statement_of(freight: Amount) -> Statement {
+  pick = Pick { source: Source { invoice: "1", line: 1 }, goods: bolts() }
+  statement.assemble("USD", freight, :value, [pick])
+}
