@@ -67,11 +67,11 @@ pub fn viewer_for(state: State, caller: http.SignedIn<Text>, client: Str) -> Vie
   Viewer { reader: private_rows.read_as(client) }
 }
 
-pub type Action = record_invoice | record_power | revoke_power | prepare
+pub type Action = record_invoice | record_power | revoke_power | prepare | review
 
 table may(role: Role, action: Action) -> Bool {
   :broker                | :record_invoice or :prepare => true
-  :supervisor            | :record_power               => true
+  :supervisor            | :record_power or :review    => true
   :broker or :supervisor | :revoke_power               => true
   _                      | _                           => false
 }

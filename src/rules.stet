@@ -50,4 +50,24 @@ pub fn guard_drafts(before: State, after: State, edit tx: Tx) {
   drafts_stay =
     after.drafts.all_changes(before.drafts, ((client, _), _, now) => now?.owner == client)
   tx.guard_rule("a draft stays with its client", drafts_stay)
+
+  statements_ok = after.drafts.all_changes(before.drafts, (_, was, now) => {
+    draft = opened(now else return true)
+    is_fresh = draft.status is :preparing and is_by(:broker, before, tx)
+    earlier = opened(was else return is_fresh)
+    draft.statement == earlier.statement or (is_fresh and draft.revision > earlier.revision)
+  })
+
+  tx.guard_rule("only a broker writes a statement, and then it's unapproved", statements_ok)
+
+  approvals_ok = after.drafts.all_changes(before.drafts, (_, was, now) => {
+    approval = opened(now else return true).approved else return true
+    earlier = opened(was else return false)
+    earlier.approved == approval
+      or (earlier.status is :submitted
+        and approval.by == tx.user_id
+        and is_by(:supervisor, before, tx))
+  })
+
+  tx.guard_rule("only a supervisor approves, and only what was submitted", approvals_ok)
 }

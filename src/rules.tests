@@ -5,7 +5,7 @@ import server/saved_state
 import ./draft { Draft }
 import ./invoice { Invoice }
 import ./people { Client, Stamp }
-import ./samples { bolts, stamp_of, statement_of }
+import ./samples { bolts, draft_after, stamp_of, statement_of }
 import ./state { Key }
 
 fn user(role: Role) -> User {
@@ -109,4 +109,30 @@ test "a draft stays with its client" {
 
   put_draft(edit before, draft)
   expect not is_allowed(before, "broker", state => state.drafts.remove(("acme", "d")))
+}
+
+fn may_replace(who: Str, earlier: Draft?, draft: Draft) -> Bool {
+  var before = staffed()
+  if earlier is some(stored) { put_draft(edit before, stored) }
+  is_allowed(before, who, state => put_draft(edit state, draft))
+}
+
+test "only a broker writes a statement, and then it's unapproved" {
+  who = each("admin", "broker", "supervisor", "client")
+  (first, second) = (draft_after([]), draft_after([:revise(statement_of(2))]))
+  expect may_replace(who, none, first) == (who == "broker")
+  expect may_replace(who, first, second) == (who == "broker")
+  expect not may_replace(who, first, Draft(statement_of(2), stamp))
+
+  still_approved = draft_after([:revise(statement_of(2)), :submit, :approve])
+  expect not may_replace(who, draft_after([:submit, :approve]), still_approved)
+}
+
+test "only a supervisor approves, and only what was submitted" {
+  who = each("admin", "broker", "supervisor", "client")
+  var approved = draft_after([:submit])
+  approved.advance(:approve, 1, stamp_of(who))
+  expect may_replace(who, draft_after([:submit]), approved) == (who == "supervisor")
+  expect not may_replace(who, draft_after([]), approved)
+  expect not may_replace(who, none, approved)
 }

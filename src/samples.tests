@@ -1,5 +1,6 @@
 // Values for the tests that run without a server.
 import ./amounts { Amount }
+import ./draft { Draft, Step }
 import ./invoice { Goods }
 import ./people { Stamp }
 import ./statement { Pick, Source, Statement }
@@ -11,4 +12,10 @@ pub fn bolts() -> Goods { Goods { description: "Bolts", value: 10, weight_kg: 1 
 pub fn statement_of(freight: Amount) -> Statement {
   pick = Pick { source: Source { invoice: "1", line: 1 }, goods: bolts() }
   statement.assemble("USD", freight, :value, [pick])
+}
+
+pub fn draft_after(steps: [Step]) -> Draft {
+  var draft = Draft(statement_of(1), stamp_of("broker"))
+  for step in steps { draft.advance(step, draft.revision, stamp_of("supervisor")) }
+  draft
 }

@@ -81,3 +81,24 @@ pub fn shares(reply: Reply) -> List<Text> { [0, 1, 2].map(i => reply.json_at("li
 pub fn is_refusal(reply: Reply, status: Int, code: Str) -> Bool {
   reply.status() == status and reply.text_at("error") == code
 }
+
+// Returns the path of a new draft, of a new invoice's three lines.
+pub fn Desk.add_draft(self, freight: Str = "100") -> Text {
+  "{@path}/drafts/{@post_draft(statement_json(@add_invoice(), freight)).text_at("id")}"
+}
+
+pub fn take_step(person: TestClient, draft: Str, step: Str, revision: Int = 1) -> Reply {
+  var body = json.object().put("revision", revision)
+  if step == "return" { body = body.put("note", "Check the freight") }
+  person.post("{draft}/{step}", body.finish())
+}
+
+pub fn Desk.revise(self, draft: Str, freight: Str, revision: Int = 1) -> Reply {
+  statement = statement_json(@broker.get(draft).text_at("lines.0.invoice"), freight)
+  @broker.post("{draft}/revise", "\{\"revision\":{revision},\"statement\":{statement}}")
+}
+
+pub fn Desk.get_approved(self, draft: Str, revision: Int = 1) {
+  expect take_step(@broker, draft, "submit", revision).text_at("status") == "submitted"
+  expect take_step(@supervisor, draft, "approve", revision).text_at("status") == "approved"
+}

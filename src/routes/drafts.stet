@@ -1,14 +1,15 @@
-// The routes with which brokers prepare drafts.
+// The routes with which brokers prepare drafts, and supervisors review them.
 import error
 import format
 import json { Json }
 import server/http { Created, Reply, Request, Response, SignedIn }
 import server/private_rows { Private }
+import server/saved_state { Tx }
 import server/verbs { Verbs }
-import ../access
-import ../draft { Draft }
-import ../people { Stamp }
-import ../state { database }
+import ../access { Viewer }
+import ../draft { Draft, Refusal, Return, Status, Step }
+import ../people { Note, Stamp }
+import ../state { database, State }
 import ./paging { Listing, listing, Wanted }
 import ./statements { NewStatement, Totals, totals_of, with_lines, WithLines }
 
@@ -16,12 +17,33 @@ pub fn add_routes(edit router: http.Router<Text>) {
   router.write("POST /clients/:client/drafts", add)
   router.read("GET /clients/:client/drafts", list)
   router.read("GET /clients/:client/drafts/:id", show)
+  router.write("POST /clients/:client/drafts/:id/revise", revise)
+  router.write("POST /clients/:client/drafts/:id/submit", submit)
+  router.write("POST /clients/:client/drafts/:id/withdraw", withdraw)
+  router.write("POST /clients/:client/drafts/:id/approve", approve)
+  router.write("POST /clients/:client/drafts/:id/return", send_back)
 }
 
-data Summary is Json { id: Text, prepared: Stamp, totals: format.Flat<Totals> }
+data Summary is Json {
+  id: Text,
+  status: Status,
+  revision: Int,
+  prepared: Stamp,
+  approved: Stamp?,
+  returned: Return?,
+  totals: format.Flat<Totals>,
+}
 
 fn summary_of(id: Str, draft: Draft) -> Summary {
-  Summary { id, prepared: draft.prepared, totals: format.Flat(totals_of(draft.statement)) }
+  Summary {
+    id,
+    status: draft.status,
+    revision: draft.revision,
+    prepared: draft.prepared,
+    approved: draft.approved,
+    returned: draft.returned,
+    totals: format.Flat(totals_of(draft.statement)),
+  }
 }
 
 fn view_of(id: Str, draft: Draft) -> WithLines<Summary> {
@@ -55,4 +77,79 @@ fn show(caller: SignedIn<Text>, request: Request, client: Str, id: Str) -> WithL
     viewer = access.viewer_for(state, caller, client)
     error.found(state.drafts.read(viewer.key(id), row => view_of(id, viewer.open(row))))
   })
+}
+
+// Each step names the revision that its user was looking at.
+data Seen is Json { revision: Int }
+data Revised is Json { revision: Int, statement: NewStatement }
+data SentBack is Json { revision: Int, note: Note }
+
+fn revise(
+  caller: SignedIn<Text>,
+  request: Request,
+  client: Str,
+  id: Str,
+  new: Revised,
+) -> Response {
+  database.write(request, caller, (state, tx) => {
+    viewer = access.writer_for(state, tx, client, :prepare)
+    statement = new.statement.assemble(state, viewer)
+    advance(edit state, tx, viewer, id, :revise(statement), new.revision)
+  })
+}
+
+fn submit(caller: SignedIn<Text>, request: Request, client: Str, id: Str, seen: Seen) -> Response {
+  database.write(request, caller, (state, tx) => {
+    viewer = access.writer_for(state, tx, client, :prepare)
+    advance(edit state, tx, viewer, id, :submit, seen.revision)
+  })
+}
+
+fn withdraw(
+  caller: SignedIn<Text>,
+  request: Request,
+  client: Str,
+  id: Str,
+  seen: Seen,
+) -> Response {
+  database.write(request, caller, (state, tx) => {
+    viewer = access.writer_for(state, tx, client, :prepare)
+    advance(edit state, tx, viewer, id, :withdraw, seen.revision)
+  })
+}
+
+fn approve(caller: SignedIn<Text>, request: Request, client: Str, id: Str, seen: Seen) -> Response {
+  database.write(request, caller, (state, tx) => {
+    viewer = access.writer_for(state, tx, client, :review)
+    advance(edit state, tx, viewer, id, :approve, seen.revision)
+  })
+}
+
+fn send_back(
+  caller: SignedIn<Text>,
+  request: Request,
+  client: Str,
+  id: Str,
+  sent: SentBack,
+) -> Response {
+  database.write(request, caller, (state, tx) => {
+    viewer = access.writer_for(state, tx, client, :review)
+    advance(edit state, tx, viewer, id, :send_back(sent.note), sent.revision)
+  })
+}
+
+fn advance(edit state: State, tx: Tx, viewer: Viewer, id: Str, step: Step, seen: Int) -> Response {
+  row = error.found(state.drafts.get(viewer.key(id)))
+  var draft = copy viewer.open(row)
+  draft.advance(step, seen, access.stamp(tx)) catch refusal { fail conflict_for(refusal) }
+  state.drafts.put(viewer.key(id), Private(viewer.client(), draft))
+  http.json_of(200, view_of(id, draft))
+}
+
+fn conflict_for(refusal: Refusal) -> error.Error {
+  match refusal {
+    :stale_revision =>
+      error.conflict("that isn't the draft's current revision", code: "stale_revision")
+    :wrong_status(status) => error.conflict("the draft's status is {status}", code: "wrong_status")
+  }
 }

@@ -1,5 +1,6 @@
+import tasks
 import server/scenarios
-import ../scenes { is_refusal, open_desk, shares, statement_json, with_server }
+import ../scenes { admin, is_refusal, open_desk, shares, statement_json, take_step, with_server }
 
 with scenarios
 
@@ -61,5 +62,62 @@ test "a draft takes only its own client's lines, once each, in one currency" {
     samples = acme.broker.post("{acme.path}/invoices", acme.invoice_body().replace("100", "0"))
       .text_at("id")
     expect is_refusal(acme.post_draft(statement_json(samples, "1")), 422, "nothing_to_spread_by")
+  })
+}
+
+test "a draft is returned with a note, revised and then approved" {
+  with_server(() => {
+    desk = open_desk("acme")
+    draft = desk.add_draft()
+    early = take_step(desk.supervisor, draft, "approve")
+    expect is_refusal(early, 409, "wrong_status") and early.contains("status is preparing")
+
+    _ = take_step(desk.broker, draft, "submit")
+    expect take_step(desk.supervisor, draft, "return").text_at("status") == "returned"
+    expect desk.broker.get(draft).text_at("returned.note") == "Check the freight"
+    expect shares(desk.revise(draft, "0.05")) == ["0.02", "0.02", "0.01"]
+    expect is_refusal(take_step(desk.broker, draft, "submit", 1), 409, "stale_revision")
+
+    desk.get_approved(draft, 2)
+    expect take_step(desk.broker, draft, "withdraw", 2).text_at("status") == "withdrawn"
+    expect is_refusal(desk.revise(draft, "1", 2), 409, "wrong_status")
+  })
+}
+
+test "brokers prepare, supervisors review, and nobody else does either" {
+  with_server(() => {
+    desk = open_desk("acme")
+    draft = desk.add_draft()
+    for outsider in [desk.client, admin()] {
+      for step in ["submit", "withdraw", "approve", "return"] {
+        expect take_step(outsider, draft, step).status() == 403
+      }
+    }
+
+    for step in ["submit", "withdraw"] {
+      expect take_step(desk.supervisor, draft, step).status() == 403
+    }
+
+    for step in ["approve", "return"] { expect take_step(desk.broker, draft, step).status() == 403 }
+  })
+}
+
+test "a revision that races an approval is never approved" {
+  with_server(() => {
+    desk = open_desk("acme")
+    draft = desk.add_draft()
+    _ = take_step(desk.broker, draft, "submit")
+    simulate(only: [], () => {
+      _ = tasks.all(
+        () => take_step(desk.supervisor, draft, "approve"),
+        () => {
+          _ = desk.revise(draft, "5")
+          take_step(desk.broker, draft, "submit", 2)
+        },
+      )
+    })
+
+    after = desk.broker.get(draft)
+    expect after.int_at("revision") == 2 and after.text_at("status") == "submitted"
   })
 }
