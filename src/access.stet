@@ -89,6 +89,11 @@ pub fn writer_for(state: State, tx: Tx, client: Str, action: Action) -> Viewer {
   Viewer { reader: private_rows.read_as(client) }
 }
 
+// Fails unless the caller may see the drafts of every client together.
+pub fn permit_review_queue(state: State, caller: http.SignedIn<Text>) {
+  if state.users.get(caller.id)?.role is not some(:broker | :supervisor) { fail not_allowed() }
+}
+
 pub fn stamp(tx: Tx) -> Stamp { Stamp { by: tx.user_id, at: tx.now } }
 
 pub fn Viewer.client(self) -> Str { @reader.owner }

@@ -18,7 +18,7 @@ pub type State {
   pub users: store.Table<Text, User, store.InMemory, UserIndexes> = store.Table(),
   pub invoices: store.Table<Key, Private<Invoice>> = store.Table(),
   pub powers: store.Table<Key, Private<Power>> = store.Table(),
-  pub drafts: store.Table<Key, Private<Draft>> = store.Table(),
+  pub drafts: store.Table<Key, Private<Draft>, store.InMemory, DraftIndexes> = store.Table(),
 }
 
 pub State is store.Tables
@@ -29,6 +29,15 @@ pub data UserIndexes { token_hash: store.Index<Text> }
 
 UserIndexes is store.Indexes<Text, User> {
   fn add_keys(edit self, _id: Text, user: User) { @token_hash.add_unique(user.token_hash) }
+}
+
+// Ids sort by time, so `submitted` has the drafts that await review in the order they were begun.
+pub data DraftIndexes { submitted: store.Index<Text> }
+
+DraftIndexes is store.Indexes<Key, Private<Draft>> {
+  fn add_keys(edit self, key: Key, row: Private<Draft>) {
+    if row.read_for_index(@submitted).status is :submitted { @submitted.add(key.1) }
+  }
 }
 
 pub State is saved_state.Stored {

@@ -22,6 +22,7 @@ pub fn add_routes(edit router: http.Router<Text>) {
   router.write("POST /clients/:client/drafts/:id/withdraw", withdraw)
   router.write("POST /clients/:client/drafts/:id/approve", approve)
   router.write("POST /clients/:client/drafts/:id/return", send_back)
+  router.read("GET /review-queue", review_queue)
 }
 
 data Summary is Json {
@@ -76,6 +77,19 @@ fn show(caller: SignedIn<Text>, request: Request, client: Str, id: Str) -> WithL
   database.read(request, state => {
     viewer = access.viewer_for(state, caller, client)
     error.found(state.drafts.read(viewer.key(id), row => view_of(id, viewer.open(row))))
+  })
+}
+
+data Queued is Json { client: Text, draft: format.Flat<Summary> }
+
+fn review_queue(caller: SignedIn<Text>, request: Request, wanted: Wanted) -> Listing<Queued> {
+  database.read(request, state => {
+    access.permit_review_queue(state, caller)
+    rows = state.drafts.all_by(it => it.submitted)
+    listing(rows.page(wanted.from, wanted.limit, ((client, id), row) => {
+      viewer = access.viewer_for(state, caller, client)
+      Queued { client, draft: format.Flat(summary_of(id, viewer.open(row))) }
+    }))
   })
 }
 

@@ -121,3 +121,20 @@ test "a revision that races an approval is never approved" {
     expect after.int_at("revision") == 2 and after.text_at("status") == "submitted"
   })
 }
+
+test "the review queue has every client's submitted drafts, oldest first, for staff alone" {
+  with_server(() => {
+    (acme, bolt) = (open_desk("acme"), open_desk("bolt"))
+    (older, newer, _unsubmitted) = (bolt.add_draft(), acme.add_draft(), acme.add_draft())
+    for draft in [newer, older] { _ = take_step(acme.broker, draft, "submit") }
+
+    queue = acme.supervisor.get("/review-queue")
+    expect queue.int_at("items.size") == 2
+    expect older
+      == "/clients/{queue.text_at("items.0.client")}/drafts/{queue.text_at("items.0.id")}"
+    expect acme.client.get("/review-queue").status() == 403
+
+    _ = take_step(acme.supervisor, older, "approve")
+    expect acme.broker.get("/review-queue").int_at("items.size") == 1
+  })
+}
