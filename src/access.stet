@@ -67,13 +67,13 @@ pub fn viewer_for(state: State, caller: http.SignedIn<Text>, client: Str) -> Vie
   Viewer { reader: private_rows.read_as(client) }
 }
 
-pub type Action = record_invoice | record_power | revoke_power | prepare | review
+pub type Action = record_invoice | record_power | revoke_power | prepare | review | lodge
 
 table may(role: Role, action: Action) -> Bool {
-  :broker                | :record_invoice or :prepare => true
-  :supervisor            | :record_power or :review    => true
-  :broker or :supervisor | :revoke_power               => true
-  _                      | _                           => false
+  :broker                | :record_invoice or :prepare or :lodge => true
+  :supervisor            | :record_power or :review              => true
+  :broker or :supervisor | :revoke_power                         => true
+  _                      | _                                     => false
 }
 
 // Clients only read.

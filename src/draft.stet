@@ -4,7 +4,7 @@ import server/store
 import ./people { Note, Stamp }
 import ./statement { Statement }
 
-pub type Status = preparing | submitted | returned | approved | withdrawn
+pub type Status = preparing | submitted | returned | approved | lodged | withdrawn
 pub Status is Json
 
 // A supervisor's reason for sending a draft back.
@@ -20,7 +20,7 @@ pub type Draft {
   pub readonly approved: Stamp? = none,
   pub readonly returned: Return? = none,
 }
-  claim (@approved is not none) == (@status is :approved)
+  claim (@approved is not none) == (@status is :approved | :lodged)
 
 pub Draft is store.Row
 pub Draft is Equal
@@ -29,15 +29,16 @@ pub fn Draft.new(take statement: Statement, prepared: Stamp) -> Draft {
   Draft { statement, prepared }
 }
 
-pub type Step = revise(Statement) | submit | approve | send_back(Note) | withdraw
+pub type Step = revise(Statement) | submit | approve | send_back(Note) | lodge | withdraw
 
 // The status that a step leads to, or none if the step can't be taken.
 table after_step(status: Status, step: Step) -> Status? {
-  :withdrawn              | _             => none
+  :lodged or :withdrawn   | _             => none
   _                       | :revise(_)    => :preparing
   :preparing or :returned | :submit       => :submitted
   :submitted              | :approve      => :approved
   :submitted or :approved | :send_back(_) => :returned
+  :approved               | :lodge        => :lodged
   _                       | :withdraw     => :withdrawn
   _                       | _             => none
 }
@@ -54,6 +55,10 @@ pub fn Draft.advance(edit self, step: Step, seen: Int, stamp: Stamp) {
     step is :approve and old @status is :submitted and seen == @revision and @approved == stamp
   }
 
+  claim if succeeds and step is :lodge {
+    old @status is :approved and @approved == old @approved and @statement == old @statement
+  }
+
   // A different statement always has a new revision, and has to be approved afresh.
   claim @revision >= old @revision
   claim if @statement != old @statement { @revision > old @revision and @approved is none }
@@ -67,9 +72,10 @@ pub fn Draft.advance(edit self, step: Step, seen: Int, stamp: Stamp) {
       @prepared = stamp
     }
     :send_back(note) => @returned = Return { by: stamp.by, at: stamp.at, note }
-    :submit | :approve | :withdraw => {}
+    :approve => @approved = stamp
+    :submit | :lodge | :withdraw => {}
   }
 
-  @approved = if step is :approve { stamp } else { none }
+  if status is not (:approved | :lodged) { @approved = none }
   @status = status
 }

@@ -12,6 +12,7 @@ import server/saved_state
 import ./access
 import ./people { admin_rank }
 import ./routes/clients
+import ./routes/declarations
 import ./routes/drafts
 import ./routes/invoices
 import ./routes/powers
@@ -32,6 +33,7 @@ fn add_routes(edit router: http.Router<Text>) {
   invoices.add_routes(edit router)
   powers.add_routes(edit router)
   drafts.add_routes(edit router)
+  declarations.add_routes(edit router)
   router.health("/healthz", () => true)
 }
 

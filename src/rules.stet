@@ -71,3 +71,28 @@ pub fn guard_drafts(before: State, after: State, edit tx: Tx) {
 
   tx.guard_rule("only a supervisor approves, and only what was submitted", approvals_ok)
 }
+
+pub fn guard_versions(before: State, after: State, edit tx: Tx) {
+  only_added = after.versions.all_changes(before.versions, ((client, _, _), was, now) => {
+    was is none and now?.owner == client
+  })
+
+  tx.guard_rule("a lodged version is never changed or removed", only_added)
+
+  authorized = after.versions.all_changes(before.versions, ((client, _, _), _, now) => {
+    version = opened(now else return true)
+    power = before.powers.get((client, version.power)) else return false
+    opened(power).standing(tx.now) is :in_force
+  })
+
+  tx.guard_rule("lodging takes a power of attorney that's in force", authorized)
+
+  as_approved = after.versions.all_changes(before.versions, ((client, _, _), _, now) => {
+    version = opened(now else return true)
+    row = before.drafts.get((client, version.draft)) else return false
+    draft = opened(row)
+    draft.status is :approved and draft.statement == version.statement
+  })
+
+  tx.guard_rule("what's lodged is what was approved", as_approved)
+}

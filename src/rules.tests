@@ -2,7 +2,9 @@
 // rule were weakened or removed.
 import time
 import server/saved_state
+import ./amounts { Amount }
 import ./draft { Draft }
+import ./filing { Version }
 import ./invoice { Invoice }
 import ./people { Client, Stamp }
 import ./samples { bolts, draft_after, stamp_of, statement_of }
@@ -135,4 +137,51 @@ test "only a supervisor approves, and only what was submitted" {
   expect may_replace(who, draft_after([:submit]), approved) == (who == "supervisor")
   expect not may_replace(who, draft_after([]), approved)
   expect not may_replace(who, none, approved)
+}
+
+fn version(freight: Amount) -> Private<Version> {
+  statement = statement_of(freight)
+  Private("acme", Version {
+    statement,
+    draft: "d",
+    power: "p",
+    prepared: stamp,
+    approved: stamp,
+    lodged: stamp,
+  })
+}
+
+// Has an approved draft with freight of 1.00, and a power that's in force.
+fn ready_to_lodge() -> State {
+  var state = staffed()
+  put_draft(edit state, draft_after([:submit, :approve]))
+  state.powers.put(("acme", "p"), power(0))
+  state
+}
+
+fn may_lodge(before: State, freight: Amount = 1) -> Bool {
+  is_allowed(before, "broker", state => state.versions.put(("acme", "d", 0), version(freight)))
+}
+
+test "a lodged version is never changed or removed" {
+  var before = ready_to_lodge()
+  expect may_lodge(before)
+  before.versions.put(("acme", "d", 0), version(2))
+  expect not may_lodge(before)
+  expect not is_allowed(before, "broker", state => state.versions.remove(("acme", "d", 0)))
+}
+
+test "lodging takes a power of attorney that's in force" {
+  var before = ready_to_lodge()
+  before.powers.put(("acme", "p"), each(power(-1), power(1, stamp)))
+  expect not may_lodge(before)
+  before.powers.remove(("acme", "p"))
+  expect not may_lodge(before)
+}
+
+test "what's lodged is what was approved" {
+  var before = ready_to_lodge()
+  expect not may_lodge(before, freight: 2)
+  put_draft(edit before, draft_after([:submit]))
+  expect not may_lodge(before)
 }

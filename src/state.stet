@@ -5,12 +5,16 @@ import server/saved_state { Tx }
 import server/store
 import ./attorney { Power }
 import ./draft { Draft }
+import ./filing { Version }
 import ./invoice { Invoice }
 import ./people { admin_rank, Client, User }
 import ./rules
 
 // The key of one of a client's records, which is the client's id and then its own.
 pub type Key = (Text, Text)
+
+// A client's id, a declaration's id and the version's number.
+pub type VersionKey = (Text, Text, Int)
 
 // A `Private` row belongs to a client, and a handler can only look inside it through access.stet.
 pub type State {
@@ -19,6 +23,7 @@ pub type State {
   pub invoices: store.Table<Key, Private<Invoice>> = store.Table(),
   pub powers: store.Table<Key, Private<Power>> = store.Table(),
   pub drafts: store.Table<Key, Private<Draft>, store.InMemory, DraftIndexes> = store.Table(),
+  pub versions: store.Table<VersionKey, Private<Version>> = store.Table(),
 }
 
 pub State is store.Tables
@@ -51,11 +56,12 @@ pub State is saved_state.Stored {
   // This runs after every change, whichever route made it. If a rule is broken, nothing is saved.
   fn rules(before: State, after: State, edit tx: Tx) {
     // A new table won't compile until it's listed here.
-    State { clients: _, users: _, invoices: _, powers: _, drafts: _ } = after
+    State { clients: _, users: _, invoices: _, powers: _, drafts: _, versions: _ } = after
 
     rules.guard_people(before, after, edit tx)
     rules.guard_invoices(before, after, edit tx)
     rules.guard_powers(before, after, edit tx)
     rules.guard_drafts(before, after, edit tx)
+    rules.guard_versions(before, after, edit tx)
   }
 }

@@ -4,12 +4,12 @@ import format
 import json { Json }
 import server/http { Created, Reply, Request, Response, SignedIn }
 import server/private_rows { Private }
-import server/saved_state { Tx }
 import server/verbs { Verbs }
-import ../access { Viewer }
-import ../draft { Draft, Refusal, Return, Status, Step }
+import ../access
+import ../draft { Draft, Return, Status }
+import ../filing
 import ../people { Note, Stamp }
-import ../state { database, State }
+import ../state { database }
 import ./paging { Listing, listing, Wanted }
 import ./statements { NewStatement, Totals, totals_of, with_lines, WithLines }
 
@@ -94,7 +94,7 @@ fn review_queue(caller: SignedIn<Text>, request: Request, wanted: Wanted) -> Lis
 }
 
 // Each step names the revision that its user was looking at.
-data Seen is Json { revision: Int }
+pub data Seen is Json { revision: Int }
 data Revised is Json { revision: Int, statement: NewStatement }
 data SentBack is Json { revision: Int, note: Note }
 
@@ -108,14 +108,16 @@ fn revise(
   database.write(request, caller, (state, tx) => {
     viewer = access.writer_for(state, tx, client, :prepare)
     statement = new.statement.assemble(state, viewer)
-    advance(edit state, tx, viewer, id, :revise(statement), new.revision)
+    draft = filing.advance(edit state, tx, viewer, id, :revise(statement), new.revision)
+    http.json_of(200, view_of(id, draft))
   })
 }
 
 fn submit(caller: SignedIn<Text>, request: Request, client: Str, id: Str, seen: Seen) -> Response {
   database.write(request, caller, (state, tx) => {
     viewer = access.writer_for(state, tx, client, :prepare)
-    advance(edit state, tx, viewer, id, :submit, seen.revision)
+    draft = filing.advance(edit state, tx, viewer, id, :submit, seen.revision)
+    http.json_of(200, view_of(id, draft))
   })
 }
 
@@ -128,14 +130,16 @@ fn withdraw(
 ) -> Response {
   database.write(request, caller, (state, tx) => {
     viewer = access.writer_for(state, tx, client, :prepare)
-    advance(edit state, tx, viewer, id, :withdraw, seen.revision)
+    draft = filing.advance(edit state, tx, viewer, id, :withdraw, seen.revision)
+    http.json_of(200, view_of(id, draft))
   })
 }
 
 fn approve(caller: SignedIn<Text>, request: Request, client: Str, id: Str, seen: Seen) -> Response {
   database.write(request, caller, (state, tx) => {
     viewer = access.writer_for(state, tx, client, :review)
-    advance(edit state, tx, viewer, id, :approve, seen.revision)
+    draft = filing.advance(edit state, tx, viewer, id, :approve, seen.revision)
+    http.json_of(200, view_of(id, draft))
   })
 }
 
@@ -148,22 +152,7 @@ fn send_back(
 ) -> Response {
   database.write(request, caller, (state, tx) => {
     viewer = access.writer_for(state, tx, client, :review)
-    advance(edit state, tx, viewer, id, :send_back(sent.note), sent.revision)
+    draft = filing.advance(edit state, tx, viewer, id, :send_back(sent.note), sent.revision)
+    http.json_of(200, view_of(id, draft))
   })
-}
-
-fn advance(edit state: State, tx: Tx, viewer: Viewer, id: Str, step: Step, seen: Int) -> Response {
-  row = error.found(state.drafts.get(viewer.key(id)))
-  var draft = copy viewer.open(row)
-  draft.advance(step, seen, access.stamp(tx)) catch refusal { fail conflict_for(refusal) }
-  state.drafts.put(viewer.key(id), Private(viewer.client(), draft))
-  http.json_of(200, view_of(id, draft))
-}
-
-fn conflict_for(refusal: Refusal) -> error.Error {
-  match refusal {
-    :stale_revision =>
-      error.conflict("that isn't the draft's current revision", code: "stale_revision")
-    :wrong_status(status) => error.conflict("the draft's status is {status}", code: "wrong_status")
-  }
 }
