@@ -10,9 +10,13 @@ pub Status is Json
 // A supervisor's reason for sending a draft back.
 pub data Return is Json { by: Text, at: Moment, note: Note }
 
+// What makes a draft an amendment. `based_on` is the version that its statement is to replace.
+pub data Amends is Json { declaration: Text, based_on: Size, reason: Note }
+
 // `revision` counts the statements that the draft has had, and `prepared` is the latest one's.
 // `returned` is the last return, which is kept so that the next review can check it.
 pub type Draft {
+  pub readonly amends: Amends?,
   pub readonly statement: Statement,
   pub readonly prepared: Stamp,
   pub readonly revision: Int = 1,
@@ -25,8 +29,14 @@ pub type Draft {
 pub Draft is store.Row
 pub Draft is Equal
 
-pub fn Draft.new(take statement: Statement, prepared: Stamp) -> Draft {
-  Draft { statement, prepared }
+pub fn Draft.new(take statement: Statement, prepared: Stamp, take amends: Amends? = none) -> Draft {
+  Draft { amends, statement, prepared }
+}
+
+// The declaration and the version that lodging this draft makes. A new declaration takes its
+// draft's id and begins at version 0, so amendment n is version n.
+pub fn Draft.target(self, own_id: Str) -> (Text, Int) {
+  if @amends is some(amends) { (amends.declaration, amends.based_on + 1) } else { (own_id, 0) }
 }
 
 pub type Step = revise(Statement) | submit | approve | send_back(Note) | lodge | withdraw
@@ -47,6 +57,7 @@ pub type Refusal = stale_revision | wrong_status(Status)
 
 // `seen` is the revision that the user was looking at when they decided on the step.
 pub fn Draft.advance(edit self, step: Step, seen: Int, stamp: Stamp) {
+  claim @amends == old @amends
   claim if fails { self == old self }
   claim succeeds == (seen == old @revision and after_step(old @status, step) is not none)
 

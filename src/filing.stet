@@ -3,15 +3,16 @@ import error
 import server/private_rows { Private }
 import server/saved_state { Tx }
 import ./access { Viewer }
-import ./draft { Draft, Refusal, Step }
-import ./people { Stamp }
-import ./state { State }
+import ./draft { Amends, Draft, Refusal, Step }
+import ./people { Note, Stamp }
+import ./state { State, VersionKey }
 import ./statement { Statement }
 
 // One version of a declaration, as it was filed. `draft` and `power` are the ids of the draft that
-// it came from and of the power of attorney that it was lodged under.
+// it came from and of the power of attorney that it was lodged under. An amendment has a `reason`.
 pub data Version {
   statement: Statement,
+  reason: Note?,
   draft: Text,
   power: Text,
   prepared: Stamp,
@@ -19,11 +20,38 @@ pub data Version {
   lodged: Stamp,
 }
 
+// Returns the number of the declaration's newest version, or none if there's no such declaration.
+pub fn current_number(state: State, viewer: Viewer, declaration: Str) -> Int? {
+  newest = state.versions.all().under((viewer.client(), declaration)).reversed().limit(1).keys()
+  (try newest.first()).2
+}
+
+// Fails unless the amendment starts from its declaration's current version.
+pub fn check_base(state: State, viewer: Viewer, amends: Amends) {
+  if error.found(current_number(state, viewer, amends.declaration)) != amends.based_on {
+    fail outdated()
+  }
+}
+
+// Says whether the draft is an amendment that another has beaten to its number. Lodging it would
+// undo that one, which its broker and supervisor never saw.
+pub fn is_outdated(state: State, viewer: Viewer, id: Str, draft: Draft) -> Bool {
+  (declaration, number) = draft.target(id)
+  draft.status is not :lodged and state.versions.has((viewer.client(), declaration, number))
+}
+
+fn outdated() -> error.Error {
+  error.conflict("the amendment isn't based on the current version", code: "outdated_amendment")
+}
+
 // Returns the draft as it is after the step.
 pub fn advance(edit state: State, tx: Tx, viewer: Viewer, id: Str, step: Step, seen: Int) -> Draft {
   row = error.found(state.drafts.get(viewer.key(id)))
   var draft = copy viewer.open(row)
+  was_outdated = is_outdated(state, viewer, id, draft)
   draft.advance(step, seen, access.stamp(tx)) catch refusal { fail conflict_for(refusal) }
+  if was_outdated and step is not (:send_back(_) | :withdraw) { fail outdated() }
+
   state.drafts.put(viewer.key(id), Private(viewer.client(), draft))
   draft
 }
@@ -36,11 +64,19 @@ fn conflict_for(refusal: Refusal) -> error.Error {
   }
 }
 
-// Files an approved draft as version 0 of a declaration, which takes the draft's id.
-pub fn lodge(edit state: State, tx: Tx, viewer: Viewer, id: Str, seen: Int) -> Version {
+// Files an approved draft. An amendment only gets its number here, so one that's returned or
+// withdrawn leaves no gap.
+pub fn lodge(
+  edit state: State,
+  tx: Tx,
+  viewer: Viewer,
+  id: Str,
+  seen: Int,
+) -> (VersionKey, Version) {
   draft = advance(edit state, tx, viewer, id, :lodge, seen)
   version = Version {
     statement: draft.statement,
+    reason: draft.amends?.reason,
     draft: id,
     power: power_in_force(state, viewer, tx.now),
     prepared: draft.prepared,
@@ -48,8 +84,10 @@ pub fn lodge(edit state: State, tx: Tx, viewer: Viewer, id: Str, seen: Int) -> V
     lodged: access.stamp(tx),
   }
 
-  state.versions.insert((viewer.client(), id, 0), Private(viewer.client(), version))
-  version
+  (declaration, number) = draft.target(id)
+  key: VersionKey = (viewer.client(), declaration, number)
+  state.versions.insert(key, Private(viewer.client(), version))
+  (key, version)
 }
 
 // Returns the id of the newest power that's in force. If none is, it says why the newest isn't.

@@ -95,4 +95,20 @@ pub fn guard_versions(before: State, after: State, edit tx: Tx) {
   })
 
   tx.guard_rule("what's lodged is what was approved", as_approved)
+
+  in_sequence = after.versions.all_changes(
+    before.versions,
+    ((client, declaration, number), _, now) => {
+      version = opened(now else return true)
+      row = before.drafts.get((client, version.draft)) else return false
+      match opened(row).amends {
+        none => number == 0
+        some(amends) => amends.declaration == declaration
+          and number == amends.based_on + 1
+          and before.versions.has((client, declaration, amends.based_on))
+      }
+    },
+  )
+
+  tx.guard_rule("an amendment directly follows the version that it was based on", in_sequence)
 }

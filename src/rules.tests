@@ -3,7 +3,7 @@
 import time
 import server/saved_state
 import ./amounts { Amount }
-import ./draft { Draft }
+import ./draft { Amends, Draft, Step }
 import ./filing { Version }
 import ./invoice { Invoice }
 import ./people { Client, Stamp }
@@ -143,6 +143,7 @@ fn version(freight: Amount) -> Private<Version> {
   statement = statement_of(freight)
   Private("acme", Version {
     statement,
+    reason: none,
     draft: "d",
     power: "p",
     prepared: stamp,
@@ -184,4 +185,20 @@ test "what's lodged is what was approved" {
   expect not may_lodge(before, freight: 2)
   put_draft(edit before, draft_after([:submit]))
   expect not may_lodge(before)
+}
+
+test "an amendment directly follows the version that it was based on" {
+  (based_on, number) = (each(0..3), each(0..5))
+  var before = ready_to_lodge()
+  for lodged in 0..=1 { before.versions.put(("acme", "d", lodged), version(2)) }
+
+  var amendment =
+    Draft(statement_of(1), stamp, Amends { declaration: "d", based_on, reason: "Why" })
+  for step in [Step.submit, Step.approve] { amendment.advance(step, 1, stamp) }
+  put_draft(edit before, amendment)
+  expect is_allowed(
+    before,
+    "broker",
+    state => state.versions.put(("acme", "d", number), version(1)),
+  ) == (based_on == 1 and number == 2)
 }

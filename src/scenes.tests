@@ -102,3 +102,21 @@ pub fn Desk.get_approved(self, draft: Str, revision: Int = 1) {
   expect take_step(@broker, draft, "submit", revision).text_at("status") == "submitted"
   expect take_step(@supervisor, draft, "approve", revision).text_at("status") == "approved"
 }
+
+// Returns the path of a new declaration. The client needs a power of attorney.
+pub fn Desk.add_declaration(self) -> Text {
+  draft = @add_draft()
+  @get_approved(draft)
+  "{@path}/declarations/{take_step(@broker, draft, "lodge").text_at("declaration")}"
+}
+
+pub fn Desk.post_amendment(self, declaration: Str, based_on: Int, freight: Str) -> Reply {
+  statement = statement_json(@add_invoice(), freight)
+  body = "\{\"based_on\":{based_on},\"reason\":\"{@name} was rebilled\",\"statement\":{statement}}"
+  @broker.post("{declaration}/amendments", body)
+}
+
+// Returns the path of the amendment's draft.
+pub fn Desk.add_amendment(self, declaration: Str, based_on: Int, freight: Str) -> Text {
+  "{@path}/drafts/{@post_amendment(declaration, based_on, freight).text_at("id")}"
+}

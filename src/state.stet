@@ -23,7 +23,8 @@ pub type State {
   pub invoices: store.Table<Key, Private<Invoice>> = store.Table(),
   pub powers: store.Table<Key, Private<Power>> = store.Table(),
   pub drafts: store.Table<Key, Private<Draft>, store.InMemory, DraftIndexes> = store.Table(),
-  pub versions: store.Table<VersionKey, Private<Version>> = store.Table(),
+  pub versions: store.Table<VersionKey, Private<Version>, store.InMemory, VersionIndexes> =
+    store.Table(),
 }
 
 pub State is store.Tables
@@ -42,6 +43,16 @@ pub data DraftIndexes { submitted: store.Index<Text> }
 DraftIndexes is store.Indexes<Key, Private<Draft>> {
   fn add_keys(edit self, key: Key, row: Private<Draft>) {
     if row.read_for_index(@submitted).status is :submitted { @submitted.add(key.1) }
+  }
+}
+
+// `originals` finds version 0 of each of a client's declarations.
+pub data VersionIndexes { originals: store.Index<Text> }
+
+VersionIndexes is store.Indexes<VersionKey, Private<Version>> {
+  fn add_keys(edit self, key: VersionKey, _row: Private<Version>) {
+    (client, _, number) = key
+    if number == 0 { @originals.add(client) }
   }
 }
 

@@ -4,10 +4,10 @@ import format
 import json { Json }
 import server/http { Created, Reply, Request, Response, SignedIn }
 import server/verbs { Verbs }
-import ../access
+import ../access { Viewer }
 import ../filing { Version }
 import ../people { Stamp }
-import ../state { database }
+import ../state { database, State, VersionKey }
 import ./drafts { Seen }
 import ./paging { Listing, listing, Wanted }
 import ./statements { Totals, totals_of, with_lines, WithLines }
@@ -16,11 +16,14 @@ pub fn add_routes(edit router: http.Router<Text>) {
   router.write("POST /clients/:client/drafts/:id/lodge", lodge)
   router.read("GET /clients/:client/declarations", list)
   router.read("GET /clients/:client/declarations/:id", show)
+  router.read("GET /clients/:client/declarations/:id/versions", list_versions)
+  router.read("GET /clients/:client/declarations/:id/versions/:number", show_version)
 }
 
 data Summary is Json {
   declaration: Text,
   version: Int,
+  reason: Text?,
   draft: Text,
   power: Text,
   prepared: Stamp,
@@ -29,41 +32,75 @@ data Summary is Json {
   totals: format.Flat<Totals>,
 }
 
-fn summary_of(declaration: Str, number: Int, version: Version) -> Summary {
-  Version { statement, draft, power, prepared, approved, lodged } = version
+fn summary_of(key: VersionKey, version: Version) -> Summary {
+  (_, declaration, number) = key
+  Version { statement, reason, draft, power, prepared, approved, lodged } = version
   totals = format.Flat(totals_of(statement))
-  Summary { declaration, version: number, draft, power, prepared, approved, lodged, totals }
+  Summary { declaration, version: number, reason, draft, power, prepared, approved, lodged, totals }
 }
 
-fn view_of(declaration: Str, number: Int, version: Version) -> WithLines<Summary> {
-  with_lines(summary_of(declaration, number, version), version.statement)
+fn view_of(key: VersionKey, version: Version) -> WithLines<Summary> {
+  with_lines(summary_of(key, version), version.statement)
 }
 
 fn lodge(caller: SignedIn<Text>, request: Request, client: Str, id: Str, seen: Seen) -> Response {
   database.write(request, caller, (state, tx) => {
     viewer = access.writer_for(state, tx, client, :lodge)
-    version = filing.lodge(edit state, tx, viewer, id, seen.revision)
-    Created(view_of(id, 0, version)).respond()
+    (key, version) = filing.lodge(edit state, tx, viewer, id, seen.revision)
+    Created(view_of(key, version)).respond()
   })
 }
 
+fn current_key(state: State, viewer: Viewer, id: Str) -> VersionKey {
+  (viewer.client(), id, error.found(filing.current_number(state, viewer, id)))
+}
+
+// Lists each declaration's current version.
 fn list(caller: SignedIn<Text>, request: Request, client: Str, wanted: Wanted) -> Listing<Summary> {
   database.read(request, state => {
     viewer = access.viewer_for(state, caller, client)
-    rows = state.versions.all().under(client)
-    listing(
-      rows.page(
-        wanted.from,
-        wanted.limit,
-        ((_, id, number), row) => summary_of(id, number, viewer.open(row)),
-      )
-    )
+    rows = state.versions.all_with_key(it => it.originals, client)
+    listing(rows.page(wanted.from, wanted.limit, ((_, id, _), _) => {
+      key = current_key(state, viewer, id)
+      state.versions.read(key, row => summary_of(key, viewer.open(row)))
+    }))
   })
 }
 
 fn show(caller: SignedIn<Text>, request: Request, client: Str, id: Str) -> WithLines<Summary> {
   database.read(request, state => {
     viewer = access.viewer_for(state, caller, client)
-    error.found(state.versions.read((client, id, 0), row => view_of(id, 0, viewer.open(row))))
+    view_at(state, viewer, current_key(state, viewer, id))
   })
+}
+
+fn list_versions(
+  caller: SignedIn<Text>,
+  request: Request,
+  client: Str,
+  id: Str,
+  wanted: Wanted,
+) -> Listing<Summary> {
+  database.read(request, state => {
+    viewer = access.viewer_for(state, caller, client)
+    if not state.versions.has((client, id, 0)) { fail error.not_found() }
+    rows = state.versions.all().under(viewer.key(id))
+    listing(rows.page(wanted.from, wanted.limit, (key, row) => summary_of(key, viewer.open(row))))
+  })
+}
+
+fn show_version(
+  caller: SignedIn<Text>,
+  request: Request,
+  client: Str,
+  id: Str,
+  number: Int,
+) -> WithLines<Summary> {
+  database.read(request, state => {
+    view_at(state, access.viewer_for(state, caller, client), (client, id, number))
+  })
+}
+
+fn view_at(state: State, viewer: Viewer, key: VersionKey) -> WithLines<Summary> {
+  error.found(state.versions.read(key, row => view_of(key, viewer.open(row))))
 }

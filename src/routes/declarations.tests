@@ -1,6 +1,6 @@
 import tasks
-import server/scenarios { day, move_clock }
-import ../scenes { is_refusal, open_desk, shares, take_step, with_server }
+import server/scenarios { day, kill, move_clock, start }
+import ../scenes { Desk, is_refusal, open_desk, shares, take_step, with_server }
 
 with scenarios
 
@@ -85,5 +85,102 @@ test "a lodging that races a revocation comes first, or is refused" {
     } else {
       expect count == 0 and is_refusal(lodged, 409, "power_revoked")
     }
+  })
+}
+
+fn approved_amendment(desk: Desk, declaration: Str, based_on: Int, freight: Str) -> Text {
+  draft = desk.add_amendment(declaration, based_on, freight)
+  desk.get_approved(draft)
+  draft
+}
+
+test "amendments are numbered without gaps, and every version stays readable" {
+  with_server(() => {
+    desk = open_desk("acme")
+    _ = desk.add_power()
+    declaration = desk.add_declaration()
+    var history: List<Text> = [desk.client.get(declaration).body]
+    for number in 1..=11 {
+      abandoned = desk.add_amendment(declaration, number - 1, "999")
+      expect is_refusal(take_step(desk.broker, abandoned, "lodge"), 409, "wrong_status")
+      _ = take_step(desk.broker, abandoned, "withdraw")
+
+      draft = approved_amendment(desk, declaration, number - 1, "{number}")
+      expect some(desk.client.get(declaration).body) == history.last()
+      lodged = take_step(desk.broker, draft, "lodge")
+      expect lodged.int_at("version") == number and lodged.json_at("freight") == "{number}.00"
+      history.push(lodged.body)
+    }
+
+    kill()
+    start([])
+    for number, body in history {
+      expect desk.client.get("{declaration}/versions/{number}").body == body
+    }
+
+    expect desk.client.get("{declaration}/versions/12").status() == 404
+    expect desk.client.get("{declaration}/versions").text_at("items.11.reason")
+      == "acme was rebilled"
+
+    listed = desk.client.get("{desk.path}/declarations")
+    expect listed.int_at("items.size") == 1 and listed.int_at("items.0.version") == 11
+  })
+}
+
+test "an amendment starts from the current version of a lodged declaration" {
+  with_server(() => {
+    desk = open_desk("acme")
+    _ = desk.add_power()
+    unlodged = desk.add_draft().replace("drafts", "declarations")
+    expect desk.post_amendment(unlodged, 0, "1").status() == 404
+    expect desk.broker.get("{unlodged}/versions").status() == 404
+
+    declaration = desk.add_declaration()
+    expect is_refusal(desk.post_amendment(declaration, 1, "1"), 409, "outdated_amendment")
+    expect desk.post_amendment(declaration, -1, "1").status() == 400
+
+    // Once one is lodged, its rivals can only be returned or withdrawn.
+    (unsubmitted, submitted) =
+      (desk.add_amendment(declaration, 0, "1"), desk.add_amendment(declaration, 0, "2"))
+    _ = take_step(desk.broker, submitted, "submit")
+    winner = approved_amendment(desk, declaration, 0, "3")
+    _ = take_step(desk.broker, winner, "lodge")
+    expect [winner, submitted].map(draft => desk.broker.get(draft).json_at("is_outdated"))
+      == ["false", "true"]
+    expect is_refusal(desk.post_amendment(declaration, 0, "4"), 409, "outdated_amendment")
+    expect is_refusal(take_step(desk.broker, unsubmitted, "submit"), 409, "outdated_amendment")
+    expect is_refusal(desk.revise(unsubmitted, "5"), 409, "outdated_amendment")
+    expect is_refusal(take_step(desk.supervisor, submitted, "approve"), 409, "outdated_amendment")
+    expect take_step(desk.supervisor, submitted, "return").status() == 200
+    expect take_step(desk.broker, unsubmitted, "withdraw").status() == 200
+  })
+}
+
+test "an amendment needs a power of attorney too" {
+  with_server(() => {
+    desk = open_desk("acme")
+    power = desk.add_power()
+    draft = approved_amendment(desk, desk.add_declaration(), 0, "1")
+    _ = desk.broker.post("{desk.path}/powers/{power}/revoke", "")
+    expect is_refusal(take_step(desk.broker, draft, "lodge"), 409, "power_revoked")
+
+    _ = desk.add_power()
+    expect take_step(desk.broker, draft, "lodge").int_at("version") == 1
+  })
+}
+
+test "when approved amendments race to be lodged, exactly one is" {
+  with_server(() => {
+    desk = open_desk("acme")
+    _ = desk.add_power()
+    declaration = desk.add_declaration()
+    rivals = ["1", "2", "3"].map(freight => approved_amendment(desk, declaration, 0, freight))
+    replies =
+      simulate(only: [], () => tasks.map_index(3, i => take_step(desk.broker, rivals[i], "lodge")))
+
+    current = desk.broker.get(declaration)
+    expect current.int_at("version") == 1
+    expect replies.count(reply => reply.body == current.body) == 1
+    expect replies.count(reply => is_refusal(reply, 409, "outdated_amendment")) == 2
   })
 }

@@ -5,16 +5,17 @@ import json { Json }
 import server/http { Created, Reply, Request, Response, SignedIn }
 import server/private_rows { Private }
 import server/verbs { Verbs }
-import ../access
-import ../draft { Draft, Return, Status }
+import ../access { Viewer }
+import ../draft { Amends, Draft, Return, Status }
 import ../filing
 import ../people { Note, Stamp }
-import ../state { database }
+import ../state { database, State }
 import ./paging { Listing, listing, Wanted }
 import ./statements { NewStatement, Totals, totals_of, with_lines, WithLines }
 
 pub fn add_routes(edit router: http.Router<Text>) {
   router.write("POST /clients/:client/drafts", add)
+  router.write("POST /clients/:client/declarations/:id/amendments", add_amendment)
   router.read("GET /clients/:client/drafts", list)
   router.read("GET /clients/:client/drafts/:id", show)
   router.write("POST /clients/:client/drafts/:id/revise", revise)
@@ -29,17 +30,21 @@ data Summary is Json {
   id: Text,
   status: Status,
   revision: Int,
+  amends: Amends?,
+  is_outdated: Bool,
   prepared: Stamp,
   approved: Stamp?,
   returned: Return?,
   totals: format.Flat<Totals>,
 }
 
-fn summary_of(id: Str, draft: Draft) -> Summary {
+fn summary_of(state: State, viewer: Viewer, id: Str, draft: Draft) -> Summary {
   Summary {
     id,
     status: draft.status,
     revision: draft.revision,
+    amends: draft.amends,
+    is_outdated: filing.is_outdated(state, viewer, id, draft),
     prepared: draft.prepared,
     approved: draft.approved,
     returned: draft.returned,
@@ -47,8 +52,8 @@ fn summary_of(id: Str, draft: Draft) -> Summary {
   }
 }
 
-fn view_of(id: Str, draft: Draft) -> WithLines<Summary> {
-  with_lines(summary_of(id, draft), draft.statement)
+fn view_of(state: State, viewer: Viewer, id: Str, draft: Draft) -> WithLines<Summary> {
+  with_lines(summary_of(state, viewer, id, draft), draft.statement)
 }
 
 data NewDraft is Json { statement: NewStatement }
@@ -57,10 +62,31 @@ fn add(caller: SignedIn<Text>, request: Request, client: Str, new: NewDraft) -> 
   database.write(request, caller, (state, tx) => {
     viewer = access.writer_for(state, tx, client, :prepare)
     draft = Draft(new.statement.assemble(state, viewer), access.stamp(tx))
-    id = tx.new_id()
-    state.drafts.insert(viewer.key(id), Private(client, draft))
-    Created(view_of(id, draft)).respond()
+    insert(edit state, viewer, tx.new_id(), draft)
   })
+}
+
+data NewAmendment is Json { based_on: Size, reason: Note, statement: NewStatement }
+
+fn add_amendment(
+  caller: SignedIn<Text>,
+  request: Request,
+  client: Str,
+  id: Str,
+  new: NewAmendment,
+) -> Response {
+  database.write(request, caller, (state, tx) => {
+    viewer = access.writer_for(state, tx, client, :prepare)
+    amends = Amends { declaration: id, based_on: new.based_on, reason: new.reason }
+    filing.check_base(state, viewer, amends)
+    draft = Draft(new.statement.assemble(state, viewer), access.stamp(tx), amends)
+    insert(edit state, viewer, tx.new_id(), draft)
+  })
+}
+
+fn insert(edit state: State, viewer: Viewer, id: Str, draft: Draft) -> Response {
+  state.drafts.insert(viewer.key(id), Private(viewer.client(), draft))
+  Created(view_of(state, viewer, id, draft)).respond()
 }
 
 fn list(caller: SignedIn<Text>, request: Request, client: Str, wanted: Wanted) -> Listing<Summary> {
@@ -68,7 +94,11 @@ fn list(caller: SignedIn<Text>, request: Request, client: Str, wanted: Wanted) -
     viewer = access.viewer_for(state, caller, client)
     rows = state.drafts.all().under(client)
     listing(
-      rows.page(wanted.from, wanted.limit, ((_, id), row) => summary_of(id, viewer.open(row)))
+      rows.page(
+        wanted.from,
+        wanted.limit,
+        ((_, id), row) => summary_of(state, viewer, id, viewer.open(row)),
+      )
     )
   })
 }
@@ -76,7 +106,9 @@ fn list(caller: SignedIn<Text>, request: Request, client: Str, wanted: Wanted) -
 fn show(caller: SignedIn<Text>, request: Request, client: Str, id: Str) -> WithLines<Summary> {
   database.read(request, state => {
     viewer = access.viewer_for(state, caller, client)
-    error.found(state.drafts.read(viewer.key(id), row => view_of(id, viewer.open(row))))
+    error.found(
+      state.drafts.read(viewer.key(id), row => view_of(state, viewer, id, viewer.open(row)))
+    )
   })
 }
 
@@ -88,7 +120,7 @@ fn review_queue(caller: SignedIn<Text>, request: Request, wanted: Wanted) -> Lis
     rows = state.drafts.all_by(it => it.submitted)
     listing(rows.page(wanted.from, wanted.limit, ((client, id), row) => {
       viewer = access.viewer_for(state, caller, client)
-      Queued { client, draft: format.Flat(summary_of(id, viewer.open(row))) }
+      Queued { client, draft: format.Flat(summary_of(state, viewer, id, viewer.open(row))) }
     }))
   })
 }
@@ -109,7 +141,7 @@ fn revise(
     viewer = access.writer_for(state, tx, client, :prepare)
     statement = new.statement.assemble(state, viewer)
     draft = filing.advance(edit state, tx, viewer, id, :revise(statement), new.revision)
-    http.json_of(200, view_of(id, draft))
+    http.json_of(200, view_of(state, viewer, id, draft))
   })
 }
 
@@ -117,7 +149,7 @@ fn submit(caller: SignedIn<Text>, request: Request, client: Str, id: Str, seen: 
   database.write(request, caller, (state, tx) => {
     viewer = access.writer_for(state, tx, client, :prepare)
     draft = filing.advance(edit state, tx, viewer, id, :submit, seen.revision)
-    http.json_of(200, view_of(id, draft))
+    http.json_of(200, view_of(state, viewer, id, draft))
   })
 }
 
@@ -131,7 +163,7 @@ fn withdraw(
   database.write(request, caller, (state, tx) => {
     viewer = access.writer_for(state, tx, client, :prepare)
     draft = filing.advance(edit state, tx, viewer, id, :withdraw, seen.revision)
-    http.json_of(200, view_of(id, draft))
+    http.json_of(200, view_of(state, viewer, id, draft))
   })
 }
 
@@ -139,7 +171,7 @@ fn approve(caller: SignedIn<Text>, request: Request, client: Str, id: Str, seen:
   database.write(request, caller, (state, tx) => {
     viewer = access.writer_for(state, tx, client, :review)
     draft = filing.advance(edit state, tx, viewer, id, :approve, seen.revision)
-    http.json_of(200, view_of(id, draft))
+    http.json_of(200, view_of(state, viewer, id, draft))
   })
 }
 
@@ -153,6 +185,6 @@ fn send_back(
   database.write(request, caller, (state, tx) => {
     viewer = access.writer_for(state, tx, client, :review)
     draft = filing.advance(edit state, tx, viewer, id, :send_back(sent.note), sent.revision)
-    http.json_of(200, view_of(id, draft))
+    http.json_of(200, view_of(state, viewer, id, draft))
   })
 }
