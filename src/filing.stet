@@ -3,6 +3,7 @@ import error
 import server/private_rows { Private }
 import server/saved_state { Tx }
 import ./access { Viewer }
+import ./attorney
 import ./draft { Amends, Draft, Refusal, Step }
 import ./people { Note, Stamp }
 import ./state { State, VersionKey }
@@ -26,18 +27,22 @@ pub fn current_number(state: State, viewer: Viewer, declaration: Str) -> Int? {
   (try newest.first()).2
 }
 
+fn is_based_on_current(state: State, viewer: Viewer, amends: Amends) -> Bool {
+  state.versions.has((viewer.client(), amends.declaration, amends.based_on))
+    and not state.versions.has((viewer.client(), amends.declaration, amends.based_on + 1))
+}
+
 // Fails unless the amendment starts from its declaration's current version.
 pub fn check_base(state: State, viewer: Viewer, amends: Amends) {
-  if error.found(current_number(state, viewer, amends.declaration)) != amends.based_on {
-    fail outdated()
-  }
+  if not state.versions.has((viewer.client(), amends.declaration, 0)) { fail error.not_found() }
+  if not is_based_on_current(state, viewer, amends) { fail outdated() }
 }
 
 // Says whether the draft is an amendment that another has beaten to its number. Lodging it would
 // undo that one, which its broker and supervisor never saw.
-pub fn is_outdated(state: State, viewer: Viewer, id: Str, draft: Draft) -> Bool {
-  (declaration, number) = draft.target(id)
-  draft.status is not :lodged and state.versions.has((viewer.client(), declaration, number))
+pub fn is_outdated(state: State, viewer: Viewer, draft: Draft) -> Bool {
+  amends = draft.amends else return false
+  draft.status is not :lodged and not is_based_on_current(state, viewer, amends)
 }
 
 fn outdated() -> error.Error {
@@ -48,7 +53,7 @@ fn outdated() -> error.Error {
 pub fn advance(edit state: State, tx: Tx, viewer: Viewer, id: Str, step: Step, seen: Int) -> Draft {
   row = error.found(state.drafts.get(viewer.key(id)))
   var draft = copy viewer.open(row)
-  was_outdated = is_outdated(state, viewer, id, draft)
+  was_outdated = is_outdated(state, viewer, draft)
   draft.advance(step, seen, access.stamp(tx)) catch refusal { fail conflict_for(refusal) }
   if was_outdated and step is not (:send_back(_) | :withdraw) { fail outdated() }
 
@@ -92,18 +97,24 @@ pub fn lodge(
 
 // Returns the id of the newest power that's in force. If none is, it says why the newest isn't.
 fn power_in_force(state: State, viewer: Viewer, now: Moment) -> Text {
-  var refusal: error.Error? = none
-  for ((_, id), row) in state.powers.all().under(viewer.client()).reversed().to_list() {
-    lapse = match viewer.open(row).standing(now) {
-      :in_force => return id
-      :not_yet_valid =>
-        error.conflict("the power of attorney hasn't begun", code: "power_not_yet_valid")
-      :expired => error.conflict("the power of attorney has expired", code: "power_expired")
-      :revoked => error.conflict("the power of attorney was revoked", code: "power_revoked")
-    }
-
-    if refusal is none { refusal = lapse }
+  claim if succeeds {
+    state.powers.row(viewer.key(result)) is some(row)
+      and row.owner == viewer.client()
+      and attorney.is_current(viewer.open(row), now)
   }
 
-  fail refusal else error.conflict("the client has no power of attorney", code: "power_missing")
+  powers = state.powers.all().under(viewer.client()).to_list()
+  for (key, row) in reverse powers {
+    if viewer.open(row).standing(now) is :in_force { return key.1 }
+  }
+
+  (_, newest) = powers.last()
+    else fail error.conflict("the client has no power of attorney", code: "power_missing")
+  fail match viewer.open(newest).standing(now) {
+    :not_yet_valid =>
+      error.conflict("the power of attorney hasn't begun", code: "power_not_yet_valid")
+    :expired => error.conflict("the power of attorney has expired", code: "power_expired")
+    :revoked => error.conflict("the power of attorney was revoked", code: "power_revoked")
+    :in_force => panic("a power that's in force was found above")
+  }
 }

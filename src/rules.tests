@@ -126,6 +126,9 @@ test "only a broker writes a statement, and then it's unapproved" {
   expect may_replace(who, first, second) == (who == "broker")
   expect not may_replace(who, first, Draft(statement_of(2), stamp))
 
+  amends = Amends { declaration: "other", based_on: 0, reason: "Why" }
+  expect not may_replace(who, first, Draft(statement_of(1), stamp, amends))
+
   still_approved = draft_after([:revise(statement_of(2)), :submit, :approve])
   expect not may_replace(who, draft_after([:submit, :approve]), still_approved)
 }

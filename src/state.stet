@@ -65,14 +65,68 @@ pub State is saved_state.Stored {
   }
 
   // This runs after every change, whichever route made it. If a rule is broken, nothing is saved.
+  // Those with a `proved require` are also proved for every route.
   fn rules(before: State, after: State, edit tx: Tx) {
     // A new table won't compile until it's listed here.
     State { clients: _, users: _, invoices: _, powers: _, drafts: _, versions: _ } = after
 
-    rules.guard_people(before, after, edit tx)
-    rules.guard_invoices(before, after, edit tx)
-    rules.guard_powers(before, after, edit tx)
-    rules.guard_drafts(before, after, edit tx)
-    rules.guard_versions(before, after, edit tx)
+    tx.guard_rule(
+      "only the administrator adds clients, and they stay",
+      rules.admin_adds_clients(before, after, tx),
+    )
+
+    tx.guard_rule(
+      "only the administrator adds users, who can then only be deactivated",
+      rules.admin_manages_users(before, after, tx),
+    )
+
+    kept_invoices = tx.keeps_rule(
+      "a broker records an invoice, and it never changes",
+      rules.invoices_are_fixed(before, after, tx),
+    )
+    proved require kept_invoices
+
+    kept_powers = tx.keeps_rule(
+      "a supervisor records a power, which can then only be revoked",
+      rules.powers_are_only_revoked(before, after, tx),
+    )
+    proved require kept_powers
+
+    kept_drafts = tx.keeps_rule("a draft stays with its client", rules.drafts_stay(before, after))
+    proved require kept_drafts
+
+    kept_statements = tx.keeps_rule(
+      "only a broker writes a statement, and then it's unapproved",
+      rules.brokers_write_statements(before, after, tx),
+    )
+    proved require kept_statements
+
+    kept_approvals = tx.keeps_rule(
+      "only a supervisor approves, and only what was submitted",
+      rules.supervisors_approve(before, after, tx),
+    )
+    proved require kept_approvals
+
+    kept_history = tx.keeps_rule(
+      "a lodged version is never changed or removed",
+      rules.versions_are_fixed(before, after),
+    )
+    proved require kept_history
+
+    kept_authority = tx.keeps_rule(
+      "lodging takes a power of attorney that's in force",
+      rules.lodged_under_power(before, after, tx),
+    )
+    proved require kept_authority
+
+    kept_content =
+      tx.keeps_rule("what's lodged is what was approved", rules.lodged_as_approved(before, after))
+    proved require kept_content
+
+    kept_sequence = tx.keeps_rule(
+      "an amendment directly follows the version that it was based on",
+      rules.lodged_in_sequence(before, after),
+    )
+    proved require kept_sequence
   }
 }

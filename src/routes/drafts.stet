@@ -44,7 +44,7 @@ fn summary_of(state: State, viewer: Viewer, id: Str, draft: Draft) -> Summary {
     status: draft.status,
     revision: draft.revision,
     amends: draft.amends,
-    is_outdated: filing.is_outdated(state, viewer, id, draft),
+    is_outdated: filing.is_outdated(state, viewer, draft),
     prepared: draft.prepared,
     approved: draft.approved,
     returned: draft.returned,
