@@ -1,4 +1,5 @@
-import server/scenarios { as_user, kill, start }
+import tasks
+import server/scenarios { as_user, kill, start, wait }
 import ../scenes { admin, open_desk, with_server }
 
 with scenarios
@@ -37,5 +38,23 @@ test "only the administrator manages users and clients" {
       expect person.get("/users").status() == 403
       expect person.post("/clients", `{"name":"Bolt"}`).status() == 403
     }
+  })
+}
+
+test "a request that's under way when its user is deactivated saves nothing" {
+  with_server(() => {
+    desk = open_desk("acme")
+    added = admin().post("/users", `{"name":"Bo","role":"broker"}`)
+    bo = as_user("bo").with_login(added, token_at: "token").with_slow_body(4s)
+    (late, _) = tasks.all(
+      () => bo.post("{desk.path}/invoices", desk.invoice_body()),
+      () => {
+        wait(1s)
+        admin().post("/users/{added.text_at("id")}/deactivate", "")
+      },
+    )
+
+    expect late.status() == 401
+      and desk.broker.get("{desk.path}/invoices").int_at("items.size") == 0
   })
 }

@@ -1,0 +1,75 @@
+// Tests of the whole server. The first two find every route by themselves.
+import tasks
+import server/access_test { Customer }
+import server/request_search
+import server/scenarios { Reply }
+import ./scenes { admin, Desk, open_desk, take_step, with_server }
+
+with scenarios
+
+// Sends each route a request that works, and leaves a draft in each status.
+fn set_up_customer(name: Str) -> Customer {
+  desk = open_desk(name)
+  _ = desk.broker.post("{desk.path}/powers/{desk.add_power()}/revoke", "")
+  _ = desk.add_power()
+  declaration = desk.add_declaration()
+  (amendment, rival) =
+    (desk.add_amendment(declaration, 0, "1"), desk.add_amendment(declaration, 0, "2"))
+  for draft in [amendment, rival] { desk.get_approved(draft) }
+  _ = take_step(desk.broker, amendment, "lodge")
+
+  (returned, withdrawn, waiting) = (desk.add_draft(), desk.add_draft(), desk.add_draft())
+  _ = desk.revise(returned, "5")
+  _ = take_step(desk.broker, returned, "submit", 2)
+  _ = take_step(desk.supervisor, returned, "return", 2)
+  _ = take_step(desk.broker, withdrawn, "withdraw")
+  _ = take_step(desk.broker, waiting, "submit")
+
+  spare = scenes.add_user("{name}-spare", :client, desk.path.trim_prefix("/clients/"))
+  users = admin().get("/users")
+  spare_id = users.text_at("items.{users.int_at("items.size") - 1}.id")
+  Customer {
+    people: [desk.client],
+    staff: [desk.broker, desk.supervisor, admin()],
+    staff_only: ["POST /*", "GET /users", "GET /review-queue"],
+    leavers: [(spare, admin().new_request("POST", "/users/{spare_id}/deactivate", ""))],
+  }
+}
+
+test "each route keeps clients apart, and lets them change nothing" {
+  set_time_limit(5m)
+  access_test.run(with_server, set_up_customer)
+}
+
+test "no sequence of requests breaks a rule" (seed: request_search.Seed) {
+  set_time_limit(5m)
+  request_search.run(with_server, seed, set_up_customer)
+}
+
+fn lodge_once(desk: Desk, draft: Str) -> Reply {
+  take_step(desk.broker.with_header("idempotency-key", draft), draft, "lodge")
+}
+
+// `simulate` tries a crash, a power loss, a full disk and a failed sync, at each write in turn.
+test "whatever fails, an acknowledged lodging is kept, and a retry doesn't lodge twice" {
+  set_time_limit(5m)
+  with_server(() => {
+    desk = open_desk("acme")
+    _ = desk.add_power()
+    declaration = desk.add_declaration()
+    drafts = [desk.add_amendment(declaration, 0, "1"), desk.add_draft()]
+    for draft in drafts { desk.get_approved(draft) }
+    replies = simulate(() => tasks.map_index(2, i => lodge_once(desk, drafts[i])))
+
+    for i, reply in replies {
+      is_filed = desk.broker.get("{desk.path}/declarations")
+        .contains(drafts[i].trim_prefix("{desk.path}/drafts/"))
+      expect is_filed == (desk.broker.get(drafts[i]).text_at("status") == "lodged")
+      if reply.end is :status(201) { expect is_filed }
+    }
+
+    for draft in drafts { expect lodge_once(desk, draft).status() == 201 }
+    expect desk.broker.get("{declaration}/versions").int_at("items.size") == 2
+    expect desk.broker.get("{desk.path}/declarations").int_at("items.size") == 2
+  })
+}
