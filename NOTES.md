@@ -14,3 +14,18 @@
 4. A lodged version never changes, and stays readable.
 5. Amendments are numbered 1, 2, 3 with no gaps, and none undoes another that its author never saw.
 6. No other client can read my records, and nobody without a working token can read anything.
+
+## Other rules
+- The administrator manages clients and users, and can't read a client's records with that token. All staff work for all clients.
+- A user has one role, for good. To replace a lost token, deactivate the user and add another.
+- A client can read their drafts, with any supervisor's note, as well as what was lodged. Another client's records get 404.
+- An invoice can't be changed. To correct one, store another, and revise or amend the declaration to use it.
+- Invoice lines are declared whole. All of a statement's invoices have to be in the freight's currency, and every currency has two decimal places.
+- An invoice or a statement has 1 to 999 lines. An amount is 0 to 9,999,999,999.99, and a weight 0 to 999,999,999.999 kg. More decimal places are refused, and never rounded.
+- A line's customs value is its value plus its share of the freight.
+- Freight can't be spread by a basis that's zero on every line, unless the charge is zero too.
+- A draft goes from `preparing` to `submitted`, and then to `returned` or `approved`. Until it's `lodged` or `withdrawn`, which are final, it can be revised, which takes it back to `preparing`. An approved draft can still be returned, and a returned one can be submitted again unchanged.
+- A draft keeps only its latest revision and its latest return. An amendment's reason can't be revised, so withdraw it and make another.
+- Approval doesn't look at powers of attorney. A draft whose lodging is refused stays approved.
+- A power covers both its first and last days, and a revocation takes effect at once. A lodging records the newest power that's in force, and a refusal says what's wrong with the newest.
+- A declaration has the id of the draft that it was first lodged from.

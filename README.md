@@ -1,3 +1,96 @@
 # Import declaration approval desk
 
-An HTTP service where customs brokers build import declarations. SPEC.md says what it's for.
+An HTTP service for a customs brokerage. Brokers build import declarations from stored invoice lines, and spread the freight over them to the cent. A supervisor approves or returns each draft, and a broker then lodges it under the client's power of attorney. Amendments take the same path, and every version stays readable. NOTES.md has the open questions and the finer rules.
+
+## Running it
+
+    stet build
+    export ADMIN_TOKEN=$(openssl rand -hex 24)
+    tmp/main &
+
+It listens on `HOST` and `PORT` (127.0.0.1:8080), and keeps its data in the folder `DATA` (data/). `ADMIN_TOKEN` needs at least 16 bytes. This lodges a declaration, and then an amendment:
+
+```sh
+post() { curl -s "127.0.0.1:8080$2" -H "Authorization: Bearer $1" --json "$3"; echo; }
+field() { grep -o "\"$1\":\"[^\"]*" | head -n 1 | cut -d '"' -f 4; }
+
+client=/clients/$(post $ADMIN_TOKEN /clients '{"name": "Acme"}' | field id)
+broker=$(post $ADMIN_TOKEN /users '{"name": "Bo", "role": "broker"}' | field token)
+supervisor=$(post $ADMIN_TOKEN /users '{"name": "Sy", "role": "supervisor"}' | field token)
+
+post $supervisor $client/powers '{"signed_by": "Cy", "valid_from": "2020-01-01", "valid_through": "2099-12-31"}'
+invoice=$(post $broker $client/invoices '{"number": "A-1", "supplier": "Forge", "currency": "USD", "lines": [
+  {"description": "Bolts", "value": 200.00, "weight_kg": 12.5},
+  {"description": "Nuts", "value": 100.00, "weight_kg": 37.5}]}' | field id)
+lines='[{"invoice": "'$invoice'", "line": 1}, {"invoice": "'$invoice'", "line": 2}]'
+
+lodge() {
+  post $broker $client/drafts/$1/submit '{"revision": 1}'
+  post $supervisor $client/drafts/$1/approve '{"revision": 1}'
+  post $broker $client/drafts/$1/lodge '{"revision": 1}'
+}
+
+id=$(post $broker $client/drafts '{"statement":
+  {"currency": "USD", "freight": 100.00, "basis": "value", "lines": '"$lines"'}}' | field id)
+lodge $id          # version 0, with shares of 66.67 and 33.33
+
+amendment=$(post $broker $client/declarations/$id/amendments '{"based_on": 0, "reason": "Billed by weight", "statement":
+  {"currency": "USD", "freight": 100.00, "basis": "weight", "lines": '"$lines"'}}' | field id)
+lodge $amendment   # version 1, with shares of 25.00 and 75.00
+
+curl -s 127.0.0.1:8080$client/declarations/$id/versions/0 -H "Authorization: Bearer $broker"
+```
+
+## Routes
+
+Every route but `GET /healthz` takes a bearer token. *Staff* are brokers and supervisors, and *readers* are staff and the client's own users. `…` stands for `/clients/:client`.
+
+| Route | Who | Body or result |
+|-|-|-|
+| `POST /clients` | administrator | `name` |
+| `GET /clients` | everyone | A client's user sees only their own |
+| `POST /users` | administrator | `name` and `role`: `broker`, `supervisor`, or `client` with a `client` id. The reply shows the `token`, once |
+| `GET /users`, `POST /users/:id/deactivate` | administrator | |
+| `POST …/powers` | supervisor | `signed_by`, `valid_from`, `valid_through` |
+| `POST …/powers/:id/revoke` | staff | |
+| `GET …/powers` | readers | Each has its `standing` now |
+| `POST …/invoices` | broker | `number`, `supplier`, `currency`, `lines` |
+| `GET …/invoices`, `…/invoices/:id` | readers | |
+| `POST …/drafts` | broker | `statement` |
+| `POST …/declarations/:id/amendments` | broker | `based_on`, `reason` and the whole new `statement`. It makes a draft |
+| `POST …/drafts/:id/revise` | broker | `revision`, `statement` |
+| `POST …/drafts/:id/submit`, `/lodge`, `/withdraw` | broker | `revision` |
+| `POST …/drafts/:id/approve`, `/return` | supervisor | `revision`, and for a return, a `note` |
+| `GET …/drafts`, `…/drafts/:id` | readers | |
+| `GET /review-queue` | staff | Every client's submitted drafts, oldest first |
+| `GET …/declarations`, `…/declarations/:id` | readers | The current version |
+| `GET …/declarations/:id/versions`, `/versions/:number` | readers | Version 0 is the original, and version n is amendment n |
+
+A list takes `limit` and `from`, and returns `items` and `next`, which is the next page's `from`. A write can be retried safely with an `Idempotency-Key` header. An error has a code in `error`, and a `message`:
+
+- **409:** `stale_revision`, `wrong_status`, `outdated_amendment`, `power_missing`, `power_not_yet_valid`, `power_expired`, `power_revoked`
+- **422:** `no_such_line`, `repeated_line`, `wrong_currency`, `nothing_to_spread_by`, `no_such_client`
+
+**Rounding** is by largest remainder. Each share is rounded down, and the leftover cents go to the lines that lost most. A tie goes to the invoice that was stored first, and then to its earlier line, in whatever order the request lists them.
+
+**When amendments compete,** the first to be lodged gets the next number. The others show `is_outdated`, and can only be returned or withdrawn, so the broker starts again from the new version.
+
+## What's proved, and what's tested
+
+Proved, trusting sign-in and the store:
+
+- In every draft and version, the freight shares add up to the charge. The function that spreads it gives each line less than a cent more or less than its exact share.
+- No route lodges anything unless that client has a power of attorney that's unrevoked and within its dates at that moment. No route changes a power's dates or undoes a revocation.
+- No route lodges a statement other than an approved draft's. Only a supervisor approves, and only a submitted draft. Changing the statement ends the approval and raises the revision.
+- No route changes or removes a lodged version. Each new version is number 0, or directly follows the existing one that its amendment was based on.
+- A handler can only open a client's invoices, powers, drafts and versions for active staff or that client's own users.
+
+The second, third and fourth are also checked on every write.
+
+Only tested:
+
+- Which lines get the leftover cents, against a plain model, and that the order of a request's lines doesn't matter.
+- That a statement has the invoice lines that were asked for, and that replies show the right records and totals.
+- That a step is checked against the revision that the request names, and that good requests succeed.
+- Tokens, the rest of who may do what, and that a client's list of clients has only their own.
+- Races, crashes and disk faults, in simulation, and the largest declaration, on the built server.
