@@ -44,6 +44,10 @@ pub fn drafts_stay(before: State, after: State) -> Bool {
   after.drafts.all_changes(before.drafts, ((client, _), _, now) => now?.owner == client)
 }
 
+pub fn finished_drafts_are_final(before: State, after: State) -> Bool {
+  after.drafts.all_old_rows(before.drafts, row => opened(row).status is not (:lodged | :withdrawn))
+}
+
 pub fn brokers_write_statements(before: State, after: State, tx: Tx) -> Bool {
   after.drafts.all_changes(before.drafts, (_, was, now) => {
     draft = opened(now else return true)
@@ -91,9 +95,28 @@ pub fn lodged_in_sequence(before: State, after: State) -> Bool {
     (client, declaration, number) = key
     version = opened(now else return true)
     row = before.drafts.get((client, version.draft)) else return false
-    amends = opened(row).amends else return number == 0
+    amends = opened(row).amends else return declaration == version.draft and number == 0
     amends.declaration == declaration
       and number == amends.based_on + 1
       and before.versions.has((client, declaration, amends.based_on))
+  })
+}
+
+// A lodged draft is final, so this keeps one approval from being lodged twice.
+pub fn lodging_ends_draft(before: State, after: State) -> Bool {
+  after.versions.all_changes(before.versions, ((client, _, _), _, now) => {
+    version = opened(now else return true)
+    row = after.drafts.get((client, version.draft)) else return false
+    opened(row).status is :lodged
+  })
+}
+
+pub fn lodged_drafts_are_filed(before: State, after: State) -> Bool {
+  after.drafts.all_changes(before.drafts, ((client, id), _, now) => {
+    draft = opened(now else return true)
+    if draft.status is not :lodged { return true }
+    (declaration, number) = draft.target(id)
+    row = after.versions.get((client, declaration, number)) else return false
+    opened(row).draft == id
   })
 }

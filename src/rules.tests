@@ -8,7 +8,7 @@ import ./filing { Version }
 import ./invoice { Invoice }
 import ./people { Client, Stamp }
 import ./samples { bolts, draft_after, stamp_of, statement_of }
-import ./state { Key }
+import ./state { Key, VersionKey }
 
 fn user(role: Role) -> User {
   User {
@@ -27,12 +27,17 @@ fn staffed() -> State {
   state
 }
 
-fn is_allowed(before: State, who: Str, make_edit: fn(edit State)) -> Bool {
+// Returns the name of the first rule that refuses the edit.
+fn broken_rule(before: State, who: Str, make_edit: fn(edit State)) -> Text? {
   var after = copy before
   var tx = saved_state.fake_tx(who, Moment.epoch(), if who == "admin" { admin_rank } else { 0 })
   make_edit(edit after)
   saved_state.run_rules(before, after, edit tx)
-  tx.broken_rule is none
+  tx.broken_rule.map(name => "{name}")
+}
+
+fn is_allowed(before: State, who: Str, make_edit: fn(edit State)) -> Bool {
+  broken_rule(before, who, make_edit) is none
 }
 
 test "only the administrator adds clients, and they stay" {
@@ -119,6 +124,15 @@ fn may_replace(who: Str, earlier: Draft?, draft: Draft) -> Bool {
   is_allowed(before, who, state => put_draft(edit state, draft))
 }
 
+test "a lodged or withdrawn draft is final" {
+  ended = draft_after([:submit, :approve, each(Step.lodge, Step.withdraw)])
+  var before = staffed()
+  put_draft(edit before, ended)
+  reopened = each(draft_after([]), draft_after([:submit]), draft_after([:submit, :approve]))
+  expect broken_rule(before, "broker", state => put_draft(edit state, reopened))
+    == "a lodged or withdrawn draft is final"
+}
+
 test "only a broker writes a statement, and then it's unapproved" {
   who = each("admin", "broker", "supervisor", "client")
   (first, second) = (draft_after([]), draft_after([:revise(statement_of(2))]))
@@ -142,66 +156,111 @@ test "only a supervisor approves, and only what was submitted" {
   expect not may_replace(who, none, approved)
 }
 
-fn version(freight: Amount) -> Private<Version> {
-  statement = statement_of(freight)
-  Private("acme", Version {
-    statement,
+// The version that the draft of `ready_to_lodge` should become.
+fn version(freight: Amount = 1) -> Version {
+  Version {
+    statement: statement_of(freight),
     reason: none,
     draft: "d",
     power: "p",
     prepared: stamp,
     approved: stamp,
     lodged: stamp,
-  })
+  }
 }
 
 // Has an approved draft with freight of 1.00, and a power that's in force.
-fn ready_to_lodge() -> State {
+fn ready_to_lodge(amends: Amends? = none) -> State {
   var state = staffed()
-  put_draft(edit state, draft_after([:submit, :approve]))
+  put_draft(edit state, draft_after([:submit, :approve], amends))
   state.powers.put(("acme", "p"), power(0))
   state
 }
 
-fn may_lodge(before: State, freight: Amount = 1) -> Bool {
-  is_allowed(before, "broker", state => state.versions.put(("acme", "d", 0), version(freight)))
+const original: VersionKey = ("acme", "d", 0)
+
+fn put_version(edit state: State, key: VersionKey, filed: Version) {
+  state.versions.put(key, Private("acme", filed))
+}
+
+// Marks the draft as lodged, if it's approved.
+fn end_draft(edit state: State) {
+  row = state.drafts.get(("acme", "d")) else return
+  var draft = copy opened(row)
+  draft.advance(:lodge, draft.revision, stamp) catch _ { return }
+  put_draft(edit state, draft)
+}
+
+// Returns the name of the rule that refuses to lodge the draft as this version.
+fn lodging_refusal(before: State, filed: Version, key: VersionKey = original) -> Text? {
+  broken_rule(before, "broker", state => {
+    end_draft(edit state)
+    put_version(edit state, key, filed)
+  })
 }
 
 test "a lodged version is never changed or removed" {
+  rule = "a lodged version is never changed or removed"
   var before = ready_to_lodge()
-  expect may_lodge(before)
-  before.versions.put(("acme", "d", 0), version(2))
-  expect not may_lodge(before)
-  expect not is_allowed(before, "broker", state => state.versions.remove(("acme", "d", 0)))
+  expect lodging_refusal(before, version()) is none
+  put_version(edit before, original, version(2))
+  expect lodging_refusal(before, version()) == rule
+  expect broken_rule(before, "broker", state => state.versions.remove(original)) == rule
 }
 
 test "lodging takes a power of attorney that's in force" {
+  rule = "lodging takes a power of attorney that's in force"
   var before = ready_to_lodge()
   before.powers.put(("acme", "p"), each(power(-1), power(1, stamp)))
-  expect not may_lodge(before)
+  expect lodging_refusal(before, version()) == rule
   before.powers.remove(("acme", "p"))
-  expect not may_lodge(before)
+  expect lodging_refusal(before, version()) == rule
 }
 
 test "what's lodged is what was approved" {
+  rule = "what's lodged is what was approved"
   var before = ready_to_lodge()
-  expect not may_lodge(before, freight: 2)
+  expect lodging_refusal(before, version(2)) == rule
   put_draft(edit before, draft_after([:submit]))
-  expect not may_lodge(before)
+  expect lodging_refusal(before, version()) == rule
+}
+
+const sequence_rule =
+  "a version is its draft's original, or directly follows the one that it amends"
+
+test "an original is version 0, and has its draft's id" {
+  key: VersionKey = ("acme", each("d", "other"), each(-1..=1))
+  expect lodging_refusal(ready_to_lodge(), version(), key)
+    == if key == original { none } else { some(sequence_rule) }
 }
 
 test "an amendment directly follows the version that it was based on" {
-  (based_on, number) = (each(0..3), each(0..5))
-  var before = ready_to_lodge()
-  for lodged in 0..=1 { before.versions.put(("acme", "d", lodged), version(2)) }
+  (based_on, declaration, number) = (each(0..3), each("x", "y"), each(0..5))
+  var before = ready_to_lodge(Amends { declaration: "x", based_on, reason: "Why" })
+  for id in ["x", "y"] {
+    for lodged in 0..=1 { put_version(edit before, ("acme", id, lodged), version(2)) }
+  }
 
-  var amendment =
-    Draft(statement_of(1), stamp, Amends { declaration: "d", based_on, reason: "Why" })
-  for step in [Step.submit, Step.approve] { amendment.advance(step, 1, stamp) }
-  put_draft(edit before, amendment)
-  expect is_allowed(
-    before,
-    "broker",
-    state => state.versions.put(("acme", "d", number), version(1)),
-  ) == (based_on == 1 and number == 2)
+  refusal = lodging_refusal(before, version(), ("acme", declaration, number))
+  expect (refusal is none) == (based_on == 1 and declaration == "x" and number == 2)
+  if refusal is some(rule) and number >= 2 { expect rule == sequence_rule }
+}
+
+test "a version can't leave its draft open to be lodged again" {
+  refusal = broken_rule(ready_to_lodge(), "broker", state => {
+    put_version(edit state, original, version())
+    put_draft(edit state, draft_after([:submit, :approve] + each([], [Step.withdraw])))
+  })
+
+  expect refusal == "lodging a version ends its draft"
+}
+
+test "a draft is only marked lodged along with its version" {
+  rule = "a draft is only marked lodged along with its version"
+  var before = ready_to_lodge()
+  expect broken_rule(before, "broker", state => end_draft(edit state)) == rule
+
+  // Another draft's version doesn't count.
+  put_version(edit before, original, Version { ..version(), draft: "other" })
+  expect broken_rule(before, "broker", state => end_draft(edit state)) == rule
 }

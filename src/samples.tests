@@ -1,6 +1,6 @@
 // Values for the tests that run without a server.
 import ./amounts { Amount }
-import ./draft { Draft, Step }
+import ./draft { Amends, Draft, Step }
 import ./invoice { Goods }
 import ./people { Stamp }
 import ./statement { Pick, Source, Statement }
@@ -14,8 +14,8 @@ pub fn statement_of(freight: Amount) -> Statement {
   statement.assemble("USD", freight, :value, [pick])
 }
 
-pub fn draft_after(steps: [Step]) -> Draft {
-  var draft = Draft(statement_of(1), stamp_of("broker"))
+pub fn draft_after(steps: [Step], amends: Amends? = none) -> Draft {
+  var draft = Draft(statement_of(1), stamp_of("broker"), amends)
   for step in steps { draft.advance(step, draft.revision, stamp_of("supervisor")) }
   draft
 }

@@ -95,6 +95,12 @@ pub State is saved_state.Stored {
     kept_drafts = tx.keeps_rule("a draft stays with its client", rules.drafts_stay(before, after))
     proved require kept_drafts
 
+    kept_endings = tx.keeps_rule(
+      "a lodged or withdrawn draft is final",
+      rules.finished_drafts_are_final(before, after),
+    )
+    proved require kept_endings
+
     kept_statements = tx.keeps_rule(
       "only a broker writes a statement, and then it's unapproved",
       rules.brokers_write_statements(before, after, tx),
@@ -124,9 +130,19 @@ pub State is saved_state.Stored {
     proved require kept_content
 
     kept_sequence = tx.keeps_rule(
-      "an amendment directly follows the version that it was based on",
+      "a version is its draft's original, or directly follows the one that it amends",
       rules.lodged_in_sequence(before, after),
     )
     proved require kept_sequence
+
+    kept_single_use =
+      tx.keeps_rule("lodging a version ends its draft", rules.lodging_ends_draft(before, after))
+    proved require kept_single_use
+
+    kept_filings = tx.keeps_rule(
+      "a draft is only marked lodged along with its version",
+      rules.lodged_drafts_are_filed(before, after),
+    )
+    proved require kept_filings
   }
 }
