@@ -3,7 +3,8 @@
 import server/private_rows { Private }
 import server/saved_state { Tx }
 import ./attorney { Power }
-import ./people { admin_rank, Role, User }
+import ./filing { Version }
+import ./people { admin_rank, Role, Stamp, User }
 import ./state { State }
 
 // The rules may read any client's rows. Keep this private, or a handler could too.
@@ -13,6 +14,11 @@ fn opened<T>(row: Private<T>) -> read T {
 
 fn is_by(role: Role, state: State, tx: Tx) -> Bool {
   state.users.get(tx.user_id) is some(user) and user.is_active and user.role == role
+}
+
+// Says whether the stamp names this change's user and time, and that user has the role.
+fn is_stamped_by(role: Role, stamp: Stamp, state: State, tx: Tx) -> Bool {
+  stamp.by == tx.user_id and stamp.at == tx.now and is_by(role, state, tx)
 }
 
 pub fn admin_adds_clients(before: State, after: State, tx: Tx) -> Bool {
@@ -83,10 +89,21 @@ pub fn lodged_under_power(before: State, after: State, tx: Tx) -> Bool {
 
 pub fn lodged_as_approved(before: State, after: State) -> Bool {
   after.versions.all_changes(before.versions, ((client, _, _), _, now) => {
-    version = opened(now else return true)
-    row = before.drafts.get((client, version.draft)) else return false
-    draft = opened(row)
-    draft.status is :approved and draft.statement == version.statement
+    // A new field won't compile until it's listed here.
+    Version { statement, reason, draft: id, prepared, approved, power: _, lodged: _ } =
+      opened(now else return true)
+    draft = opened(before.drafts.get((client, id)) else return false)
+    draft.status is :approved
+      and draft.statement == statement
+      and draft.amends?.reason == reason
+      and draft.prepared == prepared
+      and draft.approved == approved
+  })
+}
+
+pub fn brokers_lodge(before: State, after: State, tx: Tx) -> Bool {
+  after.versions.all_changes(before.versions, (_, _, now) => {
+    is_stamped_by(:broker, opened(now else return true).lodged, before, tx)
   })
 }
 

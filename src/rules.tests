@@ -4,9 +4,8 @@ import time
 import server/saved_state
 import ./amounts { Amount }
 import ./draft { Amends, Draft, Step }
-import ./filing { Version }
 import ./invoice { Invoice }
-import ./people { Client, Stamp }
+import ./people { Client }
 import ./samples { bolts, draft_after, stamp_of, statement_of }
 import ./state { Key, VersionKey }
 
@@ -60,6 +59,8 @@ test "only the administrator adds users, who can then only be deactivated" {
 }
 
 const stamp = stamp_of("broker")
+
+fn late(true_stamp: Stamp) -> Stamp { Stamp { ..true_stamp, at: true_stamp.at + 1s } }
 
 fn invoice(number: Str) -> Invoice {
   Invoice { number, supplier: "Forge", currency: "USD", lines: [bolts()], recorded: stamp }
@@ -164,7 +165,7 @@ fn version(freight: Amount = 1) -> Version {
     draft: "d",
     power: "p",
     prepared: stamp,
-    approved: stamp,
+    approved: stamp_of("supervisor"),
     lodged: stamp,
   }
 }
@@ -225,6 +226,30 @@ test "what's lodged is what was approved" {
   expect lodging_refusal(before, version()) == rule
 }
 
+test "a version names its draft's preparer, approver and reason" {
+  rule = "what's lodged is what was approved"
+  forged = each(stamp_of("other"), late(stamp), late(stamp_of("supervisor")))
+  expect lodging_refusal(ready_to_lodge(), Version { ..version(), prepared: forged }) == rule
+  expect lodging_refusal(ready_to_lodge(), Version { ..version(), approved: forged }) == rule
+  expect lodging_refusal(ready_to_lodge(), Version { ..version(), reason: "Why" }) == rule
+
+  var before = ready_to_lodge(Amends { declaration: "x", based_on: 0, reason: "Why" })
+  put_version(edit before, ("acme", "x", 0), version(2))
+  amended = Version { ..version(), reason: each(none, some("Why"), some("Why not")) }
+  expect lodging_refusal(before, amended, ("acme", "x", 1))
+    == if amended.reason == "Why" { none } else { some(rule) }
+}
+
+test "a broker lodges, in their own name" {
+  rule = "a broker lodges, in their own name"
+  who = each("admin", "supervisor", "client")
+  filed = Version { ..version(), lodged: stamp_of(who) }
+  expect broken_rule(ready_to_lodge(), who, state => put_version(edit state, original, filed))
+    == rule
+  expect lodging_refusal(ready_to_lodge(), filed) == rule
+  expect lodging_refusal(ready_to_lodge(), Version { ..version(), lodged: late(stamp) }) == rule
+}
+
 const sequence_rule =
   "a version is its draft's original, or directly follows the one that it amends"
 
@@ -241,7 +266,8 @@ test "an amendment directly follows the version that it was based on" {
     for lodged in 0..=1 { put_version(edit before, ("acme", id, lodged), version(2)) }
   }
 
-  refusal = lodging_refusal(before, version(), ("acme", declaration, number))
+  amended = Version { ..version(), reason: "Why" }
+  refusal = lodging_refusal(before, amended, ("acme", declaration, number))
   expect (refusal is none) == (based_on == 1 and declaration == "x" and number == 2)
   if refusal is some(rule) and number >= 2 { expect rule == sequence_rule }
 }

@@ -129,6 +129,10 @@ pub State is saved_state.Stored {
       tx.keeps_rule("what's lodged is what was approved", rules.lodged_as_approved(before, after))
     proved require kept_content
 
+    kept_lodgers =
+      tx.keeps_rule("a broker lodges, in their own name", rules.brokers_lodge(before, after, tx))
+    proved require kept_lodgers
+
     kept_sequence = tx.keeps_rule(
       "a version is its draft's original, or directly follows the one that it amends",
       rules.lodged_in_sequence(before, after),
