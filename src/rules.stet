@@ -33,7 +33,8 @@ pub fn admin_manages_users(before: State, after: State, tx: Tx) -> Bool {
 
 pub fn invoices_are_fixed(before: State, after: State, tx: Tx) -> Bool {
   after.invoices.all_changes(before.invoices, ((client, _), was, now) => {
-    was is none and now?.owner == client and is_by(:broker, before, tx)
+    row = now else return false
+    was is none and row.owner == client and is_stamped_by(:broker, opened(row).recorded, before, tx)
   })
 }
 
@@ -41,8 +42,13 @@ pub fn powers_are_only_revoked(before: State, after: State, tx: Tx) -> Bool {
   after.powers.all_changes(before.powers, ((client, _), was, now) => {
     row = now else return false
     if row.owner != client { return false }
-    old_row = was else return is_by(:supervisor, before, tx)
-    opened(old_row) == Power { ..opened(row), revoked: none }
+    power = opened(row)
+    is_fresh = power.revoked is none and is_stamped_by(:supervisor, power.recorded, before, tx)
+    earlier = opened(was else return is_fresh)
+    revoked = power.revoked else return false
+    is_by_staff =
+      is_stamped_by(:broker, revoked, before, tx) or is_stamped_by(:supervisor, revoked, before, tx)
+    is_by_staff and earlier == Power { ..power, revoked: none }
   })
 }
 
@@ -57,10 +63,14 @@ pub fn finished_drafts_are_final(before: State, after: State) -> Bool {
 pub fn brokers_write_statements(before: State, after: State, tx: Tx) -> Bool {
   after.drafts.all_changes(before.drafts, (_, was, now) => {
     draft = opened(now else return true)
-    is_fresh = draft.status is :preparing and is_by(:broker, before, tx)
+    is_fresh = draft.status is :preparing and is_stamped_by(:broker, draft.prepared, before, tx)
     earlier = opened(was else return is_fresh)
-    draft.amends == earlier.amends
-      and (draft.statement == earlier.statement or (is_fresh and draft.revision > earlier.revision))
+
+    // A revision's number always stands for the same statement, since each step names one.
+    is_same = draft.revision == earlier.revision
+      and draft.statement == earlier.statement
+      and draft.prepared == earlier.prepared
+    draft.amends == earlier.amends and (is_same or (is_fresh and draft.revision > earlier.revision))
   })
 }
 
@@ -68,8 +78,17 @@ pub fn supervisors_approve(before: State, after: State, tx: Tx) -> Bool {
   after.drafts.all_changes(before.drafts, (_, was, now) => {
     approval = opened(now else return true).approved else return true
     earlier = opened(was else return false)
-    is_supervisors_own = approval.by == tx.user_id and is_by(:supervisor, before, tx)
+    is_supervisors_own = is_stamped_by(:supervisor, approval, before, tx)
     earlier.approved == approval or (earlier.status is :submitted and is_supervisors_own)
+  })
+}
+
+pub fn steps_fit_roles(before: State, after: State, tx: Tx) -> Bool {
+  after.drafts.all_changes(before.drafts, (_, _, now) => {
+    match opened(now else return true).status {
+      :preparing | :submitted | :lodged | :withdrawn => is_by(:broker, before, tx)
+      :returned | :approved => is_by(:supervisor, before, tx)
+    }
   })
 }
 

@@ -6,7 +6,7 @@ import ./amounts { Amount }
 import ./draft { Amends, Draft, Step }
 import ./invoice { Invoice }
 import ./people { Client }
-import ./samples { bolts, draft_after, stamp_of, statement_of }
+import ./samples { bolts, draft_after, stamp_of, statement_of, taker_of }
 import ./state { Key, VersionKey }
 
 fn user(role: Role) -> User {
@@ -62,43 +62,67 @@ const stamp = stamp_of("broker")
 
 fn late(true_stamp: Stamp) -> Stamp { Stamp { ..true_stamp, at: true_stamp.at + 1s } }
 
-fn invoice(number: Str) -> Invoice {
-  Invoice { number, supplier: "Forge", currency: "USD", lines: [bolts()], recorded: stamp }
+fn invoice(number: Str, recorded: Stamp = stamp) -> Invoice {
+  Invoice { number, supplier: "Forge", currency: "USD", lines: [bolts()], recorded }
 }
 
 test "a broker records an invoice, and it never changes" {
   who = each("admin", "broker", "supervisor", "client")
   var before = staffed()
   before.invoices.insert(("acme", "1"), Private("acme", invoice("A")))
-  (own, foreign) = (Private("acme", invoice("B")), Private("bolt", invoice("B")))
+  (own, foreign) = (Private("acme", invoice("B", stamp_of(who))), Private("bolt", invoice("B")))
   expect is_allowed(before, who, state => state.invoices.put(("acme", "2"), own))
     == (who == "broker")
   expect not is_allowed(before, who, state => state.invoices.put(("acme", "2"), foreign))
   expect not is_allowed(before, who, state => state.invoices.put(("acme", "1"), own))
   expect not is_allowed(before, who, state => state.invoices.remove(("acme", "1")))
+
+  forged = Private("acme", invoice("B", each(stamp_of("other"), late(stamp))))
+  expect not is_allowed(before, who, state => state.invoices.put(("acme", "2"), forged))
 }
 
-fn power(last_day: Int, revoked: Stamp? = none) -> Private<Power> {
+fn power(
+  last_day: Int,
+  revoked: Stamp? = none,
+  recorded: Stamp = stamp_of("supervisor"),
+) -> Private<Power> {
   (valid_from, valid_through) =
     (time.Date.from_day_number(-10), time.date(Moment.epoch() + 24h * last_day))
-  Private("acme", Power { signed_by: "Cy", valid_from, valid_through, recorded: stamp, revoked })
+  Private("acme", Power { signed_by: "Cy", valid_from, valid_through, recorded, revoked })
 }
 
-test "a supervisor records a power, which can then only be revoked" {
+test "a supervisor records a power, and staff can then only revoke it" {
   who = each("admin", "broker", "supervisor", "client")
   key: Key = ("acme", "p")
-  expect is_allowed(staffed(), who, state => state.powers.put(key, power(1)))
-    == (who == "supervisor")
+  expect is_allowed(
+    staffed(),
+    who,
+    state => state.powers.put(key, power(1, recorded: stamp_of(who))),
+  ) == (who == "supervisor")
   expect not is_allowed(staffed(), who, state => state.powers.put(("bolt", "p"), power(1)))
 
   var before = staffed()
   before.powers.put(key, power(1))
-  expect is_allowed(before, "broker", state => state.powers.put(key, power(1, stamp)))
+  expect is_allowed(before, who, state => state.powers.put(key, power(1, stamp_of(who))))
+    == (who == "broker" or who == "supervisor")
+  expect not is_allowed(before, who, state => state.powers.put(key, power(2, stamp_of(who))))
   expect not is_allowed(before, who, state => state.powers.put(key, power(2)))
   expect not is_allowed(before, who, state => state.powers.remove(key))
 
   before.powers.put(key, power(1, stamp))
   expect not is_allowed(before, who, state => state.powers.put(key, power(1)))
+}
+
+test "a power says who really recorded and revoked it, and when" {
+  forged = each(stamp_of("other"), late(stamp_of("supervisor")))
+  key: Key = ("acme", "p")
+  var before = staffed()
+  for made_up in [power(1, recorded: forged), power(1, revoked: forged)] {
+    expect not is_allowed(before, "supervisor", state => state.powers.put(key, made_up))
+  }
+
+  before.powers.put(key, power(1))
+  expect not is_allowed(before, "supervisor", state => state.powers.put(key, power(1, forged)))
 }
 
 fn put_draft(edit state: State, draft: Draft) {
@@ -119,42 +143,76 @@ test "a draft stays with its client" {
   expect not is_allowed(before, "broker", state => state.drafts.remove(("acme", "d")))
 }
 
-fn may_replace(who: Str, earlier: Draft?, draft: Draft) -> Bool {
+fn draft_refusal(who: Str, earlier: Draft?, draft: Draft) -> Text? {
   var before = staffed()
   if earlier is some(stored) { put_draft(edit before, stored) }
-  is_allowed(before, who, state => put_draft(edit state, draft))
+  broken_rule(before, who, state => put_draft(edit state, draft))
+}
+
+fn after_step_by(take draft: Draft, step: Step, taken: Stamp) -> Draft {
+  draft.advance(step, draft.revision, taken)
+  draft
 }
 
 test "a lodged or withdrawn draft is final" {
   ended = draft_after([:submit, :approve, each(Step.lodge, Step.withdraw)])
-  var before = staffed()
-  put_draft(edit before, ended)
   reopened = each(draft_after([]), draft_after([:submit]), draft_after([:submit, :approve]))
-  expect broken_rule(before, "broker", state => put_draft(edit state, reopened))
-    == "a lodged or withdrawn draft is final"
+  expect draft_refusal("broker", ended, reopened) == "a lodged or withdrawn draft is final"
 }
+
+const statement_rule = "only a broker writes a statement, and then it's unapproved"
 
 test "only a broker writes a statement, and then it's unapproved" {
   who = each("admin", "broker", "supervisor", "client")
-  (first, second) = (draft_after([]), draft_after([:revise(statement_of(2))]))
-  expect may_replace(who, none, first) == (who == "broker")
-  expect may_replace(who, first, second) == (who == "broker")
-  expect not may_replace(who, first, Draft(statement_of(2), stamp))
+  unless_broker = if who == "broker" { none } else { some(statement_rule) }
+  first = draft_after([])
+  expect draft_refusal(who, none, Draft(statement_of(1), stamp_of(who))) == unless_broker
+  expect draft_refusal(who, first, after_step_by(first, :revise(statement_of(2)), stamp_of(who)))
+    == unless_broker
+  expect draft_refusal(who, first, Draft(statement_of(2), stamp)) == statement_rule
 
   amends = Amends { declaration: "other", based_on: 0, reason: "Why" }
-  expect not may_replace(who, first, Draft(statement_of(1), stamp, amends))
+  expect draft_refusal(who, first, Draft(statement_of(1), stamp, amends)) == statement_rule
 
   still_approved = draft_after([:revise(statement_of(2)), :submit, :approve])
-  expect not may_replace(who, draft_after([:submit, :approve]), still_approved)
+  expect draft_refusal(who, draft_after([:submit, :approve]), still_approved) == statement_rule
+}
+
+test "a draft says who really prepared it, and when" {
+  (first, forged) = (draft_after([]), each(stamp_of("other"), late(stamp)))
+  expect draft_refusal("broker", none, Draft(statement_of(1), forged)) == statement_rule
+  expect draft_refusal("broker", first, Draft(statement_of(1), forged)) == statement_rule
+  expect draft_refusal("broker", first, after_step_by(first, :revise(statement_of(2)), forged))
+    == statement_rule
+}
+
+// Otherwise a supervisor who saw revision 1 could approve the statement of revision 2.
+test "a draft's revision never goes back" {
+  second = draft_after([:revise(statement_of(2))])
+  expect draft_refusal("broker", second, Draft(statement_of(2), stamp)) == statement_rule
 }
 
 test "only a supervisor approves, and only what was submitted" {
+  rule = "only a supervisor approves, and only what was submitted"
   who = each("admin", "broker", "supervisor", "client")
-  var approved = draft_after([:submit])
-  approved.advance(:approve, 1, stamp_of(who))
-  expect may_replace(who, draft_after([:submit]), approved) == (who == "supervisor")
-  expect not may_replace(who, draft_after([]), approved)
-  expect not may_replace(who, none, approved)
+  submitted = draft_after([:submit])
+  approved = after_step_by(submitted, :approve, stamp_of(who))
+  expect draft_refusal(who, submitted, approved)
+    == if who == "supervisor" { none } else { some(rule) }
+  expect draft_refusal(who, draft_after([]), approved) == rule
+  expect draft_refusal(who, none, approved) is not none
+
+  forged = each(stamp_of("other"), late(stamp_of("supervisor")))
+  expect draft_refusal(who, submitted, after_step_by(submitted, :approve, forged)) == rule
+}
+
+test "supervisors approve and return drafts, and brokers take the other steps" {
+  rule = "supervisors approve and return drafts, and brokers take the other steps"
+  who = each("admin", "broker", "supervisor", "client")
+  step: Step = each(:submit, :send_back("Why?"), :withdraw)
+  earlier = if step is :submit { draft_after([]) } else { draft_after([:submit]) }
+  expect draft_refusal(who, earlier, after_step_by(earlier, step, stamp_of(who)))
+    == if who == taker_of(step) { none } else { some(rule) }
 }
 
 // The version that the draft of `ready_to_lodge` should become.

@@ -14,8 +14,16 @@ pub fn statement_of(freight: Amount) -> Statement {
   statement.assemble("USD", freight, :value, [pick])
 }
 
+// The role that takes the step.
+pub fn taker_of(step: Step) -> Text {
+  if step is :approve | :send_back(_) { "supervisor" } else { "broker" }
+}
+
 pub fn draft_after(steps: [Step], amends: Amends? = none) -> Draft {
   var draft = Draft(statement_of(1), stamp_of("broker"), amends)
-  for step in steps { draft.advance(step, draft.revision, stamp_of("supervisor")) }
+  for step in steps {
+    draft.advance(step, draft.revision, stamp_of(taker_of(step)))
+  }
+
   draft
 }

@@ -87,7 +87,7 @@ pub State is saved_state.Stored {
     proved require kept_invoices
 
     kept_powers = tx.keeps_rule(
-      "a supervisor records a power, which can then only be revoked",
+      "a supervisor records a power, and staff can then only revoke it",
       rules.powers_are_only_revoked(before, after, tx),
     )
     proved require kept_powers
@@ -148,5 +148,11 @@ pub State is saved_state.Stored {
       rules.lodged_drafts_are_filed(before, after),
     )
     proved require kept_filings
+
+    kept_roles = tx.keeps_rule(
+      "supervisors approve and return drafts, and brokers take the other steps",
+      rules.steps_fit_roles(before, after, tx),
+    )
+    proved require kept_roles
   }
 }
