@@ -30,6 +30,19 @@ pub type Statement {
   claim 1 <= @lines.size <= max_lines
   // The shares add up to the charge, to the cent.
   claim @lines.sum(line => line.freight.units) == @freight.units
+  claim is_spread_fairly(@freight, @basis, @lines)
+  // The lines are in the order of their sources, so none is there twice.
+  claim every i in 1..@lines.size { @lines[i - 1].source < @lines[i].source }
+
+// Says that no line is over- or undercharged by as much as a cent. Lines that are all zero by the
+// basis have no exact shares, so they can't carry a charge.
+spec fn is_spread_fairly(charge: Amount, basis: Basis, lines: [Line]) -> Bool {
+  whole = lines.sum(line => portion(line.goods, basis))
+  if whole == 0 { return charge == 0 }
+  every line in lines {
+    -whole < line.freight.units * whole - charge.units * portion(line.goods, basis) < whole
+  }
+}
 
 pub Statement is store.Row
 
