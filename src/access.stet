@@ -106,3 +106,6 @@ pub fn Viewer.open<T>(self, stored: Private<T>) -> read T {
 
   stored.read(@reader) else panic("a record belongs to the client that it's filed under")
 }
+
+// What `open` returns, for claims. It's none for another client's row.
+pub spec fn Viewer.seen<T: Copy>(self, stored: Private<T>) -> T? { stored.read(@reader) }

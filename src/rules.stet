@@ -6,6 +6,7 @@ import ./attorney { Power }
 import ./filing { Version }
 import ./people { admin_rank, Role, Stamp, User }
 import ./state { State }
+import ./statement { Line }
 
 // The rules may read any client's rows. Keep this private, or a handler could too.
 fn opened<T>(row: Private<T>) -> read T {
@@ -72,6 +73,22 @@ pub fn brokers_write_statements(before: State, after: State, tx: Tx) -> Bool {
       and draft.prepared == earlier.prepared
     draft.amends == earlier.amends and (is_same or (is_fresh and draft.revision > earlier.revision))
   })
+}
+
+// Invoices never change, so a statement only has to be looked at when it's written.
+pub fn lines_are_invoiced(before: State, after: State) -> Bool {
+  after.drafts.all_changes(before.drafts, ((client, _), was, now) => {
+    stated = opened(now else return true).statement
+    (was is some(row) and opened(row).statement == stated)
+      or stated.lines.all(line => is_invoiced(before, client, stated.currency, line))
+  })
+}
+
+fn is_invoiced(state: State, client: Str, currency: Str, line: Line) -> Bool {
+  state.invoices.read((client, line.source.invoice), row => {
+    invoice = opened(row)
+    invoice.currency == currency and invoice.lines.get(line.source.line - 1) == line.goods
+  }) else false
 }
 
 pub fn supervisors_approve(before: State, after: State, tx: Tx) -> Bool {

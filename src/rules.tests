@@ -4,10 +4,11 @@ import time
 import server/saved_state
 import ./amounts { Amount }
 import ./draft { Amends, Draft, Step }
-import ./invoice { Invoice }
+import ./invoice { Goods, Invoice }
 import ./people { Client }
 import ./samples { bolts, draft_after, stamp_of, statement_of, taker_of }
 import ./state { Key, VersionKey }
+import ./statement { Pick, Source }
 
 fn user(role: Role) -> User {
   User {
@@ -18,11 +19,12 @@ fn user(role: Role) -> User {
   }
 }
 
-// Has a user for each role, whose id is the role's name.
+// Has a user for each role, whose id is the role's name, and the invoice of `statement_of`.
 fn staffed() -> State {
   var state = State {}
   state.clients.insert("acme", Client { name: "Acme" })
   for role in Role.all { state.users.insert(role.name, user(role)) }
+  state.invoices.insert(("acme", "1"), Private("acme", invoice("A")))
   state
 }
 
@@ -68,8 +70,7 @@ fn invoice(number: Str, recorded: Stamp = stamp) -> Invoice {
 
 test "a broker records an invoice, and it never changes" {
   who = each("admin", "broker", "supervisor", "client")
-  var before = staffed()
-  before.invoices.insert(("acme", "1"), Private("acme", invoice("A")))
+  before = staffed()
   (own, foreign) = (Private("acme", invoice("B", stamp_of(who))), Private("bolt", invoice("B")))
   expect is_allowed(before, who, state => state.invoices.put(("acme", "2"), own))
     == (who == "broker")
@@ -190,6 +191,40 @@ test "a draft says who really prepared it, and when" {
 test "a draft's revision never goes back" {
   second = draft_after([:revise(statement_of(2))])
   expect draft_refusal("broker", second, Draft(statement_of(2), stamp)) == statement_rule
+}
+
+fn pick_of(invoice_id: Str, line: Int, goods: Goods = bolts()) -> Pick {
+  Pick { source: Source { invoice: invoice_id, line }, goods }
+}
+
+test "a statement's lines are its client's invoice lines, in its currency" {
+  rule = "a statement's lines are its client's invoice lines, in its currency"
+  var before = staffed()
+  before.invoices.put(("acme", "2"), Private("acme", invoice("B")))
+  before.invoices.put(("acme", "euro"), Private("acme", Invoice {
+    ..invoice("C"),
+    currency: "EUR",
+  }))
+
+  before.invoices.put(("bolt", "foreign"), Private("bolt", invoice("D")))
+
+  pick = each(
+    pick_of("2", 1),
+    pick_of("2", 2),
+    pick_of("2", 1, Goods { ..bolts(), value: 9.99 }),
+    pick_of("2", 1, Goods { ..bolts(), weight_kg: 2 }),
+    pick_of("2", 1, Goods { ..bolts(), description: "Nuts" }),
+    pick_of("euro", 1),
+    pick_of("foreign", 1),
+    pick_of("missing", 1),
+  )
+
+  stated = statement.assemble("USD", 1, :value, [pick_of("1", 1), pick])
+  is_revision = each(false, true)
+  if is_revision { put_draft(edit before, draft_after([])) }
+  draft = if is_revision { draft_after([:revise(stated)]) } else { Draft(stated, stamp) }
+  expect broken_rule(before, "broker", state => put_draft(edit state, draft))
+    == if pick == pick_of("2", 1) { none } else { some(rule) }
 }
 
 test "only a supervisor approves, and only what was submitted" {

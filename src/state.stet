@@ -107,6 +107,12 @@ pub State is saved_state.Stored {
     )
     proved require kept_statements
 
+    kept_lines = tx.keeps_rule(
+      "a statement's lines are its client's invoice lines, in its currency",
+      rules.lines_are_invoiced(before, after),
+    )
+    proved require kept_lines
+
     kept_approvals = tx.keeps_rule(
       "only a supervisor approves, and only what was submitted",
       rules.supervisors_approve(before, after, tx),

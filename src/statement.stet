@@ -56,7 +56,19 @@ pub fn assemble(currency: Currency, freight: Amount, basis: Basis, picks: [Pick]
     result.currency == currency and result.freight == freight and result.basis == basis
   }
 
+  // It has just the lines that were picked.
   claim if succeeds { result.lines.size == picks.size }
+  claim if succeeds {
+    every line in result.lines {
+      any pick in picks { line.source == pick.source and line.goods == pick.goods }
+    }
+  }
+
+  claim if succeeds {
+    every pick in picks {
+      any line in result.lines { line.source == pick.source }
+    }
+  }
 
   sorted = picks.sorted_by(pick => pick.source)
   for i in 1..sorted.size {

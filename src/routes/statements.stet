@@ -15,8 +15,30 @@ pub data NewStatement is Json { currency: Currency, freight: Amount, basis: Basi
 
 // Builds the statement from the client's stored invoices.
 pub fn NewStatement.assemble(self, state: State, viewer: Viewer) -> Statement {
+  // It's the statement that was asked for.
+  claim if succeeds {
+    result.currency == @currency and result.freight == @freight and result.basis == @basis
+  }
+
+  claim if succeeds {
+    result.lines.size == @lines.size and every source in @lines {
+      any line in result.lines { line.source == source }
+    }
+  }
+
+  claim if succeeds {
+    every line in result.lines {
+      is_invoiced(state, viewer, @currency, line.source, line.goods)
+    }
+  }
+
   var picks = List<Pick>()
   for index, source in @lines {
+    invariant picks.size == index and every i in 0..index { picks[i].source == @lines[i] }
+    invariant every pick in picks {
+      is_invoiced(state, viewer, @currency, pick.source, pick.goods)
+    }
+
     (currency, goods) = find_line(state, viewer, source)
       else fail refusal("this client has no such invoice line", "no_such_line", "lines[{index}]")
     if currency != @currency {
@@ -32,6 +54,20 @@ pub fn NewStatement.assemble(self, state: State, viewer: Viewer) -> Statement {
       :nothing_to_spread_by => refusal("it's zero for every line", "nothing_to_spread_by", "basis")
     }
   }
+}
+
+// Says that the viewer's client has an invoice in this currency, with these goods on that line.
+spec fn is_invoiced(
+  state: State,
+  viewer: Viewer,
+  currency: Str,
+  source: Source,
+  goods: Goods,
+) -> Bool {
+  state.invoices.row(viewer.key(source.invoice)) is some(row)
+    and viewer.seen(row) is some(invoice)
+    and invoice.currency == currency
+    and invoice.lines.get(source.line - 1) == goods
 }
 
 fn find_line(state: State, viewer: Viewer, source: Source) -> (Currency, Goods)? {
