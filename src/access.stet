@@ -81,6 +81,9 @@ claim every action: Action { not may(:client, action) }
 
 // Fails unless the user that the change is for may take this action on the client's records.
 pub fn writer_for(state: State, tx: Tx, client: Str, action: Action) -> Viewer {
+  spec is_permitted =
+    state.users.row(tx.user_id) is some(user) and user.is_active and may(user.role, action)
+  claim succeeds == (state.clients.has(client) and is_permitted)
   claim if succeeds {
     belongs(state, tx.user_id, client) and result.reader.owner == client
   }

@@ -49,8 +49,15 @@ fn outdated() -> error.Error {
   error.conflict("the amendment isn't based on the current version", code: "outdated_amendment")
 }
 
+spec fn stored_draft(state: State, viewer: Viewer, id: Str) -> Draft? {
+  viewer.seen(try state.drafts.row(viewer.key(id)))
+}
+
 // Returns the draft as it is after the step.
 pub fn advance(edit state: State, tx: Tx, viewer: Viewer, id: Str, step: Step, seen: Int) -> Draft {
+  // A step is only taken on the revision that it names.
+  claim if succeeds { stored_draft(old state, viewer, id)?.revision == seen }
+
   row = error.found(state.drafts.get(viewer.key(id)))
   var draft = copy viewer.open(row)
   was_outdated = is_outdated(state, viewer, draft)
@@ -69,6 +76,22 @@ fn conflict_for(refusal: Refusal) -> error.Error {
   }
 }
 
+spec fn is_in_force(state: State, viewer: Viewer, id: Str, now: Moment) -> Bool {
+  state.powers.row(viewer.key(id)) is some(row)
+    and viewer.seen(row) is some(power)
+    and attorney.is_current(power, now)
+}
+
+// Says that the draft is approved at this revision, and isn't an amendment of anything but its
+// declaration's current version.
+spec fn is_ready(state: State, viewer: Viewer, id: Str, revision: Int) -> Bool {
+  draft = stored_draft(state, viewer, id) else return false
+  if draft.status is not :approved or draft.revision != revision { return false }
+  amends = draft.amends else return true
+  state.versions.row((viewer.client(), amends.declaration, amends.based_on)) is not none
+    and state.versions.row((viewer.client(), amends.declaration, amends.based_on + 1)) is none
+}
+
 // Files an approved draft. An amendment only gets its number here, so one that's returned or
 // withdrawn leaves no gap.
 pub fn lodge(
@@ -78,6 +101,11 @@ pub fn lodge(
   id: Str,
   seen: Int,
 ) -> (VersionKey, Version) {
+  // A lodging is refused for the spec's reasons, and for no other.
+  claim succeeds
+    == (is_ready(old state, viewer, id, seen)
+      and any power: Text { is_in_force(old state, viewer, power, tx.now) })
+
   draft = advance(edit state, tx, viewer, id, :lodge, seen)
   version = Version {
     statement: draft.statement,
@@ -97,14 +125,23 @@ pub fn lodge(
 
 // Returns the id of the newest power that's in force. If none is, it says why the newest isn't.
 fn power_in_force(state: State, viewer: Viewer, now: Moment) -> Text {
-  claim if succeeds {
-    state.powers.row(viewer.key(result)) is some(row)
-      and row.owner == viewer.client()
-      and attorney.is_current(viewer.open(row), now)
+  claim if succeeds { is_in_force(state, viewer, result, now) }
+
+  // It passes over no power that's in force. Ids sort in the order that they were made.
+  claim every id: Text {
+    if is_in_force(state, viewer, id, now) { succeeds and id <= result }
   }
 
   powers = state.powers.all().under(viewer.client()).to_list()
-  for (key, row) in reverse powers {
+  prove every id: Text {
+    if is_in_force(state, viewer, id, now) {
+      any i in 0..powers.size { powers[i].0.1 == id }
+    }
+  }
+
+  for at, (key, row) in reverse powers {
+    invariant every i in at..powers.size { not is_in_force(state, viewer, powers[i].0.1, now) }
+
     if viewer.open(row).standing(now) is :in_force { return key.1 }
   }
 

@@ -52,6 +52,10 @@ pub type Refusal = repeated_line | nothing_to_spread_by
 // doesn't decide which of them gets a leftover cent.
 pub fn assemble(currency: Currency, freight: Amount, basis: Basis, picks: [Pick]) -> Statement {
   require 1 <= picks.size <= max_lines
+
+  // It's refused only for a repeated line, or a charge with nothing to spread it by.
+  spec can_spread = freight == 0 or picks.sum(pick => portion(pick.goods, basis)) > 0
+  claim succeeds == (picks.all_distinct(pick => pick.source) and can_spread)
   claim if succeeds {
     result.currency == currency and result.freight == freight and result.basis == basis
   }
@@ -71,6 +75,7 @@ pub fn assemble(currency: Currency, freight: Amount, basis: Basis, picks: [Pick]
   }
 
   sorted = picks.sorted_by(pick => pick.source)
+  proof permutation_distinct(sorted, picks, pick => pick.source)
   for i in 1..sorted.size {
     if sorted[i - 1].source == sorted[i].source { fail Refusal.repeated_line }
   }

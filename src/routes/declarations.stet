@@ -5,6 +5,7 @@ import json { Json }
 import server/http { Created, Reply, Request, Response, SignedIn }
 import server/verbs { Verbs }
 import ../access { Viewer }
+import ../draft { Draft }
 import ../filing { Version }
 import ../people { Stamp }
 import ../state { database, State, VersionKey }
@@ -44,6 +45,9 @@ fn view_of(key: VersionKey, version: Version) -> WithLines<Summary> {
 }
 
 fn lodge(caller: SignedIn<Text>, request: Request, client: Str, id: Str, seen: Seen) -> Response {
+  // What's lodged is the revision that the broker named.
+  claim before Draft.advance(_, _, revision, _) { revision == seen.revision }
+
   database.write(request, caller, (state, tx) => {
     viewer = access.writer_for(state, tx, client, :lodge)
     (key, version) = filing.lodge(edit state, tx, viewer, id, seen.revision)

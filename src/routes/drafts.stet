@@ -168,6 +168,9 @@ fn withdraw(
 }
 
 fn approve(caller: SignedIn<Text>, request: Request, client: Str, id: Str, seen: Seen) -> Response {
+  // What's approved is the revision that the supervisor named.
+  claim before Draft.advance(_, _, revision, _) { revision == seen.revision }
+
   database.write(request, caller, (state, tx) => {
     viewer = access.writer_for(state, tx, client, :review)
     draft = filing.advance(edit state, tx, viewer, id, :approve, seen.revision)
