@@ -5,6 +5,7 @@ import server/saved_state { Tx }
 import ./access { Viewer }
 import ./attorney
 import ./draft { Amends, Draft, Refusal, Step }
+import ./ledger
 import ./people { Note, Stamp }
 import ./state { State, VersionKey }
 import ./statement { Statement }
@@ -105,6 +106,12 @@ pub fn lodge(
   claim succeeds
     == (is_ready(old state, viewer, id, seen)
       and any power: Text { is_in_force(old state, viewer, power, tx.now) })
+
+  claim if succeeds and ledger.versions_match_drafts(old state) {
+    ledger.versions_match_drafts(state)
+  }
+
+  claim if succeeds and ledger.drafts_name_staff(old state) { ledger.drafts_name_staff(state) }
 
   draft = advance(edit state, tx, viewer, id, :lodge, seen)
   version = Version {

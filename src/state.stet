@@ -7,6 +7,7 @@ import ./attorney { Power }
 import ./draft { Draft }
 import ./filing { Version }
 import ./invoice { Invoice }
+import ./ledger
 import ./people { admin_rank, Client, User }
 import ./rules
 
@@ -160,5 +161,12 @@ pub State is saved_state.Stored {
       rules.steps_fit_roles(before, after, tx),
     )
     proved require kept_roles
+
+    // This leaves out only the tests that break a rule on purpose, as package.stet ensures.
+    if not tx.skips_proof {
+      proved require if ledger.has_no_gaps(before) { ledger.has_no_gaps(after) }
+      proved require if ledger.versions_match_drafts(before) { ledger.versions_match_drafts(after) }
+      proved require if ledger.drafts_name_staff(before) { ledger.drafts_name_staff(after) }
+    }
   }
 }
