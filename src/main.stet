@@ -11,6 +11,7 @@ import server/private_rows
 import server/saved_state
 import ./access
 import ./people { admin_rank }
+import ./privacy
 import ./routes/clients
 import ./routes/declarations
 import ./routes/drafts

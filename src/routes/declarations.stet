@@ -21,7 +21,7 @@ pub fn add_routes(edit router: http.Router<Text>) {
   router.read("GET /clients/:client/declarations/:id/versions/:number", show_version)
 }
 
-data Summary is Json {
+pub data Summary is Json {
   declaration: Text,
   version: Int,
   reason: Text?,
@@ -100,9 +100,11 @@ fn show_version(
   id: Str,
   number: Int,
 ) -> WithLines<Summary> {
-  database.read(request, state => {
-    view_at(state, access.viewer_for(state, caller, client), (client, id, number))
-  })
+  database.read(request, state => find_version(state, caller, (client, id, number)))
+}
+
+pub fn find_version(state: State, caller: SignedIn<Text>, key: VersionKey) -> WithLines<Summary> {
+  view_at(state, access.viewer_for(state, caller, key.0), key)
 }
 
 fn view_at(state: State, viewer: Viewer, key: VersionKey) -> WithLines<Summary> {

@@ -26,7 +26,7 @@ pub fn add_routes(edit router: http.Router<Text>) {
   router.read("GET /review-queue", review_queue)
 }
 
-data Summary is Json {
+pub data Summary is Json {
   id: Text,
   status: Status,
   revision: Int,
@@ -104,12 +104,14 @@ fn list(caller: SignedIn<Text>, request: Request, client: Str, wanted: Wanted) -
 }
 
 fn show(caller: SignedIn<Text>, request: Request, client: Str, id: Str) -> WithLines<Summary> {
-  database.read(request, state => {
-    viewer = access.viewer_for(state, caller, client)
-    error.found(
-      state.drafts.read(viewer.key(id), row => view_of(state, viewer, id, viewer.open(row)))
-    )
-  })
+  database.read(request, state => find(state, caller, client, id))
+}
+
+pub fn find(state: State, caller: SignedIn<Text>, client: Str, id: Str) -> WithLines<Summary> {
+  viewer = access.viewer_for(state, caller, client)
+  error.found(
+    state.drafts.read(viewer.key(id), row => view_of(state, viewer, id, viewer.open(row)))
+  )
 }
 
 data Queued is Json { client: Text, draft: format.Flat<Summary> }

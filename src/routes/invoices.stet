@@ -9,7 +9,7 @@ import ../access
 import ../amounts { Amount, Currency, Money, Weight }
 import ../invoice { Goods, Invoice, Lines }
 import ../people { Name, Stamp }
-import ../state { database }
+import ../state { database, State }
 import ./paging { Listing, listing, Wanted }
 
 pub fn add_routes(edit router: http.Router<Text>) {
@@ -24,7 +24,7 @@ pub fn add_routes(edit router: http.Router<Text>) {
 
 data NewInvoice is Json { number: Name, supplier: Name, currency: Currency, lines: Lines }
 
-data Summary is Json {
+pub data Summary is Json {
   id: Text,
   number: Text,
   supplier: Text,
@@ -33,8 +33,8 @@ data Summary is Json {
   recorded: Stamp,
 }
 
-data LineView is Json { line: Int, description: Text, value: Amount, weight_kg: Weight }
-data InvoiceView is Json { summary: format.Flat<Summary>, lines: List<LineView> }
+pub data LineView is Json { line: Int, description: Text, value: Amount, weight_kg: Weight }
+pub data InvoiceView is Json { summary: format.Flat<Summary>, lines: List<LineView> }
 
 fn summary_of(id: Str, invoice: Invoice) -> Summary {
   Invoice { number, supplier, currency, lines, recorded } = invoice
@@ -73,8 +73,10 @@ fn list(caller: SignedIn<Text>, request: Request, client: Str, wanted: Wanted) -
 }
 
 fn show(caller: SignedIn<Text>, request: Request, client: Str, id: Str) -> InvoiceView {
-  database.read(request, state => {
-    viewer = access.viewer_for(state, caller, client)
-    error.found(state.invoices.read(viewer.key(id), row => view_of(id, viewer.open(row))))
-  })
+  database.read(request, state => find(state, caller, client, id))
+}
+
+pub fn find(state: State, caller: SignedIn<Text>, client: Str, id: Str) -> InvoiceView {
+  viewer = access.viewer_for(state, caller, client)
+  error.found(state.invoices.read(viewer.key(id), row => view_of(id, viewer.open(row))))
 }
