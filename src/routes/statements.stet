@@ -6,7 +6,7 @@ import ../access { Viewer }
 import ../amounts { Amount, Currency, max_lines, Money, Weight }
 import ../invoice { Goods }
 import ../state { State }
-import ../statement { Basis, Pick, Source, Statement }
+import ../statement { Basis, Line, Pick, Source, Statement }
 
 pub type Sources = List<Source> where 1 <= it.size <= max_lines, "must have 1 to 999 lines"
 
@@ -90,6 +90,12 @@ pub data Totals is Json {
 }
 
 pub fn totals_of(stated: Statement) -> Totals {
+  // The totals are those of the lines.
+  claim result.goods_value.units == stated.lines.sum(line => line.goods.value.units)
+  claim result.freight.units == stated.lines.sum(line => line.freight.units)
+  claim result.customs_value.units
+    == stated.lines.sum(line => line.goods.value.units + line.freight.units)
+
   Totals {
     currency: stated.currency,
     basis: stated.basis,
@@ -113,9 +119,21 @@ pub data LineView is Json {
 pub data WithLines<T> { summary: format.Flat<T>, lines: List<LineView> }
 pub WithLines<T: Json> is Json
 
+spec fn shows(view: LineView, line: Line) -> Bool {
+  view.invoice == line.source.invoice
+    and view.line == line.source.line
+    and view.description == line.goods.description
+    and view.weight_kg == line.goods.weight_kg
+    and view.value == line.goods.value
+    and view.freight == line.freight
+    and view.customs_value.units == line.goods.value.units + line.freight.units
+}
+
 pub fn with_lines<T: Owned>(take summary: T, stated: Statement) -> WithLines<T> {
   // The shares that are shown add up to the charge too.
   claim result.lines.sum(line => line.freight.units) == stated.freight.units
+  claim result.lines.size == stated.lines.size
+  claim every i, line in stated.lines { shows(result.lines[i], line) }
 
   lines = stated.lines.map(line => LineView {
     invoice: line.source.invoice,

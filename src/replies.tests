@@ -1,0 +1,91 @@
+// Checks that each kind of record is shown as it was sent. No two fields have the same value, so
+// none can stand in for another.
+import server/scenarios { Reply }
+import ./scenes { admin, Desk, open_desk, take_step, with_server }
+
+with scenarios
+
+fn texts(reply: Reply, paths: [Str]) -> List<Text> { paths.map(path => reply.text_at(path)) }
+
+// The names of the users whose ids are at these paths.
+fn names(reply: Reply, paths: [Str]) -> List<Text> {
+  users = admin().get("/users")
+  var by_id = Map<Text, Text>()
+  for i in 0..users.int_at("items.size") {
+    by_id[users.text_at("items.{i}.id")] = users.text_at("items.{i}.name")
+  }
+
+  texts(reply, paths).map(id => by_id.get(id) else "nobody")
+}
+
+fn add_euro_invoice(desk: Desk) -> Text {
+  body = """
+    \{"number":"R-7","supplier":"Schmiede","currency":"EUR","lines":[
+      \{"description":"Bolts","value":200.10,"weight_kg":12.5},
+      \{"description":"Nuts","value":99.20,"weight_kg":37.5}]}
+    """
+  desk.broker.post("{desk.path}/invoices", body).text_at("id")
+}
+
+test "an invoice is shown as it was sent" {
+  with_server(() => {
+    desk = open_desk("acme")
+    shown = desk.client.get("{desk.path}/invoices/{add_euro_invoice(desk)}")
+    expect texts(shown, ["number", "supplier", "currency"]) == ["R-7", "Schmiede", "EUR"]
+    expect shown.json_at("value") == "299.30" and names(shown, ["recorded.by"]) == ["acme-broker"]
+    expect shown.json_at("lines.0")
+      == `{"line":1,"description":"Bolts","value":200.10,"weight_kg":12.500}`
+  })
+}
+
+test "a power is shown as it was sent" {
+  with_server(() => {
+    desk = open_desk("acme")
+    body = `{"signed_by":"Di","valid_from":"2027-02-03","valid_through":"2027-04-05"}`
+    id = desk.supervisor.post("{desk.path}/powers", body).text_at("id")
+    _ = desk.broker.post("{desk.path}/powers/{id}/revoke", "")
+
+    shown = desk.client.get("{desk.path}/powers")
+    expect texts(shown, ["items.0.id", "items.0.signed_by"]) == [id, "Di"]
+    expect texts(shown, ["items.0.valid_from", "items.0.valid_through"])
+      == ["2027-02-03", "2027-04-05"]
+    expect names(shown, ["items.0.recorded.by", "items.0.revoked.by"])
+      == ["acme-supervisor", "acme-broker"]
+  })
+}
+
+test "a draft and its version show the same statement, and who took each step" {
+  with_server(() => {
+    // The second desk is for its staff, so that four people take part.
+    (desk, other) = (open_desk("acme"), open_desk("bolt"))
+    (power, invoice) = (desk.add_power(), add_euro_invoice(desk))
+    declaration = desk.add_declaration()
+    statement = scenes.statement_json(invoice, "10", "weight", [1, 2]).replace("USD", "EUR")
+    body = "\{\"based_on\":0,\"reason\":\"Wrong goods\",\"statement\":{statement}}"
+    id = desk.broker.post("{declaration}/amendments", body).text_at("id")
+    path = "{desk.path}/drafts/{id}"
+    _ = take_step(desk.broker, path, "submit")
+    _ = take_step(other.supervisor, path, "return")
+    desk.get_approved(path)
+    _ = take_step(other.broker, path, "lodge")
+
+    (draft, version) = (desk.client.get(path), desk.client.get("{declaration}/versions/1"))
+    for shown in [draft, version] {
+      expect texts(shown, ["currency", "basis"]) == ["EUR", "weight"]
+      expect ["goods_value", "freight", "customs_value"].map(name => shown.json_at(name))
+        == ["299.30", "10.00", "309.30"]
+      expect shown.json_at("lines.1").replace(invoice, "id")
+        == `{"invoice":"id","line":2,"description":"Nuts","weight_kg":37.500,"value":99.20,`
+          + `"freight":7.50,"customs_value":106.70}`
+      expect names(shown, ["prepared.by", "approved.by"]) == ["acme-broker", "acme-supervisor"]
+    }
+
+    declaration_id = declaration.trim_prefix("{desk.path}/declarations/")
+    expect texts(draft, ["id", "amends.declaration", "amends.reason"])
+      == [id, declaration_id, "Wrong goods"]
+    expect names(draft, ["returned.by"]) == ["bolt-supervisor"]
+    expect texts(version, ["draft", "declaration", "reason", "power"])
+      == [id, declaration_id, "Wrong goods", power]
+    expect names(version, ["lodged.by"]) == ["bolt-broker"]
+  })
+}
