@@ -39,6 +39,11 @@ pub fn Draft.target(self, own_id: Str) -> (Text, Int) {
   if @amends is some(amends) { (amends.declaration, amends.based_on + 1) } else { (own_id, 0) }
 }
 
+// Says that this is `earlier`, with only its status changed to lodged.
+pub spec fn Draft.is_lodged_from(self, earlier: Draft) -> Bool {
+  self == Draft { ..earlier, status: :lodged }
+}
+
 pub type Step = revise(Statement) | submit | approve | send_back(Note) | lodge | withdraw
 
 // The status that a step leads to, or none if the step can't be taken.

@@ -107,6 +107,26 @@ pub fn lodge(
     == (is_ready(old state, viewer, id, seen)
       and any power: Text { is_in_force(old state, viewer, power, tx.now) })
 
+  // The draft is marked as lodged, and no other changes. The stored rules' proofs rely on this.
+  claim if succeeds {
+    state.drafts.differs_only_at(old state.drafts, viewer.key(id))
+      and stored_draft(old state, viewer, id) is some(earlier)
+      and stored_draft(state, viewer, id) is some(lodged)
+      and lodged.is_lodged_from(earlier)
+  }
+
+  // One version is added, which is that draft's.
+  claim if succeeds {
+    state.versions.differs_only_at(old state.versions, result.0)
+      and (old state.versions).row(result.0) is none
+      and state.versions.row(result.0) is some(row)
+      and viewer.seen(row) == result.1
+      and stored_draft(old state, viewer, id) is some(draft)
+      and result.0.0 == viewer.client()
+      and (result.0.1, result.0.2) == draft.target(id)
+      and result.1.draft == id
+  }
+
   claim if succeeds and ledger.versions_match_drafts(old state) {
     ledger.versions_match_drafts(state)
   }

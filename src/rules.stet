@@ -100,6 +100,16 @@ pub fn supervisors_approve(before: State, after: State, tx: Tx) -> Bool {
   })
 }
 
+pub fn supervisors_return(before: State, after: State, tx: Tx) -> Bool {
+  after.drafts.all_changes(before.drafts, (_, was, now) => {
+    draft = opened(now else return true)
+    earlier = opened(was else return draft.returned is none)
+    if draft.returned == earlier.returned { return true }
+    returned = draft.returned else return false
+    is_stamped_by(:supervisor, Stamp { by: returned.by, at: returned.at }, before, tx)
+  })
+}
+
 pub fn steps_fit_roles(before: State, after: State, tx: Tx) -> Bool {
   after.drafts.all_changes(before.drafts, (_, _, now) => {
     match opened(now else return true).status {

@@ -250,6 +250,16 @@ test "supervisors approve and return drafts, and brokers take the other steps" {
     == if who == taker_of(step) { none } else { some(rule) }
 }
 
+test "a draft keeps its last return, in that supervisor's own name" {
+  rule = "a draft keeps its last return, in that supervisor's own name"
+  submitted = draft_after([:submit])
+  forged = after_step_by(submitted, :send_back("Why?"), each(stamp, late(stamp_of("supervisor"))))
+  expect draft_refusal("supervisor", submitted, forged) == rule
+  expect draft_refusal("broker", draft_after([:submit, :send_back("Why?")]), submitted) == rule
+  expect draft_refusal("broker", none, after_step_by(forged, :revise(statement_of(1)), stamp))
+    == rule
+}
+
 // The version that the draft of `ready_to_lodge` should become.
 fn version(freight: Amount = 1) -> Version {
   Version {

@@ -162,6 +162,12 @@ pub State is saved_state.Stored {
     )
     proved require kept_roles
 
+    kept_notes = tx.keeps_rule(
+      "a draft keeps its last return, in that supervisor's own name",
+      rules.supervisors_return(before, after, tx),
+    )
+    proved require kept_notes
+
     // This leaves out only the tests that break a rule on purpose, as package.stet ensures.
     if not tx.skips_proof {
       proved require if ledger.has_no_gaps(before) { ledger.has_no_gaps(after) }
