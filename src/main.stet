@@ -29,6 +29,11 @@ claim never uses private_rows.read_as except [
 ]
 
 fn add_routes(edit router: http.Router<Text>) {
+  // Nobody gets past the health check without a token.
+  claim before http.Router.adds(_, route, _) {
+    route.entry is :credential | :staff or route.text == "GET /healthz"
+  }
+
   clients.add_routes(edit router)
   users.add_routes(edit router)
   invoices.add_routes(edit router)

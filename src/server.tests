@@ -2,8 +2,8 @@
 import tasks
 import server/access_test { Customer }
 import server/request_search
-import server/scenarios { Reply }
-import ./scenes { admin, Desk, open_desk, take_step, with_server }
+import server/scenarios { Reply, set_disk_fault, wait }
+import ./scenes { admin, Desk, is_refusal, open_desk, take_step, with_server }
 
 with scenarios
 
@@ -71,5 +71,41 @@ test "whatever fails, an acknowledged lodging is kept, and a retry doesn't lodge
     for draft in drafts { expect lodge_once(desk, draft).status() == 201 }
     expect desk.broker.get("{declaration}/versions").int_at("items.size") == 2
     expect desk.broker.get("{desk.path}/declarations").int_at("items.size") == 2
+  })
+}
+
+test "whatever fails, an acknowledged revocation stops every later lodging" {
+  set_time_limit(5m)
+  with_server(() => {
+    desk = open_desk("acme")
+    (power, draft) = (desk.add_power(), desk.add_draft())
+    desk.get_approved(draft)
+    revoked = simulate(() => desk.broker.post("{desk.path}/powers/{power}/revoke", ""))
+
+    standing = desk.broker.get("{desk.path}/powers").text_at("items.0.standing")
+    if revoked.end is :status(200) { expect standing == "revoked" }
+    lodged = take_step(desk.broker, draft, "lodge")
+    expect if standing == "revoked" {
+      is_refusal(lodged, 409, "power_revoked")
+    } else {
+      lodged.status() == 201
+    }
+  })
+}
+
+test "while the disk takes no writes, a revocation is refused, and so is a lodging" {
+  with_server(() => {
+    desk = open_desk("acme")
+    (power, draft) = (desk.add_power(), desk.add_draft())
+    desk.get_approved(draft)
+    set_disk_fault(:full)
+    expect desk.broker.post("{desk.path}/powers/{power}/revoke", "").status() == 507
+    expect take_step(desk.broker, draft, "lodge").status() == 507
+    expect desk.client.get("{desk.path}/powers").text_at("items.0.standing") == "in_force"
+
+    set_disk_fault(:ok)
+    wait(1m)
+    expect desk.broker.post("{desk.path}/powers/{power}/revoke", "").status() == 200
+    expect is_refusal(take_step(desk.broker, draft, "lodge"), 409, "power_revoked")
   })
 }

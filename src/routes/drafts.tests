@@ -125,6 +125,8 @@ test "a revision that races an approval is never approved" {
 test "the review queue has every client's submitted drafts, oldest first, for staff alone" {
   with_server(() => {
     (acme, bolt) = (open_desk("acme"), open_desk("bolt"))
+    for outsider in [acme.client, admin()] { expect outsider.get("/review-queue").status() == 403 }
+
     (older, newer, _unsubmitted) = (bolt.add_draft(), acme.add_draft(), acme.add_draft())
     for draft in [newer, older] { _ = take_step(acme.broker, draft, "submit") }
 

@@ -80,7 +80,7 @@ fn revoke(caller: SignedIn<Text>, request: Request, client: Str, id: Str) -> Res
     row = error.found(state.powers.get(viewer.key(id)))
     var power = copy viewer.open(row)
     if power.revoked is none {
-      tx.allow_when_full()  // A client can take their permission back even if the disk is full.
+      tx.allow_when_full()  // This may use the store's reserve, if the disk still takes writes.
       power.revoked = access.stamp(tx)
       state.powers.put(viewer.key(id), Private(client, power))
     }
