@@ -60,6 +60,8 @@ pub fn assemble(currency: Currency, freight: Amount, basis: Basis, picks: [Pick]
     result.currency == currency and result.freight == freight and result.basis == basis
   }
 
+  claim if succeeds { apportion(freight, basis, in_order(picks)) == result.lines }
+
   // It has just the lines that were picked.
   claim if succeeds { result.lines.size == picks.size }
   claim if succeeds {
@@ -74,14 +76,52 @@ pub fn assemble(currency: Currency, freight: Amount, basis: Basis, picks: [Pick]
     }
   }
 
-  sorted = picks.sorted_by(pick => pick.source)
+  sorted = in_order(picks)
   proof permutation_distinct(sorted, picks, pick => pick.source)
   for i in 1..sorted.size {
     if sorted[i - 1].source == sorted[i].source { fail Refusal.repeated_line }
   }
 
+  // These steps keep the search for a proof short.
+  prove sorted.strictly_sorted((x, y) => x.source < y.source)
+  prove sorted.all_distinct(pick => pick.source)
+
   lines = apportion(freight, basis, sorted) else fail Refusal.nothing_to_spread_by
+
+  // So does this one.
+  prove lines.sum(line => portion(line.goods, basis))
+    == sorted.sum(pick => portion(pick.goods, basis))
   Statement { currency, freight, basis, lines }
+}
+
+fn in_order(picks: [Pick]) -> List<Pick> {
+  claim is_permutation(result, picks)
+  claim result.sorted((x, y) => x.source < y.source)
+
+  picks.sorted_by(pick => pick.source)
+}
+
+// The same lines always get the same shares, in whatever order they're picked.
+pub proof fn order_is_ignored(
+  currency: Currency,
+  freight: Amount,
+  basis: Basis,
+  one: [Pick],
+  other: [Pick],
+) {
+  require 1 <= one.size <= max_lines, is_permutation(one, other)
+  claim if assemble(currency, freight, basis, one) returns first
+      and assemble(currency, freight, basis, other) returns second {
+    first.lines == second.lines
+  }
+
+  (a, b) = (in_order(one), in_order(other))
+  if one.all_distinct(pick => pick.source) {
+    permutation_distinct(other, one, pick => pick.source)
+    permutation_distinct(b, other, pick => pick.source)
+    prove is_permutation(a, b)
+    permutation_sorted(a, b, (x, y) => x.source < y.source)
+  }
 }
 
 // A line's value in cents, or its weight in grams.
