@@ -82,9 +82,8 @@ pub fn assemble(currency: Currency, freight: Amount, basis: Basis, picks: [Pick]
     if sorted[i - 1].source == sorted[i].source { fail Refusal.repeated_line }
   }
 
-  // These steps keep the search for a proof short.
+  // This step keeps the search for a proof short.
   prove sorted.strictly_sorted((x, y) => x.source < y.source)
-  prove sorted.all_distinct(pick => pick.source)
 
   lines = apportion(freight, basis, sorted) else fail Refusal.nothing_to_spread_by
 
@@ -116,12 +115,7 @@ pub proof fn order_is_ignored(
   }
 
   (a, b) = (in_order(one), in_order(other))
-  if one.all_distinct(pick => pick.source) {
-    permutation_distinct(other, one, pick => pick.source)
-    permutation_distinct(b, other, pick => pick.source)
-    prove is_permutation(a, b)
-    permutation_sorted(a, b, (x, y) => x.source < y.source)
-  }
+  if one.all_distinct(pick => pick.source) { prove is_permutation(a, b) }
 }
 
 // A line's value in cents, or its weight in grams.
