@@ -3,6 +3,7 @@
 ## Open questions about the spec
 - **Does an amendment need a power of attorney too?** The spec asks for one at lodging. An amendment is also filed in the client's name, so here it's approved, and then lodged under a power that's in force at that moment.
 - **Whose midnight ends a power of attorney?** The spec names no time zone, so its days are UTC days.
+- **Should an expiry outlast a clock that's set back?** "At that moment" goes by the machine's clock here, so setting it back into a power's dates puts an expired power in force again. A revocation always stands.
 - **May a client revoke their own power of attorney?** The spec only lets clients read, so staff record a revocation for them.
 - **Does revoking one power end the client's others?** Here it doesn't. If two overlap, each has to be revoked.
 - **May one invoice line be on two declarations, or one invoice be stored twice?** The spec doesn't forbid either, so neither is refused. It's for the supervisor to notice.
@@ -10,10 +11,12 @@
 ## Rules that must always hold
 1. The freight shares add up to the charge, to the cent, and the same lines always get the same shares.
 2. Nothing is lodged in my name unless my power of attorney is in force at that moment.
-3. What's lodged is exactly what a supervisor saw and approved.
+3. What's lodged is exactly what a supervisor saw and approved, and one approval is lodged only once.
 4. A lodged version never changes, and stays readable.
 5. Amendments are numbered 1, 2, 3 with no gaps, and none undoes another that its author never saw.
 6. No other client can read my records, and nobody without a working token can read anything.
+7. A declaration has only my own stored invoice lines, each once.
+8. A record says who really took each step, and when, and nobody approves their own work.
 
 ## Other rules
 - The administrator manages clients and users, and can't read a client's records with that token. All staff work for all clients.
@@ -28,4 +31,5 @@
 - A draft keeps only its latest revision and its latest return. An amendment's reason can't be revised, so withdraw it and make another.
 - Approval doesn't look at powers of attorney. A draft whose lodging is refused stays approved.
 - A power covers both its first and last days, and a revocation takes effect at once. A lodging records the newest power that's in force, and a refusal says what's wrong with the newest.
+- A disk that takes no writes refuses a revocation too, with 507. The power stays in force until it's sent again.
 - A declaration has the id of the draft that it was first lodged from.

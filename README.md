@@ -77,20 +77,47 @@ A list takes `limit` and `from`, and returns `items` and `next`, which is the ne
 
 ## What's proved, and what's tested
 
-Proved, trusting sign-in and the store:
+The proofs trust sign-in, the store and the machine's clock. They say nothing of a request that panics or runs out of memory or time, which saves nothing.
 
-- In every draft and version, the freight shares add up to the charge. The function that spreads it gives each line less than a cent more or less than its exact share.
-- No route lodges anything unless that client has a power of attorney that's unrevoked and within its dates at that moment. No route changes a power's dates or undoes a revocation.
-- No route lodges a statement other than an approved draft's. Only a supervisor approves, and only a submitted draft. Changing the statement ends the approval and raises the revision.
-- No route changes or removes a lodged version. Each new version is number 0, or directly follows the existing one that its amendment was based on.
+**Proved of every statement,** in a draft or a version (src/statement.stet):
+
+- The freight shares add up to the charge, and each is less than a cent from its exact share.
+- No invoice line is there twice, and the order of a request's lines doesn't change their shares.
+
+**Proved of every route,** and also checked on every write (src/rules.stet):
+
+- A statement's lines are that client's stored invoice lines, in the statement's currency. An invoice never changes.
+- Nothing is lodged unless that client has a power of attorney that's unrevoked and within its dates at that moment. A power's dates never change, and a revocation is never undone.
+- What's lodged has an approved draft's statement, preparer, approver and reason. Only a submitted draft is approved. Changing its statement ends the approval and raises the revision.
+- Lodging a version ends its draft, and nothing else marks a draft as lodged. A lodged or withdrawn draft is final.
+- A lodged version is never changed or removed. It's either version 0 under its draft's id, or directly follows the existing version that its amendment was based on.
+- Only brokers store invoices, and write, submit, withdraw or lodge drafts. Only supervisors record powers, and approve or return drafts. Only staff revoke. Wherever one of those records says who and when, that's the real user and time.
+
+**Proved of all the stored data,** starting from an empty store, and not checked at run time (src/ledger.stet):
+
+- A declaration's versions have no gaps, no draft is lodged twice, and no version was prepared and approved by the same user.
+
+**Proved of what a request gets.** These are about the functions that the handlers call. That a handler passes on the right inputs, and sends what it's given, is only tested, unless it says otherwise.
+
+- An active broker's lodging succeeds just when the draft is approved at the named revision, isn't an outdated amendment, and the client has a power in force. It records the one with the greatest id.
+- A step is only taken on the revision that it names. For approving and lodging, it's proved that this is the request's.
+- A statement that's built has the lines, currency, charge and basis that were asked for. Once its lines are found, it's only refused for a repeated line, or a charge with nothing to spread it by. That finding them succeeds is only tested.
+- A draft or a version shows its stored lines, and totals that are their sums.
+
+**Proved about privacy:**
+
+- Every route but `GET /healthz` requires sign-in.
 - A handler can only open a client's invoices, powers, drafts and versions for active staff or that client's own users.
+- When a client's user asks for one invoice, draft or numbered version, neither the reply nor a refusal depends on another client's records, or on whether that client exists (src/privacy.stet). That trusts those handlers to pass the real caller, and says nothing of timing.
 
-The second, third and fourth are also checked on every write.
+**Checked on every write, but not proved:** only the administrator adds clients and users. Neither is ever removed, and a user can only be deactivated.
 
-Only tested:
+**Only tested:**
 
-- Which lines get the leftover cents, against a plain model, and that the order of a request's lines doesn't matter.
-- That a statement has the invoice lines that were asked for, and that replies show the right records and totals.
-- That a step is checked against the revision that the request names, and that good requests succeed.
-- Tokens, the rest of who may do what, and that a client's list of clients has only their own.
+- Which lines get the leftover cents, against a plain model.
+- That ids sort in the order of storing, even after a restart with the clock set back. Ties, the newest power and the review queue rest on that.
+- That each stored rule refuses a bad change.
+- That the other good requests succeed, which error a bad one gets, and that replies show the right records and their other fields.
+- That lists, a declaration's current version and writes tell a client nothing about another, by running the server with and without a secret.
+- Tokens, and who may read the users, the clients and the review queue.
 - Races, crashes and disk faults, in simulation, and the largest declaration, on the built server.
