@@ -107,6 +107,13 @@ pub fn lodge(
     == (is_ready(old state, viewer, id, seen)
       and any power: Text { is_in_force(old state, viewer, power, tx.now) })
 
+  // It records the newest power that's in force.
+  claim if succeeds {
+    every power: Text {
+      if is_in_force(old state, viewer, power, tx.now) { power <= result.1.power }
+    }
+  }
+
   // The draft is marked as lodged, and no other changes. The stored rules' proofs rely on this.
   claim if succeeds {
     state.drafts.differs_only_at(old state.drafts, viewer.key(id))
