@@ -1,0 +1,59 @@
+// Helpers for the scripts that run the built server. Each runs in an empty folder, with the
+// program's path in PROGRAM and its address in URL.
+import exec
+import json
+import settings
+import web
+
+const admin_token: Literal = "a-token-for-the-administrator"
+
+// Starts the server with this memory limit, and waits until it says that it's ready.
+pub fn start(memory: Setting = "2G") -> exec.Child {
+  program = settings.program("PROGRAM") else panic("PROGRAM isn't set")
+  options = exec.Start {
+    output: :pipe,
+    error: :inherit,
+    settings: [
+      exec.EnvVar { name: "ADMIN_TOKEN", value: "{admin_token}" },
+      exec.EnvVar { name: "STET_MEMORY", value: memory },
+    ],
+    overrides: exec.any_environment(),
+  }
+
+  :started(server) = exec.start(program, options) else panic("the server didn't start")
+  if Exec.stream(server, :output)?.next() is none { panic("the server didn't start") }
+  server
+}
+
+fn client_with(token: Str) -> web.Client {
+  url = settings.url("URL") else panic("URL isn't set")
+  web.Client { site: web.site(url), auth: web.bearer_from_secret(copy token, url) }
+}
+
+pub fn admin() -> web.Client { client_with(admin_token) }
+
+pub data Added is json.Json { id: Text }
+pub data User is json.Json { id: Text, token: Text }
+
+pub fn add_user(role: Str) -> User {
+  admin().post_json<User>("/users", json.object().put("name", role).put("role", role).finish())
+}
+
+pub fn User.api(self) -> web.Client { client_with(@token) }
+
+pub fn add_client() -> Text { admin().post_json<Added>("/clients", `{"name":"Acme"}`).id }
+
+pub fn add_power(supervisor: web.Client, client: Str) -> Text {
+  power = `{"signed_by":"Cy","valid_from":"2000-01-01","valid_through":"9999-12-31"}`
+  supervisor.post_json<Added>("/clients/{client}/powers", power).id
+}
+
+pub const max_amount = "9999999999.99"
+
+// Each line has the longest description, made of `letter`, and the largest amounts.
+pub fn invoice_json(line_count: Size, letter: Str = "x") -> Text {
+  description = json.quote(letter.repeat(500))
+  line = "\{\"description\":{description},\"value\":{max_amount},\"weight_kg\":999999999.999}"
+  lines = List.filled(line_count, line).join(",")
+  "\{\"number\":\"1\",\"supplier\":\"Forge\",\"currency\":\"USD\",\"lines\":[{lines}]}"
+}
