@@ -43,9 +43,11 @@ pub fn User.api(self) -> web.Client { client_with(@token) }
 
 pub fn add_client() -> Text { admin().post_json<Added>("/clients", `{"name":"Acme"}`).id }
 
+pub const power_json: Literal =
+  `{"signed_by":"Cy","valid_from":"2000-01-01","valid_through":"9999-12-31"}`
+
 pub fn add_power(supervisor: web.Client, client: Str) -> Text {
-  power = `{"signed_by":"Cy","valid_from":"2000-01-01","valid_through":"9999-12-31"}`
-  supervisor.post_json<Added>("/clients/{client}/powers", power).id
+  supervisor.post_json<Added>("/clients/{client}/powers", power_json).id
 }
 
 pub const max_amount = "9999999999.99"
