@@ -31,5 +31,6 @@
 - A draft keeps only its latest revision and its latest return. An amendment's reason can't be revised, so withdraw it and make another.
 - Approval doesn't look at powers of attorney. A draft whose lodging is refused stays approved.
 - A power covers both its first and last days, and a revocation takes effect at once. A lodging records the newest power that's in force, and a refusal says what's wrong with the newest.
+- Once memory is 75% full, a write that adds data gets 507, and from 70% so does one with a new idempotency key from someone who has used 1,000 that day. A revocation can use a small reserve beyond that, and a deactivation needs no room.
 - A disk that takes no writes refuses a revocation too, with 507. The power stays in force until it's sent again.
 - A declaration has the id of the draft that it was first lodged from.

@@ -8,7 +8,7 @@ An HTTP service for a customs brokerage. Brokers build import declarations from 
     export ADMIN_TOKEN=$(openssl rand -hex 24)
     tmp/main &
 
-It listens on `HOST` and `PORT` (127.0.0.1:8080), and keeps its data in the folder `DATA` (data/). `ADMIN_TOKEN` needs at least 16 bytes. This lodges a declaration, and then an amendment:
+It listens on `HOST` and `PORT` (127.0.0.1:8080), and keeps its data in the folder `DATA` (data/). `ADMIN_TOKEN` needs at least 16 bytes. All of the data is also held in memory, and nothing is ever removed, so keep it under half of `STET_MEMORY` (the machine's, by default). This lodges a declaration, and then an amendment:
 
 ```sh
 post() { curl -s "127.0.0.1:8080$2" -H "Authorization: Bearer $1" --json "$3"; echo; }
@@ -66,10 +66,12 @@ Every route but `GET /healthz` takes a bearer token. *Staff* are brokers and sup
 | `GET …/declarations`, `…/declarations/:id` | readers | The current version |
 | `GET …/declarations/:id/versions`, `/versions/:number` | readers | Version 0 is the original, and version n is amendment n |
 
-A list takes `limit` and `from`, and returns `items` and `next`, which is the next page's `from`. A write can be retried safely with an `Idempotency-Key` header. An error has a code in `error`, and a `message`:
+A list takes `limit` and `from`, and returns `items` and `next`, which is the next page's `from`. An error has a code in `error`, and a `message`:
 
 - **409:** `stale_revision`, `wrong_status`, `outdated_amendment`, `power_missing`, `power_not_yet_valid`, `power_expired`, `power_revoked`
 - **422:** `no_such_line`, `repeated_line`, `wrong_currency`, `nothing_to_spread_by`, `no_such_client`
+
+**A write can be retried** for a day with the same `Idempotency-Key` header, and isn't done twice. A retry gets the first reply, or 409 `already_done` if that had a token or was too large to keep. Revoking and deactivating ignore the header, since they're safe to repeat.
 
 **Rounding** is by largest remainder. Each share is rounded down, and the leftover cents go to the lines that lost most. A tie goes to the invoice that was stored first, and then to its earlier line, in whatever order the request lists them.
 
@@ -120,4 +122,5 @@ The proofs trust sign-in, the store and the machine's clock. They say nothing of
 - That the other good requests succeed, which error a bad one gets, and that replies show the right records and their other fields.
 - That lists, a declaration's current version and writes tell a client nothing about another, by running the server with and without a secret.
 - Tokens, and who may read the users, the clients and the review queue.
-- Races, crashes and disk faults, in simulation, and the largest declaration, on the built server.
+- Races, crashes and disk faults, in simulation.
+- The largest declaration, and revoking and deactivating when memory is full, on the built server.

@@ -4,6 +4,7 @@ import json { Json }
 import time { Date }
 import server/http { Created, Reply, Request, Response, SignedIn }
 import server/private_rows { Private }
+import server/rules
 import server/verbs { Verbs }
 import ../access
 import ../attorney { Power, Standing }
@@ -73,9 +74,10 @@ fn list(
   })
 }
 
-// Revoking a power again succeeds, and keeps the first revocation's stamp.
+// Revoking a power again succeeds, and keeps the first revocation's stamp. So a retry needs no
+// idempotency key, and one is ignored, since the store may have no room to keep it.
 fn revoke(caller: SignedIn<Text>, request: Request, client: Str, id: Str) -> Response {
-  database.write(request, caller, (state, tx) => {
+  database.write(request, rules.caller(caller).ignore_idempotency_key(), (state, tx) => {
     viewer = access.writer_for(state, tx, client, :revoke_power)
     row = error.found(state.powers.get(viewer.key(id)))
     var power = copy viewer.open(row)

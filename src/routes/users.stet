@@ -4,6 +4,7 @@ import error
 import json { Json }
 import server/auth
 import server/http { Created, Reply, Request, Response }
+import server/rules
 import server/verbs { Verbs }
 import ../access { Admin }
 import ../people { Name, Role, User }
@@ -48,8 +49,9 @@ fn list(_: Admin, request: Request, wanted: Wanted) -> Listing<UserView> {
   })
 }
 
+// This is safe to repeat. It ignores an idempotency key, which the store may have no room to keep.
 fn deactivate(caller: Admin, request: Request, id: Str) -> Response {
-  database.write(request, caller, (state, _) => {
+  database.write(request, rules.staff(caller).ignore_idempotency_key(), (state, _) => {
     var user = error.found(state.users.get(id))
     user.is_active = false
     state.users.put(id, user)
