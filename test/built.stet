@@ -35,8 +35,10 @@ pub fn admin() -> web.Client { client_with(admin_token) }
 pub data Added is json.Json { id: Text }
 pub data User is json.Json { id: Text, token: Text }
 
-pub fn add_user(role: Str) -> User {
-  admin().post_json<User>("/users", json.object().put("name", role).put("role", role).finish())
+pub fn add_user(role: Str, client: Str? = none) -> User {
+  var body = json.object().put("name", role).put("role", role)
+  if client is some(id) { body = body.put("client", id) }
+  admin().post_json<User>("/users", body.finish())
 }
 
 pub fn User.api(self) -> web.Client { client_with(@token) }
