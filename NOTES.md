@@ -7,6 +7,7 @@
 - **May a client revoke their own power of attorney?** The spec only lets clients read, so staff record a revocation for them.
 - **Does revoking one power end the client's others?** Here it doesn't. If two overlap, each has to be revoked.
 - **May one invoice line be on two declarations, or one invoice be stored twice?** The spec doesn't forbid either, so neither is refused. It's for the supervisor to notice.
+- **Is 32 open requests enough for one client?** The spec sets no limit, but without one a client could crowd out the staff. More get 429.
 
 ## Rules that must always hold
 1. The freight shares add up to the charge, to the cent, and the same lines always get the same shares.

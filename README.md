@@ -70,6 +70,7 @@ A list takes `limit` and `from`, and returns `items` and `next`, which is the ne
 
 - **409:** `stale_revision`, `wrong_status`, `outdated_amendment`, `power_missing`, `power_not_yet_valid`, `power_expired`, `power_revoked`
 - **422:** `no_such_line`, `repeated_line`, `wrong_currency`, `nothing_to_spread_by`, `no_such_client`
+- **429:** a client's users already have 32 requests open between them. Staff have no such limit
 
 **A write can be retried** for a day with the same `Idempotency-Key` header, and isn't done twice. A retry gets the first reply, or 409 `already_done` if that had a token or was too large to keep. Revoking and deactivating ignore the header, since they're safe to repeat.
 
@@ -123,4 +124,5 @@ The proofs trust sign-in, the store and the machine's clock. They say nothing of
 - That lists, a declaration's current version and writes tell a client nothing about another, by running the server with and without a secret.
 - Tokens, and who may read the users, the clients and the review queue.
 - Races, crashes and disk faults, in simulation.
-- The largest declaration, and revoking and deactivating when memory is full, on the built server.
+- The limit on a client's open requests.
+- On the built server: the largest declaration, revoking and deactivating when memory is full, and that staff can work while a client leaves replies unread.

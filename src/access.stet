@@ -13,18 +13,34 @@ import ./state { database, Key, State }
 // The caller of a route that's only for the administrator, who manages clients and users.
 pub type Admin = http.Staff<Text>
 
+// How many requests one client's users may have open between them. Each holds memory until its
+// reply has been read, so without a limit, one client could crowd out the brokerage.
+pub const max_open_requests = 32
+
+// The largest multiple of that limit that the library takes, which is as good as no limit.
+const brokerage_share = 1_000_000
+
 pub fn sign_in(request: http.SignInRequest, admin_token: keys.Key) -> auth.SignIn<Text> {
   admin = auth.verify_key("admin", request.bearer(), admin_token) catch e {
     return auth.key_unavailable(e)
   }
 
-  if admin is not none { return auth.by_proof(admin, admin_rank) }
+  if admin is not none {
+    return auth.by_proof(admin, admin_rank).with_tenant_size(_ => brokerage_share)
+  }
 
-  auth.by_hash(request.bearer(), hash => {
+  var client: Text? = none
+  signed_in = auth.by_hash(request.bearer(), hash => {
     (id, user) =
       database.state().users.find(it => it.token_hash, codec.hex(hash)) else return :unknown
+    client = user.client
     if user.is_active { :found(id, 0) } else { :unknown }
   })
+
+  match client {
+    some(id) => signed_in.limit_by_tenant(_ => id)
+    none => signed_in.with_tenant_size(_ => brokerage_share)
+  }
 }
 
 // The only client that the caller may know of, or none if they may list them all.

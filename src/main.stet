@@ -57,7 +57,11 @@ fn main() {
   host = settings.host("HOST") else "127.0.0.1"
   port = settings.port("PORT") else 8080
   admin_token = read_admin_token()
-  http_config = http.Config { max_body: 256 << 10, staff_role: admin_rank }
+  http_config = http.Config {
+    max_body: 256 << 10,
+    staff_role: admin_rank,
+    calls_per_tenant: access.max_open_requests,
+  }
 
   // Check the settings first, since opening the data may upgrade it, and that can't be undone.
   http_config.validate(host)
