@@ -94,6 +94,7 @@ The proofs trust sign-in, the store and the machine's clock. They say nothing of
 - What's lodged has an approved draft's statement, preparer, approver and reason. Only a submitted draft is approved. Changing its statement ends the approval and raises the revision.
 - Lodging a version ends its draft, and nothing else marks a draft as lodged. A lodged or withdrawn draft is final.
 - A lodged version is never changed or removed. It's either version 0 under its draft's id, or directly follows the existing version that its amendment was based on.
+- Only the administrator adds clients and users. Neither is ever removed, and the only change to either is that the administrator deactivates a user.
 - Only brokers store invoices, and write, submit, withdraw or lodge drafts. Only supervisors record powers, and approve or return drafts. Only staff revoke. Wherever one of those records says who and when, that's the real user and time.
 
 **Proved of all the stored data,** starting from an empty store, and not checked at run time (src/ledger.stet):
@@ -112,8 +113,6 @@ The proofs trust sign-in, the store and the machine's clock. They say nothing of
 - Every route but `GET /healthz` requires sign-in.
 - A handler can only open a client's invoices, powers, drafts and versions for active staff or that client's own users.
 - When a client's user asks for one invoice, draft or numbered version, neither the reply nor a refusal depends on another client's records, or on whether that client exists (src/privacy.stet). That trusts those handlers to pass the real caller, and says nothing of timing.
-
-**Checked on every write, but not proved:** only the administrator adds clients and users. Neither is ever removed, and a user can only be deactivated.
 
 **Only tested:**
 

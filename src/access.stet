@@ -108,6 +108,14 @@ pub fn writer_for(state: State, tx: Tx, client: Str, action: Action) -> Viewer {
   Viewer { reader: private_rows.read_as(client) }
 }
 
+// Fails unless the change is the administrator's. An `Admin` route has checked that already, but
+// the proofs of the stored rules only see the change.
+pub fn permit_managing(tx: Tx) {
+  claim succeeds == (tx.role == admin_rank)
+
+  if tx.role != admin_rank { fail not_allowed() }
+}
+
 // Fails unless the caller may see the drafts of every client together.
 pub fn permit_review_queue(state: State, caller: http.SignedIn<Text>) {
   if state.users.get(caller.id)?.role is not some(:broker | :supervisor) { fail not_allowed() }

@@ -66,20 +66,22 @@ pub State is saved_state.Stored {
   }
 
   // This runs after every change, whichever route made it. If a rule is broken, nothing is saved.
-  // Those with a `proved require` are also proved for every route.
+  // Each is also proved for every route, by its `proved require`.
   fn rules(before: State, after: State, edit tx: Tx) {
     // A new table won't compile until it's listed here.
     State { clients: _, users: _, invoices: _, powers: _, drafts: _, versions: _ } = after
 
-    tx.guard_rule(
+    kept_clients = tx.keeps_rule(
       "only the administrator adds clients, and they stay",
       rules.admin_adds_clients(before, after, tx),
     )
+    proved require kept_clients
 
-    tx.guard_rule(
+    kept_users = tx.keeps_rule(
       "only the administrator adds users, who can then only be deactivated",
       rules.admin_manages_users(before, after, tx),
     )
+    proved require kept_users
 
     kept_invoices = tx.keeps_rule(
       "a broker records an invoice, and it never changes",

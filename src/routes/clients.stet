@@ -17,6 +17,7 @@ data ClientView is Json { id: Text, name: Text }
 
 fn add(caller: Admin, request: Request, new: NewClient) -> Response {
   database.write(request, caller, (state, tx) => {
+    access.permit_managing(tx)
     id = tx.new_id()
     state.clients.insert(id, Client { name: new.name })
     Created(ClientView { id, name: new.name }).respond()

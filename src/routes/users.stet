@@ -32,6 +32,7 @@ fn add(caller: Admin, request: Request, new: NewUser) -> Response {
   }
 
   database.write(request, caller, (state, tx) => {
+    access.permit_managing(tx)
     if client is some(client_id) and not state.clients.has(client_id) {
       fail error.new(422, "there's no such client", code: "no_such_client")
     }
@@ -51,7 +52,8 @@ fn list(_: Admin, request: Request, wanted: Wanted) -> Listing<UserView> {
 
 // This is safe to repeat. It ignores an idempotency key, which the store may have no room to keep.
 fn deactivate(caller: Admin, request: Request, id: Str) -> Response {
-  database.write(request, rules.staff(caller).ignore_idempotency_key(), (state, _) => {
+  database.write(request, rules.staff(caller).ignore_idempotency_key(), (state, tx) => {
+    access.permit_managing(tx)
     var user = error.found(state.users.get(id))
     user.is_active = false
     state.users.put(id, user)
