@@ -75,6 +75,10 @@ pub fn Draft.advance(edit self, step: Step, seen: Int, stamp: Stamp) {
     old @status is :approved and @approved == old @approved and @statement == old @statement
   }
 
+  // A revision and a return keep what they were given.
+  claim if succeeds and step is :revise(revised) { @statement == revised }
+  claim if succeeds and step is :send_back(given) { @returned?.note == given }
+
   // A different statement always has a new revision, and has to be approved afresh.
   claim @revision >= old @revision
   claim if @statement != old @statement { @revision > old @revision and @approved is none }

@@ -104,7 +104,8 @@ pub fn supervisors_return(before: State, after: State, tx: Tx) -> Bool {
   after.drafts.all_changes(before.drafts, (_, was, now) => {
     draft = opened(now else return true)
     earlier = opened(was else return draft.returned is none)
-    if draft.returned == earlier.returned { return true }
+    is_sent_back = draft.status is :returned and earlier.status is not :returned
+    if draft.returned == earlier.returned and not is_sent_back { return true }
     returned = draft.returned else return false
     is_stamped_by(:supervisor, Stamp { by: returned.by, at: returned.at }, before, tx)
   })

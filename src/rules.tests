@@ -260,6 +260,15 @@ test "a draft keeps its last return, in that supervisor's own name" {
     == rule
 }
 
+test "a second return isn't put down to the first supervisor" {
+  first = after_step_by(draft_after([:submit]), :send_back("Why?"), stamp_of("other"))
+  resubmitted = after_step_by(first, :submit, stamp)
+  second = after_step_by(resubmitted, :send_back("Why?"), stamp_of("supervisor"))
+  expect draft_refusal("supervisor", resubmitted, second) is none
+  expect draft_refusal("supervisor", resubmitted, first)
+    == "a draft keeps its last return, in that supervisor's own name"
+}
+
 // The version that the draft of `ready_to_lodge` should become.
 fn version(freight: Amount = 1) -> Version {
   Version {
