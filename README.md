@@ -104,7 +104,7 @@ The proofs trust sign-in, the store and the machine's clock. They say nothing of
 **Proved of what a request gets.** These are about the functions that the handlers call. That a handler passes on the right inputs, and sends what it's given, is only tested, unless it says otherwise.
 
 - Once the caller is let in, a lodging succeeds just when the draft is approved at the named revision, isn't an outdated amendment, and the client has a power in force. Of those in force, it records the one with the greatest id.
-- A step is only taken on the revision that it names. For approving and lodging, it's proved that this is the request's.
+- A step is only taken on the revision that it names, and it's proved that each handler passes on the request's.
 - A statement that's built has the lines, currency, charge and basis that were asked for. Once its lines are found in that currency, it's only refused for a repeated line, or a charge with nothing to spread it by. That finding them succeeds is only tested.
 - A draft or a version shows its stored lines, and totals that are their sums.
 

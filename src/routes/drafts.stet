@@ -127,7 +127,7 @@ fn review_queue(caller: SignedIn<Text>, request: Request, wanted: Wanted) -> Lis
   })
 }
 
-// Each step names the revision that its user was looking at.
+// Each step names the revision that its user was looking at. Its handler claims to pass that on.
 pub data Seen is Json { revision: Int }
 data Revised is Json { revision: Int, statement: NewStatement }
 data SentBack is Json { revision: Int, note: Note }
@@ -139,6 +139,8 @@ fn revise(
   id: Str,
   new: Revised,
 ) -> Response {
+  claim before Draft.advance(_, _, revision, _) { revision == new.revision }
+
   database.write(request, caller, (state, tx) => {
     viewer = access.writer_for(state, tx, client, :prepare)
     statement = new.statement.assemble(state, viewer)
@@ -148,6 +150,8 @@ fn revise(
 }
 
 fn submit(caller: SignedIn<Text>, request: Request, client: Str, id: Str, seen: Seen) -> Response {
+  claim before Draft.advance(_, _, revision, _) { revision == seen.revision }
+
   database.write(request, caller, (state, tx) => {
     viewer = access.writer_for(state, tx, client, :prepare)
     draft = filing.advance(edit state, tx, viewer, id, :submit, seen.revision)
@@ -162,6 +166,8 @@ fn withdraw(
   id: Str,
   seen: Seen,
 ) -> Response {
+  claim before Draft.advance(_, _, revision, _) { revision == seen.revision }
+
   database.write(request, caller, (state, tx) => {
     viewer = access.writer_for(state, tx, client, :prepare)
     draft = filing.advance(edit state, tx, viewer, id, :withdraw, seen.revision)
@@ -170,7 +176,6 @@ fn withdraw(
 }
 
 fn approve(caller: SignedIn<Text>, request: Request, client: Str, id: Str, seen: Seen) -> Response {
-  // What's approved is the revision that the supervisor named.
   claim before Draft.advance(_, _, revision, _) { revision == seen.revision }
 
   database.write(request, caller, (state, tx) => {
@@ -187,6 +192,8 @@ fn send_back(
   id: Str,
   sent: SentBack,
 ) -> Response {
+  claim before Draft.advance(_, _, revision, _) { revision == sent.revision }
+
   database.write(request, caller, (state, tx) => {
     viewer = access.writer_for(state, tx, client, :review)
     draft = filing.advance(edit state, tx, viewer, id, :send_back(sent.note), sent.revision)

@@ -84,6 +84,36 @@ test "a draft is returned with a note, revised and then approved" {
   })
 }
 
+test "no step is taken by someone who saw another revision" {
+  with_server(() => {
+    desk = open_desk("acme")
+    _ = desk.add_power()
+    draft = desk.add_draft()
+    _ = desk.revise(draft, "5")
+
+    // Each step would succeed here, if it named revision 2.
+    for stale in [1, 3] {
+      expect is_refusal(desk.revise(draft, "6", stale), 409, "stale_revision")
+      expect is_refusal(take_step(desk.broker, draft, "withdraw", stale), 409, "stale_revision")
+    }
+
+    steps = [
+      (desk.broker, "submit"),
+      (desk.supervisor, "return"),
+      (desk.broker, "submit"),
+      (desk.supervisor, "approve"),
+      (desk.broker, "lodge"),
+    ]
+    for (person, step) in steps {
+      for stale in [1, 3] {
+        expect is_refusal(take_step(person, draft, step, stale), 409, "stale_revision")
+      }
+
+      expect take_step(person, draft, step, 2).json_at("freight") == "5.00"
+    }
+  })
+}
+
 test "brokers prepare, supervisors review, and nobody else does either" {
   with_server(() => {
     desk = open_desk("acme")
