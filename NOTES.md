@@ -7,6 +7,8 @@
 - **May a client revoke their own power of attorney?** The spec only lets clients read, so staff record a revocation for them.
 - **Does revoking one power end the client's others?** Here it doesn't. If two overlap, each has to be revoked.
 - **May one invoice line be on two declarations, or one invoice be stored twice?** The spec doesn't forbid either, so neither is refused. It's for the supervisor to notice.
+- **Does an approval outlast its supervisor?** Here it does: a draft can be lodged after its approver has been deactivated. To stop that, another supervisor has to return it.
+- **Should a draft keep a full history?** The spec only asks for one of lodged versions. So a draft doesn't record who submitted or withdrew it, and revising, returning or withdrawing it erases its approval.
 - **Is 32 open requests enough for one client?** The spec sets no limit, but without one a client could crowd out the staff. More get 429.
 
 ## Rules that must always hold
@@ -17,7 +19,7 @@
 5. Amendments are numbered 1, 2, 3 with no gaps, and none undoes another that its author never saw.
 6. No other client can read my records, and nobody without a working token can read anything.
 7. A declaration has only my own stored invoice lines, each once.
-8. A record says who really took each step, and when, and nobody approves their own work.
+8. Where a record says who took a step and when, that's the truth, and nobody approves their own work.
 
 ## Other rules
 - The administrator manages clients and users, and can't read a client's records with that token. All staff work for all clients.

@@ -119,7 +119,8 @@ The proofs trust sign-in, the store and the machine's clock. They say nothing of
 - Which lines get the leftover cents, against a plain model.
 - That ids sort in the order of storing, even after a restart with the clock set back. Ties, the newest power and the review queue rest on that.
 - That each stored rule refuses a bad change.
-- That the other good requests succeed, which error a bad one gets, and that replies show the right records and their other fields.
+- That the other good requests succeed and are saved as they were asked for, a revocation among them.
+- Which error a bad request gets, that replies show the right records and their other fields, and paging.
 - That lists, a declaration's current version and writes tell a client nothing about another, by running the server with and without a secret.
 - Tokens, and who may read the users, the clients and the review queue.
 - Races, crashes and disk faults, in simulation.
