@@ -1,4 +1,4 @@
-// Money and weight, which are both exact.
+// Money, weight and quantities, which are all exact.
 
 pub type Money = Decimal(2)
 pub type Kilograms = Decimal(3)
@@ -9,6 +9,7 @@ pub const max_lines = 999
 
 pub type Amount = Money where 0 <= it <= 9_999_999_999.99
 pub type Weight = Kilograms where 0 <= it <= 999_999_999.999
+pub type Quantity = Int where 1 <= it <= 999_999_999
 
 pub type Currency = Text
   where it.size == 3 and it.bytes.all(letter => letter is 'A'..='Z'),

@@ -1,13 +1,18 @@
 // A supplier's invoice to a client. Once it's stored, it never changes.
 import json { Json }
-import ./amounts { Amount, Currency, max_lines, Weight }
+import ./amounts { Amount, Currency, max_lines, Quantity, Weight }
 import ./people { Name, Stamp }
 
 pub type Description = Text
   where it.size <= 500 and not it.is_blank(), "must be 1 to 500 bytes of text"
 
-// One line of an invoice. The value and the weight are those of the whole line.
-pub data Goods is Json { description: Description, value: Amount, weight_kg: Weight }
+// One line of an invoice. The value and the weight are those of all its units together.
+pub data Goods is Json {
+  description: Description,
+  value: Amount,
+  weight_kg: Weight,
+  quantity: Quantity = 1,
+}
 
 pub type Lines = List<Goods> where 1 <= it.size <= max_lines, "must have 1 to 999 lines"
 

@@ -21,8 +21,8 @@ fn names(reply: Reply, paths: [Str]) -> List<Text> {
 fn add_euro_invoice(desk: Desk) -> Text {
   body = """
     \{"number":"R-7","supplier":"Schmiede","currency":"EUR","lines":[
-      \{"description":"Bolts","value":200.10,"weight_kg":12.5},
-      \{"description":"Nuts","value":99.20,"weight_kg":37.5}]}
+      \{"description":"Bolts","quantity":40,"value":200.10,"weight_kg":12.5},
+      \{"description":"Nuts","quantity":60,"value":99.20,"weight_kg":37.5}]}
     """
   desk.broker.post("{desk.path}/invoices", body).text_at("id")
 }
@@ -34,7 +34,7 @@ test "an invoice is shown as it was sent" {
     expect texts(shown, ["number", "supplier", "currency"]) == ["R-7", "Schmiede", "EUR"]
     expect shown.json_at("value") == "299.30" and names(shown, ["recorded.by"]) == ["acme-broker"]
     expect shown.json_at("lines.0")
-      == `{"line":1,"description":"Bolts","value":200.10,"weight_kg":12.500}`
+      == `{"line":1,"description":"Bolts","quantity":40,"value":200.10,"weight_kg":12.500}`
   })
 }
 
@@ -75,8 +75,8 @@ test "a draft and its version show the same statement, and who took each step" {
       expect ["goods_value", "freight", "customs_value"].map(name => shown.json_at(name))
         == ["299.30", "10.00", "309.30"]
       expect shown.json_at("lines.1").replace(invoice, "id")
-        == `{"invoice":"id","line":2,"description":"Nuts","weight_kg":37.500,"value":99.20,`
-          + `"freight":7.50,"customs_value":106.70}`
+        == `{"invoice":"id","line":2,"description":"Nuts","quantity":60,"weight_kg":37.500,`
+          + `"value":99.20,"freight":7.50,"customs_value":106.70}`
       expect names(shown, ["prepared.by", "approved.by"]) == ["acme-broker", "acme-supervisor"]
     }
 

@@ -6,7 +6,7 @@ import server/http { Created, Reply, Request, Response, SignedIn }
 import server/private_rows { Private }
 import server/verbs { Verbs }
 import ../access
-import ../amounts { Amount, Currency, Money, Weight }
+import ../amounts { Amount, Currency, Money, Quantity, Weight }
 import ../invoice { Goods, Invoice, Lines }
 import ../people { Name, Stamp }
 import ../state { database, State }
@@ -33,7 +33,14 @@ pub data Summary is Json {
   recorded: Stamp,
 }
 
-pub data LineView is Json { line: Int, description: Text, value: Amount, weight_kg: Weight }
+pub data LineView is Json {
+  line: Int,
+  description: Text,
+  quantity: Quantity,
+  value: Amount,
+  weight_kg: Weight,
+}
+
 pub data InvoiceView is Json { summary: format.Flat<Summary>, lines: List<LineView> }
 
 fn summary_of(id: Str, invoice: Invoice) -> Summary {
@@ -44,8 +51,8 @@ fn summary_of(id: Str, invoice: Invoice) -> Summary {
 fn view_of(id: Str, invoice: Invoice) -> InvoiceView {
   var lines = List<LineView>()
   for index, goods in invoice.lines {
-    Goods { description, value, weight_kg } = goods
-    lines.push(LineView { line: index + 1, description, value, weight_kg })
+    Goods { description, quantity, value, weight_kg } = goods
+    lines.push(LineView { line: index + 1, description, quantity, value, weight_kg })
   }
 
   InvoiceView { summary: format.Flat(summary_of(id, invoice)), lines }

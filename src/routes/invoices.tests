@@ -9,7 +9,7 @@ test "an invoice is read back with numbered lines, by staff and by its own clien
     path = "{acme.path}/invoices/{acme.add_invoice()}"
     for person in [acme.broker, bolt.supervisor, acme.client] {
       expect person.get(path).json_at("lines.2")
-        == `{"line":3,"description":"acme goods","value":100.00,"weight_kg":7.000}`
+        == `{"line":3,"description":"acme goods","quantity":1,"value":100.00,"weight_kg":7.000}`
       expect person.get("{acme.path}/invoices").json_at("items.0.value") == "300.00"
     }
 
@@ -40,6 +40,11 @@ test "an amount that's negative, too large or too fine is refused, and never rou
 
     expect desk.broker.post(path, desk.invoice_body().replace(":7", ":0.0005")).status() == 400
     expect desk.broker.post(path, desk.invoice_body("usd")).status() == 400
+
+    for quantity in ["0", "-1", "1.5", "1000000000", "null"] {
+      body = desk.invoice_body().replace(":7", ":7,\"quantity\":{quantity}")
+      expect desk.broker.post(path, body).status() == 400
+    }
 
     no_lines = `{"number":"A-1","supplier":"Forge","currency":"USD","lines":[]}`
     expect desk.broker.post(path, no_lines).status() == 400

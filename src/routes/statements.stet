@@ -3,7 +3,7 @@ import error
 import format
 import json { Json }
 import ../access { Viewer }
-import ../amounts { Amount, Currency, max_lines, Money, Weight }
+import ../amounts { Amount, Currency, max_lines, Money, Quantity, Weight }
 import ../invoice { Goods }
 import ../state { State }
 import ../statement { Basis, Line, Pick, Source, Statement }
@@ -109,6 +109,7 @@ pub data LineView is Json {
   invoice: Text,
   line: Int,
   description: Text,
+  quantity: Quantity,
   weight_kg: Weight,
   value: Amount,
   freight: Amount,
@@ -123,6 +124,7 @@ spec fn shows(view: LineView, line: Line) -> Bool {
   view.invoice == line.source.invoice
     and view.line == line.source.line
     and view.description == line.goods.description
+    and view.quantity == line.goods.quantity
     and view.weight_kg == line.goods.weight_kg
     and view.value == line.goods.value
     and view.freight == line.freight
@@ -139,6 +141,7 @@ pub fn with_lines<T: Owned>(take summary: T, stated: Statement) -> WithLines<T> 
     invoice: line.source.invoice,
     line: line.source.line,
     description: line.goods.description,
+    quantity: line.goods.quantity,
     weight_kg: line.goods.weight_kg,
     value: line.goods.value,
     freight: line.freight,
