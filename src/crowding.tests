@@ -7,9 +7,9 @@ with scenarios
 
 // Has these people take turns to open `count` requests, whose bodies each take 4 s to arrive.
 // Returns their statuses.
-fn crowd(people: [TestClient], count: Size, path: Str, body: Str) -> List<Int> {
+fn crowd(people: [TestClient], count: Size, path: Str, body: concurrent fn() -> Text) -> List<Int> {
   tasks.map_index(count, i => {
-    people[i % people.size].with_slow_body(4s).post(path, body).status()
+    people[i % people.size].with_slow_body(4s).post(path, body()).status()
   })
 }
 
@@ -20,7 +20,7 @@ test "a client's users have 32 requests open between them at most, and keep nobo
     id = acme.path.trim_prefix("/clients/")
     people = List.filled_by(user_count, i => add_user("acme-{i}", :client, id))
     (statuses, others) = tasks.all(
-      () => crowd(people, count, "{acme.path}/invoices", acme.invoice_body()),
+      () => crowd(people, count, "{acme.path}/invoices", () => acme.invoice_body()),
       () => {
         wait(1s)
         [bolt.client, acme.broker, acme.supervisor, admin()].map(
@@ -40,14 +40,14 @@ test "a client's users have 32 requests open between them at most, and keep nobo
 test "staff and the administrator have no such limit" {
   with_server(() => {
     desk = open_desk("acme")
-    statuses = crowd([desk.broker], 100, "{desk.path}/invoices", desk.invoice_body())
+    statuses = crowd([desk.broker], 100, "{desk.path}/invoices", () => desk.invoice_body())
       + crowd(
         [desk.supervisor],
         100,
         "{desk.path}/powers",
-        scenes.power_body("2027-01-01", "2027-12-31"),
+        () => scenes.power_body("2027-01-01", "2027-12-31"),
       )
-      + crowd([admin()], 100, "/clients", `{"name":"Bolt"}`)
+      + crowd([admin()], 100, "/clients", () => `{"name":"Bolt"}`)
     expect statuses.all(status => status == 201)
   })
 }

@@ -16,5 +16,12 @@ pub data Goods is Json {
 
 pub type Lines = List<Goods> where 1 <= it.size <= max_lines, "must have 1 to 999 lines"
 
-// `number` is the supplier's own reference.
-pub data Invoice { number: Name, supplier: Name, currency: Currency, lines: Lines, recorded: Stamp }
+// `number` is the supplier's own reference. `replaces` is the id of the invoice that this corrects.
+pub data Invoice {
+  number: Name,
+  supplier: Name,
+  currency: Currency,
+  lines: Lines,
+  recorded: Stamp,
+  replaces: Text? = none,
+}

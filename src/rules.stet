@@ -3,6 +3,7 @@
 import server/private_rows { Private }
 import server/saved_state { Tx }
 import ./attorney { Power }
+import ./corrections
 import ./filing { Version }
 import ./people { admin_rank, Role, Stamp, User }
 import ./state { State }
@@ -36,6 +37,13 @@ pub fn invoices_are_fixed(before: State, after: State, tx: Tx) -> Bool {
   after.invoices.all_changes(before.invoices, ((client, _), was, now) => {
     row = now else return false
     was is none and row.owner == client and is_stamped_by(:broker, opened(row).recorded, before, tx)
+  })
+}
+
+pub fn invoices_are_replaced_once(before: State, after: State) -> Bool {
+  after.invoices.all_changes(before.invoices, ((client, _), _, now) => {
+    id = opened(now else return true).replaces else return true
+    before.invoices.has((client, id)) and not corrections.is_replaced(before, (client, id))
   })
 }
 

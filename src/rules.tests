@@ -82,6 +82,18 @@ test "a broker records an invoice, and it never changes" {
   expect not is_allowed(before, who, state => state.invoices.put(("acme", "2"), forged))
 }
 
+test "an invoice only replaces one of its client's, which no other has replaced" {
+  rule = "an invoice only replaces one of its client's, which no other has replaced"
+  var before = staffed()
+  before.invoices.put(("acme", "2"), Private("acme", Invoice { ..invoice("A"), replaces: "1" }))
+  before.invoices.put(("bolt", "foreign"), Private("bolt", invoice("A")))
+
+  id = each("1", "2", "3", "foreign", "missing")
+  correction = Private("acme", Invoice { ..invoice("A"), replaces: id })
+  expect broken_rule(before, "broker", state => state.invoices.put(("acme", "3"), correction))
+    == if id == "2" { none } else { some(rule) }
+}
+
 fn power(
   last_day: Int,
   revoked: Stamp? = none,

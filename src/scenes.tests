@@ -41,11 +41,16 @@ pub fn open_desk(name: Str) -> Desk {
   }
 }
 
+// A number that no other invoice has. It's in letters, since tests replace a body's digits.
+fn new_number() -> Text {
+  List.filled_by(12, _ => "{Char(u8('a' + Random.below(26)))}").join("")
+}
+
 // Three lines of equal value, which weigh 1, 2 and 7 kg.
 pub fn Desk.invoice_body(self, currency: Str = "USD") -> Text {
   lines =
     [1, 2, 7].map(kg => "\{\"description\":\"{@name} goods\",\"value\":100,\"weight_kg\":{kg}}")
-  "\{\"number\":\"A-1\",\"supplier\":\"Forge\",\"currency\":\"{currency}\",\"lines\":[{lines.join(",")}]}"
+  "\{\"number\":\"{new_number()}\",\"supplier\":\"Forge\",\"currency\":\"{currency}\",\"lines\":[{lines.join(",")}]}"
 }
 
 pub fn Desk.add_invoice(self, currency: Str = "USD") -> Text {

@@ -21,7 +21,7 @@ pub type VersionKey = (Text, Text, Int)
 pub type State {
   pub clients: store.Table<Text, Client> = store.Table(),
   pub users: store.Table<Text, User, store.InMemory, UserIndexes> = store.Table(),
-  pub invoices: store.Table<Key, Private<Invoice>> = store.Table(),
+  pub invoices: store.Table<Key, Private<Invoice>, store.InMemory, InvoiceIndexes> = store.Table(),
   pub powers: store.Table<Key, Private<Power>> = store.Table(),
   pub drafts: store.Table<Key, Private<Draft>, store.InMemory, DraftIndexes> = store.Table(),
   pub versions: store.Table<VersionKey, Private<Version>, store.InMemory, VersionIndexes> =
@@ -36,6 +36,18 @@ pub data UserIndexes { token_hash: store.Index<Text> }
 
 UserIndexes is store.Indexes<Text, User> {
   fn add_keys(edit self, _id: Text, user: User) { @token_hash.add_unique(user.token_hash) }
+}
+
+// `references` finds invoices by client, supplier and number. `replaces` finds an invoice's
+// replacement, so the one that's replaced needn't change.
+pub data InvoiceIndexes { references: store.Index<(Text, Text, Text)>, replaces: store.Index<Key> }
+
+InvoiceIndexes is store.Indexes<Key, Private<Invoice>> {
+  fn add_keys(edit self, key: Key, row: Private<Invoice>) {
+    invoice = row.read_for_index(@references)
+    @references.add((key.0, invoice.supplier, invoice.number))
+    if invoice.replaces is some(id) { @replaces.add_unique((key.0, id)) }
+  }
 }
 
 // Ids sort by time, so `submitted` has the drafts that await review in the order they were begun.
@@ -88,6 +100,12 @@ pub State is saved_state.Stored {
       rules.invoices_are_fixed(before, after, tx),
     )
     proved require kept_invoices
+
+    kept_corrections = tx.keeps_rule(
+      "an invoice only replaces one of its client's, which no other has replaced",
+      rules.invoices_are_replaced_once(before, after),
+    )
+    proved require kept_corrections
 
     kept_powers = tx.keeps_rule(
       "a supervisor records a power, and staff can then only revoke it",

@@ -1,5 +1,6 @@
 // Helpers for the scripts that run the built server. Each runs in an empty folder, with the
 // program's path in PROGRAM and its address in URL.
+import codec
 import exec
 import json
 import settings
@@ -54,10 +55,12 @@ pub fn add_power(supervisor: web.Client, client: Str) -> Text {
 
 pub const max_amount = "9999999999.99"
 
-// Each line has the longest description, made of `letter`, and the largest amounts.
+// Each line has the longest description, made of `letter`, and the largest amounts. The number is
+// random, so that no invoice is a duplicate.
 pub fn invoice_json(line_count: Size, letter: Str = "x") -> Text {
   description = json.quote(letter.repeat(500))
   line = "\{\"description\":{description},\"value\":{max_amount},\"weight_kg\":999999999.999}"
   lines = List.filled(line_count, line).join(",")
-  "\{\"number\":\"1\",\"supplier\":\"Forge\",\"currency\":\"USD\",\"lines\":[{lines}]}"
+  number = codec.hex(Random.bytes(16))
+  "\{\"number\":\"{number}\",\"supplier\":\"Forge\",\"currency\":\"USD\",\"lines\":[{lines}]}"
 }

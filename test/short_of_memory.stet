@@ -19,10 +19,10 @@ fn post(caller: web.Client, path: Url, body: Str, idempotency_key: Str?) -> u16 
 }
 
 // Repeats a write until it's refused for lack of room.
-fn fill(caller: web.Client, path: Url, body: Str, has_keys: Bool) {
+fn fill(caller: web.Client, path: Url, body: fn() -> Text, has_keys: Bool) {
   for number in 0..100_000 {
     key: Text = "{number}"
-    status = post(caller, path, body, if has_keys { key[..] } else { none })
+    status = post(caller, path, body(), if has_keys { key[..] } else { none })
     if status == 507 { return }
     if status != 201 { panic("filling got {status}") }
   }
@@ -105,16 +105,21 @@ fn main() {
 
   if statuses != [201, 201, 201] { panic("the key wasn't used") }
 
-  fill(desk.broker, invoices, invoice_json(64), has_keys: true)
+  fill(desk.broker, invoices, () => invoice_json(64), has_keys: true)
   desk.check_revoking("with no room for a broker's keys")
   desk.check_deactivating("with no room for a broker's keys")
 
-  fill(desk.broker, invoices, invoice_json(64), has_keys: false)
+  fill(desk.broker, invoices, () => invoice_json(64), has_keys: false)
   desk.check_revoking("with no room for invoices")
   desk.check_deactivating("with no room for invoices")
 
   // This uses up the store's reserve too. A revocation needs some of that, to say who made it.
-  fill(admin(), "/clients", json.object().put("name", "x".repeat(200)).finish(), has_keys: true)
+  fill(
+    admin(),
+    "/clients",
+    () => json.object().put("name", "x".repeat(200)).finish(),
+    has_keys: true,
+  )
   desk.check_deactivating("with no room for anything")
 
   if exec.stop(server, :term, 10s) is not :exited(0) { panic("the server didn't stop cleanly") }

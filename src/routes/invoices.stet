@@ -5,8 +5,9 @@ import json { Json }
 import server/http { Created, Reply, Request, Response, SignedIn }
 import server/private_rows { Private }
 import server/verbs { Verbs }
-import ../access
+import ../access { Viewer }
 import ../amounts { Amount, Currency, Money, Quantity, Weight }
+import ../corrections
 import ../invoice { Goods, Invoice, Lines }
 import ../people { Name, Stamp }
 import ../state { database, State }
@@ -22,7 +23,13 @@ pub fn add_routes(edit router: http.Router<Text>) {
   router.read("GET /clients/:client/invoices/:id", show)
 }
 
-data NewInvoice is Json { number: Name, supplier: Name, currency: Currency, lines: Lines }
+data NewInvoice is Json {
+  number: Name,
+  supplier: Name,
+  currency: Currency,
+  lines: Lines,
+  replaces: Text?,
+}
 
 pub data Summary is Json {
   id: Text,
@@ -31,6 +38,8 @@ pub data Summary is Json {
   currency: Text,
   value: Money,
   recorded: Stamp,
+  replaces: Text?,
+  replaced_by: Text?,
 }
 
 pub data LineView is Json {
@@ -43,29 +52,32 @@ pub data LineView is Json {
 
 pub data InvoiceView is Json { summary: format.Flat<Summary>, lines: List<LineView> }
 
-fn summary_of(id: Str, invoice: Invoice) -> Summary {
-  Invoice { number, supplier, currency, lines, recorded } = invoice
-  Summary { id, number, supplier, currency, value: lines.sum(goods => goods.value), recorded }
+fn summary_of(state: State, viewer: Viewer, id: Str, invoice: Invoice) -> Summary {
+  Invoice { number, supplier, currency, lines, recorded, replaces } = invoice
+  value = lines.sum(goods => goods.value)
+  replaced_by = corrections.replacement_of(state, viewer, id)
+  Summary { id, number, supplier, currency, value, recorded, replaces, replaced_by }
 }
 
-fn view_of(id: Str, invoice: Invoice) -> InvoiceView {
+fn view_of(state: State, viewer: Viewer, id: Str, invoice: Invoice) -> InvoiceView {
   var lines = List<LineView>()
   for index, goods in invoice.lines {
     Goods { description, quantity, value, weight_kg } = goods
     lines.push(LineView { line: index + 1, description, quantity, value, weight_kg })
   }
 
-  InvoiceView { summary: format.Flat(summary_of(id, invoice)), lines }
+  InvoiceView { summary: format.Flat(summary_of(state, viewer, id, invoice)), lines }
 }
 
 fn add(caller: SignedIn<Text>, request: Request, client: Str, new: NewInvoice) -> Response {
   database.write(request, caller, (state, tx) => {
     viewer = access.writer_for(state, tx, client, :record_invoice)
-    NewInvoice { number, supplier, currency, lines } = new
-    invoice = Invoice { number, supplier, currency, lines, recorded: access.stamp(tx) }
+    NewInvoice { number, supplier, currency, lines, replaces } = new
+    invoice = Invoice { number, supplier, currency, lines, recorded: access.stamp(tx), replaces }
+    corrections.check_new(state, viewer, invoice)
     id = tx.new_id()
     state.invoices.insert(viewer.key(id), Private(client, invoice))
-    Created(view_of(id, invoice)).respond()
+    Created(view_of(state, viewer, id, invoice)).respond()
   })
 }
 
@@ -74,7 +86,11 @@ fn list(caller: SignedIn<Text>, request: Request, client: Str, wanted: Wanted) -
     viewer = access.viewer_for(state, caller, client)
     rows = state.invoices.all().under(client)
     listing(
-      rows.page(wanted.from, wanted.limit, ((_, id), row) => summary_of(id, viewer.open(row)))
+      rows.page(
+        wanted.from,
+        wanted.limit,
+        ((_, id), row) => summary_of(state, viewer, id, viewer.open(row)),
+      )
     )
   })
 }
@@ -85,5 +101,7 @@ fn show(caller: SignedIn<Text>, request: Request, client: Str, id: Str) -> Invoi
 
 pub fn find(state: State, caller: SignedIn<Text>, client: Str, id: Str) -> InvoiceView {
   viewer = access.viewer_for(state, caller, client)
-  error.found(state.invoices.read(viewer.key(id), row => view_of(id, viewer.open(row))))
+  error.found(
+    state.invoices.read(viewer.key(id), row => view_of(state, viewer, id, viewer.open(row)))
+  )
 }

@@ -1,0 +1,74 @@
+import json
+import tasks
+import server/scenarios { kill, Reply, start }
+import ./scenes { Desk, is_refusal, open_desk, with_server }
+
+with scenarios
+
+fn store(desk: Desk, supplier: Str, number: Str, replaces: Text? = none) -> Reply {
+  var body = json.object().put("supplier", supplier).put("number", number).put("currency", "USD")
+  if replaces is some(id) { body = body.put("replaces", id) }
+  line = json.object().put("description", "Bolts").put("value", 1).put("weight_kg", 1).finish()
+  desk.broker.post("{desk.path}/invoices", "{body.finish().trim_suffix("}")},\"lines\":[{line}]}")
+}
+
+test "an invoice is a duplicate just if the same client has its exact supplier and number" {
+  with_server(() => {
+    (acme, bolt) = (open_desk("acme"), open_desk("bolt"))
+    expect store(acme, "Forge", "B-1").status() == 201
+    expect is_refusal(store(acme, "Forge", "B-1"), 409, "duplicate_invoice")
+    expect store(bolt, "Forge", "B-1").status() == 201
+    for (supplier, number) in [("Forge", "b-1"), ("Forge ", "B-1"), ("ForgeB", "-1")] {
+      expect store(acme, supplier, number).status() == 201
+    }
+  })
+}
+
+test "an invoice is replaced once, by one of its own client's, and stays readable" {
+  with_server(() => {
+    (acme, bolt) = (open_desk("acme"), open_desk("bolt"))
+    first = store(acme, "Forge", "B-1").text_at("id")
+    expect is_refusal(store(bolt, "Forge", "B-1", first), 422, "no_such_invoice")
+    expect is_refusal(store(acme, "Forge", "B-1", "missing"), 422, "no_such_invoice")
+    expect not acme.client.get("{acme.path}/invoices/{first}").contains("replace")
+
+    second = store(acme, "Forge", "B-1", first)
+    expect second.text_at("replaces") == first and not second.contains("replaced_by")
+
+    kill()
+    start([])
+    expect acme.client.get("{acme.path}/invoices/{first}").text_at("replaced_by")
+      == second.text_at("id")
+    listed = acme.client.get("{acme.path}/invoices")
+    expect listed.text_at("items.0.replaced_by") == second.text_at("id")
+    expect listed.text_at("items.1.replaces") == first
+    expect is_refusal(store(acme, "Forge", "B-1", first), 409, "already_replaced")
+    expect is_refusal(store(acme, "Forge", "B-1"), 409, "duplicate_invoice")
+  })
+}
+
+test "a replacement may change its number, but not to another invoice's" {
+  with_server(() => {
+    desk = open_desk("acme")
+    mistyped = store(desk, "Forge", "B-1").text_at("id")
+    _ = store(desk, "Forge", "B-2")
+    expect is_refusal(store(desk, "Forge", "B-2", mistyped), 409, "duplicate_invoice")
+    expect store(desk, "Forge", "B-3", mistyped).status() == 201
+
+    // That frees the old number.
+    expect store(desk, "Forge", "B-1").status() == 201
+  })
+}
+
+test "when two brokers store or replace one invoice at once, only one does" {
+  is_correction = each(false, true)
+  with_server(() => {
+    desk = open_desk("acme")
+    replaces = if is_correction { some(store(desk, "Forge", "B-1").text_at("id")) } else { none }
+    replies =
+      simulate(only: [], () => tasks.map_index(2, _ => store(desk, "Forge", "B-1", replaces)))
+    code = if is_correction { "already_replaced" } else { "duplicate_invoice" }
+    expect replies.count(reply => reply.status() == 201) == 1
+    expect replies.count(reply => is_refusal(reply, 409, code)) == 1
+  })
+}
