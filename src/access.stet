@@ -7,6 +7,7 @@ import server/auth
 import server/http
 import server/private_rows { Private, Reader }
 import server/saved_state { Tx }
+import ./balances
 import ./people { admin_rank, Role, Stamp }
 import ./state { database, Key, State }
 
@@ -106,6 +107,15 @@ pub fn writer_for(state: State, tx: Tx, client: Str, action: Action) -> Viewer {
 
   if not may(admit(state, tx.user_id, client), action) { fail not_allowed() }
   Viewer { reader: private_rows.read_as(client) }
+}
+
+// Works out the balances of data that was saved before there were any. It reads every client's
+// records, but shows them to nobody.
+pub fn count_balances(edit state: State) {
+  if not balances.are_uncounted(state) { return }
+  for client in state.clients.all().keys() {
+    balances.count(edit state, Viewer { reader: private_rows.read_as(client) })
+  }
 }
 
 // Fails unless the change is the administrator's. An `Admin` route has checked that already, but

@@ -4,6 +4,7 @@ import server/private_rows { Private }
 import server/saved_state { Tx }
 import ./access { Viewer }
 import ./attorney
+import ./balances
 import ./draft { Amends, Draft, Refusal, Step }
 import ./ledger
 import ./people { Note, Stamp }
@@ -52,6 +53,15 @@ fn outdated() -> error.Error {
 
 spec fn stored_draft(state: State, viewer: Viewer, id: Str) -> Draft? {
   viewer.seen(try state.drafts.row(viewer.key(id)))
+}
+
+// Returns the statement that an amendment is based on, or none for an original.
+pub fn base_of(state: State, viewer: Viewer, amends: Amends?) -> Statement? {
+  Amends { declaration, based_on, .. } = try amends
+  state.versions.read(
+    (viewer.client(), declaration, based_on),
+    row => copy viewer.open(row).statement,
+  )
 }
 
 // Returns the draft as it is after the step.
@@ -150,6 +160,8 @@ pub fn lodge(
     approved: draft.approved else panic("a lodged draft was approved"),
     lodged: access.stamp(tx),
   }
+
+  balances.record(edit state, viewer, base_of(state, viewer, draft.amends), draft.statement)
 
   (declaration, number) = draft.target(id)
   key: VersionKey = (viewer.client(), declaration, number)

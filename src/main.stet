@@ -8,8 +8,10 @@ import system
 import server/config
 import server/http
 import server/private_rows
+import server/rules
 import server/saved_state
 import ./access
+import ./balances
 import ./people { admin_rank }
 import ./privacy
 import ./routes/clients
@@ -21,10 +23,12 @@ import ./routes/users
 import ./state { database }
 
 // A client's record can only be opened for staff or that client's own users, as the claims on these
-// two functions in access.stet say, or by the rules, which show it to nobody.
+// two functions in access.stet say, or by the count of old data and the rules, which show it to
+// nobody.
 claim never uses private_rows.read_as except [
   access.viewer_for,
   access.writer_for,
+  access.count_balances,
   state.State.rules,
 ]
 
@@ -65,7 +69,16 @@ fn main() {
 
   // Check the settings first, since opening the data may upgrade it, and that can't be undone.
   http_config.validate(host)
-  with saved_state.Store = database.open() {
+
+  // Old data is counted in one change, so that it's never half done. A request's size limits the
+  // rest.
+  with saved_state.Store =
+      database.open(saved_state.Options { max_change_bytes: system.no_limit }) {
+    // Any other start saves nothing, so that it works on a full disk.
+    if balances.are_uncounted(database.state()) {
+      database.change(rules.no_caller(), (state, _) => access.count_balances(edit state))
+    }
+
     cores.each(config.core_count(port), _ => {
       http.serve(
         host,

@@ -34,7 +34,8 @@ test "an invoice is shown as it was sent" {
     expect texts(shown, ["number", "supplier", "currency"]) == ["R-7", "Schmiede", "EUR"]
     expect shown.json_at("value") == "299.30" and names(shown, ["recorded.by"]) == ["acme-broker"]
     expect shown.json_at("lines.0")
-      == `{"line":1,"description":"Bolts","quantity":40,"value":200.10,"weight_kg":12.500}`
+      == `{"line":1,"description":"Bolts","quantity":40,"value":200.10,"weight_kg":12.500,`
+        + `"quantity_left":40,"value_left":200.10}`
   })
 }
 

@@ -7,8 +7,10 @@ import ./people { Role }
 const admin_token = "a-token-for-the-administrator"
 
 // The clock starts on 2027-03-01, just after 09:00 UTC.
-pub fn with_server(scene: fn()) {
-  scenarios.run(main.main, settings: ["ADMIN_TOKEN={admin_token}"], scene)
+pub fn with_server(scene: fn()) { with_files([], scene) }
+
+pub fn with_files(files: [(Str, [u8])], scene: fn()) {
+  scenarios.run(main.main, settings: ["ADMIN_TOKEN={admin_token}"], files: files, scene)
 }
 
 pub fn admin() -> TestClient {
@@ -32,6 +34,10 @@ pub data Desk {
 
 pub fn open_desk(name: Str) -> Desk {
   id = admin().post("/clients", json.object().put("name", name).finish()).text_at("id")
+  desk_for(name, id)
+}
+
+pub fn desk_for(name: Str, id: Str) -> Desk {
   Desk {
     name,
     path: "/clients/{id}",
@@ -124,4 +130,18 @@ pub fn Desk.post_amendment(self, declaration: Str, based_on: Int, freight: Str) 
 // Returns the path of the amendment's draft.
 pub fn Desk.add_amendment(self, declaration: Str, based_on: Int, freight: Str) -> Text {
   "{@path}/drafts/{@post_amendment(declaration, based_on, freight).text_at("id")}"
+}
+
+// Has the draft approved, and asks for it to be lodged.
+pub fn Desk.lodge(self, draft: Str, revision: Int = 1) -> Reply {
+  @get_approved(draft, revision)
+  take_step(@broker, draft, "lodge", revision)
+}
+
+// What's left of each of the invoice's lines, as in "2 for 66.67".
+pub fn Desk.left(self, invoice: Str) -> List<Text> {
+  shown = @client.get("{@path}/invoices/{invoice}")
+  List.filled_by(shown.int_at("lines.size"), i => {
+    "{shown.int_at("lines.{i}.quantity_left")} for {shown.json_at("lines.{i}.value_left")}"
+  })
 }

@@ -8,6 +8,7 @@ import ./draft { Draft }
 import ./filing { Version }
 import ./invoice { Invoice }
 import ./ledger
+import ./parts { Lot }
 import ./people { admin_rank, Client, User }
 import ./rules
 
@@ -16,6 +17,9 @@ pub type Key = (Text, Text)
 
 // A client's id, a declaration's id and the version's number.
 pub type VersionKey = (Text, Text, Int)
+
+// A client's id, an invoice's id and the number of one of its lines.
+pub type LineKey = (Text, Text, Int)
 
 // A `Private` row belongs to a client, and a handler can only look inside it through access.stet.
 pub type State {
@@ -26,6 +30,8 @@ pub type State {
   pub drafts: store.Table<Key, Private<Draft>, store.InMemory, DraftIndexes> = store.Table(),
   pub versions: store.Table<VersionKey, Private<Version>, store.InMemory, VersionIndexes> =
     store.Table(),
+  // This follows from the versions, as balances.stet says. A line has no row until it's declared.
+  pub balances: store.Table<LineKey, Private<Lot>> = store.Table(),
 }
 
 pub State is store.Tables
@@ -81,7 +87,8 @@ pub State is saved_state.Stored {
   // Each is also proved for every route, by its `proved require`.
   fn rules(before: State, after: State, edit tx: Tx) {
     // A new table won't compile until it's listed here.
-    State { clients: _, users: _, invoices: _, powers: _, drafts: _, versions: _ } = after
+    State { clients: _, users: _, invoices: _, powers: _, drafts: _, versions: _, balances: _ } =
+      after
 
     kept_clients = tx.keeps_rule(
       "only the administrator adds clients, and they stay",

@@ -7,10 +7,12 @@ import server/private_rows { Private }
 import server/verbs { Verbs }
 import ../access { Viewer }
 import ../amounts { Amount, Currency, Money, Quantity, Weight }
+import ../balances
 import ../corrections
 import ../invoice { Goods, Invoice, Lines }
 import ../people { Name, Stamp }
 import ../state { database, State }
+import ../statement { Source }
 import ./paging { Listing, listing, Wanted }
 
 pub fn add_routes(edit router: http.Router<Text>) {
@@ -48,6 +50,8 @@ pub data LineView is Json {
   quantity: Quantity,
   value: Amount,
   weight_kg: Weight,
+  quantity_left: Int,
+  value_left: Money,
 }
 
 pub data InvoiceView is Json { summary: format.Flat<Summary>, lines: List<LineView> }
@@ -63,7 +67,16 @@ fn view_of(state: State, viewer: Viewer, id: Str, invoice: Invoice) -> InvoiceVi
   var lines = List<LineView>()
   for index, goods in invoice.lines {
     Goods { description, quantity, value, weight_kg } = goods
-    lines.push(LineView { line: index + 1, description, quantity, value, weight_kg })
+    left = balances.left_of(state, viewer, Source { invoice: id, line: index + 1 })
+    lines.push(LineView {
+      line: index + 1,
+      description,
+      quantity,
+      value,
+      weight_kg,
+      quantity_left: left.quantity,
+      value_left: left.value,
+    })
   }
 
   InvoiceView { summary: format.Flat(summary_of(state, viewer, id, invoice)), lines }

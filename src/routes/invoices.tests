@@ -9,7 +9,8 @@ test "an invoice is read back with numbered lines, by staff and by its own clien
     path = "{acme.path}/invoices/{acme.add_invoice()}"
     for person in [acme.broker, bolt.supervisor, acme.client] {
       expect person.get(path).json_at("lines.2")
-        == `{"line":3,"description":"acme goods","quantity":1,"value":100.00,"weight_kg":7.000}`
+        == `{"line":3,"description":"acme goods","quantity":1,"value":100.00,"weight_kg":7.000,`
+          + `"quantity_left":1,"value_left":100.00}`
       expect person.get("{acme.path}/invoices").json_at("items.0.value") == "300.00"
     }
 

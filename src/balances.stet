@@ -1,0 +1,62 @@
+// What's left to declare of each invoice line.
+//
+// A line's balance is the whole line, less what the declarations' current versions have of it. It's
+// kept as a running total, so that nothing slows down as declarations pile up. It's below zero for
+// a line that was lodged twice before that was refused.
+import server/private_rows { Private }
+import ./access { Viewer }
+import ./corrections
+import ./parts { Lot, lot_in, lot_of, no_units }
+import ./state { LineKey, State }
+import ./statement { Source, Statement }
+
+fn key_of(viewer: Viewer, source: Source) -> LineKey {
+  (viewer.client(), source.invoice, source.line)
+}
+
+fn whole_line(state: State, viewer: Viewer, source: Source) -> Lot {
+  state.invoices.read(viewer.key(source.invoice), row => {
+    lot_of(viewer.open(row).lines[source.line - 1])
+  }) else panic("a statement's invoices are stored")
+}
+
+fn balance_of(state: State, viewer: Viewer, source: Source) -> Lot {
+  state.balances.read(key_of(viewer, source), row => copy viewer.open(row))
+    else whole_line(state, viewer, source)
+}
+
+// What's left of one of the client's invoice lines, as it's shown.
+pub fn left_of(state: State, viewer: Viewer, source: Source) -> Lot {
+  if corrections.is_replaced(state, viewer.key(source.invoice)) { return no_units }
+  balance = balance_of(state, viewer, source)
+  Lot { quantity: max(balance.quantity, 0), value: max(balance.value, 0) }
+}
+
+// Moves the balances for a declaration whose statement has gone from `base` to `lodged`.
+pub fn record(edit state: State, viewer: Viewer, base: Statement?, lodged: Statement) {
+  var sources = lodged.lines.map(line => copy line.source)
+  if base is some(earlier) { sources += earlier.lines.map(line => copy line.source) }
+
+  // These are all worked out first, since a line that's in both statements comes twice.
+  balances = sources.map(source => {
+    balance_of(state, viewer, source).plus(lot_in(base, source)).minus(lot_in(lodged, source))
+  })
+
+  for i, source in sources {
+    state.balances.put(key_of(viewer, source), Private(viewer.client(), balances[i]))
+  }
+}
+
+// Says whether the data was saved before there were balances.
+pub fn are_uncounted(state: State) -> Bool {
+  state.versions.size() > 0 and state.balances.size() == 0
+}
+
+// Works out a client's balances from their versions.
+pub fn count(edit state: State, viewer: Viewer) {
+  for (client, declaration, number) in state.versions.all().under(viewer.client()).keys() {
+    if state.versions.has((client, declaration, number + 1)) { continue }
+    row = state.versions.get((client, declaration, number)) else panic("its key was just found")
+    record(edit state, viewer, none, viewer.open(row).statement)
+  }
+}

@@ -1,0 +1,54 @@
+import server/scenarios { kill, set_disk_fault, start, wait }
+import ./scenes { open_desk, statement_json, take_step, with_server }
+
+with scenarios
+
+const untouched: List<Text> = ["1 for 100.00", "1 for 100.00", "1 for 100.00"]
+const all_declared: List<Text> = ["0 for 0.00", "0 for 0.00", "0 for 0.00"]
+
+test "only a declaration's current version counts against what's left, before and after a restart" {
+  with_server(() => {
+    desk = open_desk("acme")
+    _ = desk.add_power()
+    draft = desk.add_draft()
+    first = desk.broker.get(draft).text_at("lines.0.invoice")
+    expect desk.left(first) == untouched
+    _ = desk.lodge(draft)
+    expect desk.left(first) == all_declared
+
+    amendment = desk.add_amendment(draft.replace("drafts", "declarations"), 0, "1")
+    second = desk.lodge(amendment).text_at("lines.0.invoice")
+    expect desk.left(first) == untouched and desk.left(second) == all_declared
+
+    kill()
+    start([])
+    expect desk.left(first) == untouched and desk.left(second) == all_declared
+  })
+}
+
+test "a lodging that the disk refuses takes nothing, and the server starts on a full disk" {
+  with_server(() => {
+    desk = open_desk("acme")
+    _ = desk.add_power()
+    invoice = desk.add_invoice()
+    drafts = [1, 2].map(line => {
+      "{desk.path}/drafts/{desk.post_draft(statement_json(invoice, "1", lines: [line])).text_at("id")}"
+    })
+
+    _ = desk.lodge(drafts[0])
+    desk.get_approved(drafts[1])
+    left = desk.left(invoice)
+
+    set_disk_fault(:full)
+    expect take_step(desk.broker, drafts[1], "lodge").status() == 507
+    expect desk.left(invoice) == left
+    kill()
+    start([])
+    expect desk.left(invoice) == left
+
+    set_disk_fault(:ok)
+    wait(1m)
+    expect take_step(desk.broker, drafts[1], "lodge").status() == 201
+    expect desk.left(invoice) == ["0 for 0.00", "0 for 0.00", "1 for 100.00"]
+  })
+}

@@ -1,0 +1,2 @@
+
+2473432963 11477 28 2 2561

@@ -1,0 +1,62 @@
+// Opens a data folder that the program wrote before lines had quantities. Its one client has a
+// power of attorney, and the invoice A-1 stored twice, with bolts for 100.00 and nuts for 50.00. Of
+// the first copy, the bolts are on two declarations. The second had the nuts too, until it was
+// amended. The last two drafts are approved, and have the bolts of the first copy and of the
+// second.
+import server/scenarios { kill, start }
+import ./scenes { admin, Desk }
+
+with scenarios
+
+const old_files: [(Str, [u8])] = embed "before_quantities/"
+
+data OldData { desk: Desk, invoices: List<Text>, declarations: List<Text>, drafts: List<Text> }
+
+fn listed(desk: Desk, list: Str, field: Str) -> List<Text> {
+  reply = desk.client.get("{desk.path}/{list}")
+  List.filled_by(reply.int_at("items.size"), i => reply.text_at("items.{i}.{field}"))
+}
+
+fn with_old_data(scene: fn(OldData)) {
+  paths = old_files.map(((name, _)) => "data/{name}")
+  scenes.with_files(List.filled_by(paths.size, i => (paths[i][..], old_files[i].1)), () => {
+    desk = scenes.desk_for("acme", admin().get("/clients").text_at("items.0.id"))
+    scene(OldData {
+      desk,
+      invoices: listed(desk, "invoices", "id"),
+      declarations: listed(desk, "declarations", "declaration"),
+      drafts: listed(desk, "drafts", "id").map(id => "{desk.path}/drafts/{id}"),
+    })
+  })
+}
+
+test "old versions keep their figures, with a quantity of 1" {
+  with_old_data(stored => {
+    versions = [(0, 0, 0), (1, 0, 0), (1, 0, 1), (1, 1, 0)].map(((declaration, number, line)) => {
+      path = "{stored.desk.path}/declarations/{stored.declarations[declaration]}/versions/{number}"
+      shown = stored.desk.client.get(path)
+      ["quantity", "value", "weight_kg", "freight"]
+        .map(name => shown.json_at("lines.{line}.{name}"))
+        .join(" ")
+    })
+
+    expect versions == [
+      "1 100.00 10.000 10.00",
+      "1 100.00 10.000 20.00",
+      "1 50.00 5.000 10.00",
+      "1 100.00 10.000 20.00",
+    ]
+  })
+}
+
+test "an old line that was lodged twice has nothing left, and one that was dropped has it all" {
+  with_old_data(stored => {
+    // The second start mustn't count them again.
+    for _ in 0..2 {
+      expect stored.desk.left(stored.invoices[0]) == ["0 for 0.00", "1 for 50.00"]
+      expect stored.desk.left(stored.invoices[1]) == ["1 for 100.00", "1 for 50.00"]
+      kill()
+      start([])
+    }
+  })
+}
