@@ -3,10 +3,11 @@
 // A line's balance is the whole line, less what the declarations' current versions have of it. It's
 // kept as a running total, so that nothing slows down as declarations pile up. It's below zero for
 // a line that was lodged twice before that was refused.
+import error
 import server/private_rows { Private }
 import ./access { Viewer }
 import ./corrections
-import ./parts { Lot, lot_in, lot_of, no_units }
+import ./parts { Allowance, Lot, lot_in, lot_of, no_units }
 import ./state { LineKey, State }
 import ./statement { Source, Statement }
 
@@ -30,6 +31,20 @@ pub fn left_of(state: State, viewer: Viewer, source: Source) -> Lot {
   if corrections.is_replaced(state, viewer.key(source.invoice)) { return no_units }
   balance = balance_of(state, viewer, source)
   Lot { quantity: max(balance.quantity, 0), value: max(balance.value, 0) }
+}
+
+// `base` is the statement that the draft amends, if it does, and has to be the current version's.
+pub fn allowance_for(state: State, viewer: Viewer, base: Statement?, source: Source) -> Allowance {
+  is_replaced = corrections.is_replaced(state, viewer.key(source.invoice))
+  Allowance(balance_of(state, viewer, source), lot_in(base, source), is_replaced)
+}
+
+pub fn not_enough_left(source: Source) -> error.Error {
+  about(source, error.conflict("too few units are left", code: "not_enough_left"))
+}
+
+fn about(source: Source, take refusal: error.Error) -> error.Error {
+  error.with_field(refusal, "invoice {source.invoice}, line {source.line}")
 }
 
 // Moves the balances for a declaration whose statement has gone from `base` to `lodged`.

@@ -69,13 +69,33 @@ pub fn advance(edit state: State, tx: Tx, viewer: Viewer, id: Str, step: Step, s
   // A step is only taken on the revision that it names.
   claim if succeeds { stored_draft(old state, viewer, id)?.revision == seen }
 
-  row = error.found(state.drafts.get(viewer.key(id)))
-  var draft = copy viewer.open(row)
+  draft = after_step(state, tx, viewer, find_draft(state, viewer, id), step, seen)
+  state.drafts.put(viewer.key(id), Private(viewer.client(), draft))
+  draft
+}
+
+// Fails unless the draft can be revised. Returns the statement that it amends, if it does.
+pub fn base_for_revising(state: State, tx: Tx, viewer: Viewer, id: Str, seen: Int) -> Statement? {
+  draft = find_draft(state, viewer, id)
+  unchanged = after_step(state, tx, viewer, draft, :revise(draft.statement), seen)
+  base_of(state, viewer, unchanged.amends)
+}
+
+fn find_draft(state: State, viewer: Viewer, id: Str) -> Draft {
+  error.found(state.drafts.read(viewer.key(id), row => copy viewer.open(row)))
+}
+
+fn after_step(
+  state: State,
+  tx: Tx,
+  viewer: Viewer,
+  take draft: Draft,
+  step: Step,
+  seen: Int,
+) -> Draft {
   was_outdated = is_outdated(state, viewer, draft)
   draft.advance(step, seen, access.stamp(tx)) catch refusal { fail conflict_for(refusal) }
   if was_outdated and step is not (:send_back(_) | :withdraw) { fail outdated() }
-
-  state.drafts.put(viewer.key(id), Private(viewer.client(), draft))
   draft
 }
 

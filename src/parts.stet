@@ -1,5 +1,5 @@
 // The arithmetic of declaring an invoice line in parts.
-import ./amounts { Money }
+import ./amounts { Kilograms, Money, Quantity }
 import ./invoice { Goods }
 import ./statement { Source, Statement }
 
@@ -23,4 +23,28 @@ pub fn lot_in(statement: Statement?, source: Source) -> Lot {
   lines = statement?.lines else return no_units
   line = lines.get(lines.partition_point(it => it.source < source)) else return no_units
   if line.source == source { lot_of(line.goods) } else { no_units }
+}
+
+// What one draft may take of an invoice line. If it's an amendment, `held` is what its declaration
+// has of the line now, and that isn't counted against `left`.
+pub data Allowance { left: Lot, held: Lot }
+
+pub fn Allowance.new(balance: Lot, held: Lot, is_replaced: Bool) -> Allowance {
+  Allowance { left: if is_replaced { no_units } else { balance.plus(held) }, held }
+}
+
+// Works out the figures of a part of the line `whole`, or returns none if too few units are left.
+pub fn Allowance.part(self, whole: Goods, quantity: Quantity) -> Goods? {
+  is_kept = quantity == @held.quantity
+  if quantity > @left.quantity and not is_kept { return none }
+
+  value = if is_kept {
+    @held.value
+  } else {
+    @left.value.mul_div(quantity, @left.quantity, :down) else panic("a part is within what's left")
+  }
+
+  weight_kg = Kilograms(whole.weight_kg).mul_div(quantity, whole.quantity, :down)
+    else panic("a part is within its line")
+  Goods { description: whole.description, value, weight_kg, quantity }
 }

@@ -5,9 +5,10 @@ import server/saved_state { Tx }
 import ./attorney { Power }
 import ./corrections
 import ./filing { Version }
+import ./parts { Allowance, Lot, lot_in, lot_of }
 import ./people { admin_rank, Role, Stamp, User }
-import ./state { State }
-import ./statement { Line }
+import ./state { State, VersionKey }
+import ./statement { Line, Source, Statement }
 
 // The rules may read any client's rows. Keep this private, or a handler could too.
 fn opened<T>(row: Private<T>) -> read T {
@@ -83,20 +84,45 @@ pub fn brokers_write_statements(before: State, after: State, tx: Tx) -> Bool {
   })
 }
 
-// Invoices never change, so a statement only has to be looked at when it's written.
+// Invoices never change, and a part's figures are fixed when its statement is written. So that's
+// the only time that a statement has to be looked at.
 pub fn lines_are_invoiced(before: State, after: State) -> Bool {
   after.drafts.all_changes(before.drafts, ((client, _), was, now) => {
-    stated = opened(now else return true).statement
-    (was is some(row) and opened(row).statement == stated)
-      or stated.lines.all(line => is_invoiced(before, client, stated.currency, line))
+    draft = opened(now else return true)
+    if was is some(row) and opened(row).statement == draft.statement { return true }
+    base = if draft.amends is some(amends) {
+      statement_at(before, (client, amends.declaration, amends.based_on))
+    } else {
+      none
+    }
+
+    draft.statement.lines.all(
+      line => is_invoiced(before, client, draft.statement.currency, base, line)
+    )
   })
 }
 
-fn is_invoiced(state: State, client: Str, currency: Str, line: Line) -> Bool {
+fn statement_at(state: State, key: VersionKey) -> Statement? {
+  state.versions.read(key, row => copy opened(row).statement)
+}
+
+fn is_invoiced(state: State, client: Str, currency: Str, base: Statement?, line: Line) -> Bool {
+  balance = balance_of(state, client, line.source) else return false
+  is_replaced = corrections.is_replaced(state, (client, line.source.invoice))
+  allowance = Allowance(balance, lot_in(base, line.source), is_replaced)
   state.invoices.read((client, line.source.invoice), row => {
     invoice = opened(row)
-    invoice.currency == currency and invoice.lines.get(line.source.line - 1) == line.goods
+    whole = invoice.lines.get(line.source.line - 1) else return false
+    invoice.currency == currency and allowance.part(whole, line.goods.quantity) == line.goods
   }) else false
+}
+
+// Returns none if the client has no such invoice line.
+fn balance_of(state: State, client: Str, source: Source) -> Lot? {
+  if state.balances.get((client, source.invoice, source.line)) is some(row) { return opened(row) }
+  try state.invoices.read((client, source.invoice), row => {
+    opened(row).lines.get(source.line - 1).map(goods => lot_of(goods))
+  })
 }
 
 pub fn supervisors_approve(before: State, after: State, tx: Tx) -> Bool {

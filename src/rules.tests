@@ -7,8 +7,8 @@ import ./draft { Amends, Draft, Step }
 import ./invoice { Goods, Invoice }
 import ./people { Client }
 import ./samples { bolts, draft_after, stamp_of, statement_of, taker_of }
-import ./state { Key, VersionKey }
-import ./statement { Pick, Source }
+import ./state { Key }
+import ./statement { Pick }
 
 fn user(role: Role) -> User {
   User {
@@ -209,8 +209,8 @@ fn pick_of(invoice_id: Str, line: Int, goods: Goods = bolts()) -> Pick {
   Pick { source: Source { invoice: invoice_id, line }, goods }
 }
 
-test "a statement's lines are its client's invoice lines, in its currency" {
-  rule = "a statement's lines are its client's invoice lines, in its currency"
+test "a statement's lines are parts of its client's invoice lines, in its currency" {
+  rule = "a statement's lines are parts of its client's invoice lines, in its currency"
   var before = staffed()
   before.invoices.put(("acme", "2"), Private("acme", invoice("B")))
   before.invoices.put(("acme", "euro"), Private("acme", Invoice {
@@ -237,6 +237,18 @@ test "a statement's lines are its client's invoice lines, in its currency" {
   draft = if is_revision { draft_after([:revise(stated)]) } else { Draft(stated, stamp) }
   expect broken_rule(before, "broker", state => put_draft(edit state, draft))
     == if pick == pick_of("2", 1) { none } else { some(rule) }
+}
+
+test "a part has the figures that what's left of its line gives it" {
+  var before = staffed()
+  whole = Goods { ..bolts(), quantity: 3 }
+  before.invoices.put(("acme", "2"), Private("acme", Invoice { ..invoice("B"), lines: [whole] }))
+  before.balances.put(("acme", "2", 1), Private("acme", Lot { quantity: 2, value: 6.68 }))
+
+  right = Goods { ..bolts(), value: 3.34, weight_kg: 0.333 }
+  part = each(right, Goods { ..right, value: 3.33 }, Goods { ..right, weight_kg: 0.334 }, whole)
+  draft = Draft(statement.assemble("USD", 1, :value, [pick_of("2", 1, part)]), stamp)
+  expect is_allowed(before, "broker", state => put_draft(edit state, draft)) == (part == right)
 }
 
 test "only a supervisor approves, and only what was submitted" {

@@ -82,6 +82,17 @@ pub fn statement_json(
   "\{\"currency\":\"USD\",\"freight\":{freight},\"basis\":\"{basis}\",\"lines\":[{sources.join(",")}]}"
 }
 
+// Asks for a statement of these parts of the invoice's lines, each a line and maybe a quantity.
+pub fn parts_json(invoice: Str, parts: [(Int, Int?)], freight: Str = "10") -> Text {
+  lines = parts.map(((line, quantity)) => {
+    var wanted = json.object().put("invoice", invoice).put("line", line)
+    if quantity is some(units) { wanted = wanted.put("quantity", units) }
+    wanted.finish()
+  })
+
+  "\{\"currency\":\"USD\",\"freight\":{freight},\"basis\":\"value\",\"lines\":[{lines.join(",")}]}"
+}
+
 pub fn Desk.post_draft(self, statement: Str) -> Reply {
   @broker.post("{@path}/drafts", "\{\"statement\":{statement}}")
 }
@@ -105,7 +116,14 @@ pub fn take_step(person: TestClient, draft: Str, step: Str, revision: Int = 1) -
 }
 
 pub fn Desk.revise(self, draft: Str, freight: Str, revision: Int = 1) -> Reply {
-  statement = statement_json(@broker.get(draft).text_at("lines.0.invoice"), freight)
+  @revise_to(
+    draft,
+    statement_json(@broker.get(draft).text_at("lines.0.invoice"), freight),
+    revision,
+  )
+}
+
+pub fn Desk.revise_to(self, draft: Str, statement: Str, revision: Int = 1) -> Reply {
   @broker.post("{draft}/revise", "\{\"revision\":{revision},\"statement\":{statement}}")
 }
 
@@ -122,7 +140,10 @@ pub fn Desk.add_declaration(self) -> Text {
 }
 
 pub fn Desk.post_amendment(self, declaration: Str, based_on: Int, freight: Str) -> Reply {
-  statement = statement_json(@add_invoice(), freight)
+  @amend_to(declaration, based_on, statement_json(@add_invoice(), freight))
+}
+
+pub fn Desk.amend_to(self, declaration: Str, based_on: Int, statement: Str) -> Reply {
   body = "\{\"based_on\":{based_on},\"reason\":\"{@name} was rebilled\",\"statement\":{statement}}"
   @broker.post("{declaration}/amendments", body)
 }
@@ -144,4 +165,30 @@ pub fn Desk.left(self, invoice: Str) -> List<Text> {
   List.filled_by(shown.int_at("lines.size"), i => {
     "{shown.int_at("lines.{i}.quantity_left")} for {shown.json_at("lines.{i}.value_left")}"
   })
+}
+
+// Stores an invoice from Forge with these lines, which are in JSON.
+pub fn Desk.post_invoice(self, number: Str, lines: Str, replaces: Text? = none) -> Reply {
+  var body = json.object().put("supplier", "Forge").put("number", number).put("currency", "USD")
+  if replaces is some(id) { body = body.put("replaces", id) }
+  @broker.post("{@path}/invoices", "{body.finish().trim_suffix("}")},\"lines\":[{lines}]}")
+}
+
+// The path of the draft that this reply shows.
+pub fn Desk.path_of(self, draft: Reply) -> Text { "{@path}/drafts/{draft.text_at("id")}" }
+
+pub fn declaration_of(draft: Str) -> Text { draft.replace("drafts", "declarations") }
+
+// Each line's quantity, value, weight and freight, in a draft or a version.
+pub fn figures(reply: Reply) -> List<Text> {
+  List.filled_by(reply.int_at("lines.size"), i => {
+    ["quantity", "value", "weight_kg", "freight"]
+      .map(name => reply.json_at("lines.{i}.{name}"))
+      .join(" ")
+  })
+}
+
+// Says that the reply is a 409 with this code, whose message names the invoice and the line.
+pub fn is_about_line(reply: Reply, code: Str, invoice: Str, line: Int) -> Bool {
+  is_refusal(reply, 409, code) and reply.text_at("message").contains("{invoice}, line {line}")
 }

@@ -136,7 +136,7 @@ pub State is saved_state.Stored {
     proved require kept_statements
 
     kept_lines = tx.keeps_rule(
-      "a statement's lines are its client's invoice lines, in its currency",
+      "a statement's lines are parts of its client's invoice lines, in its currency",
       rules.lines_are_invoiced(before, after),
     )
     proved require kept_lines

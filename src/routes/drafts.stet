@@ -61,7 +61,7 @@ data NewDraft is Json { statement: NewStatement }
 fn add(caller: SignedIn<Text>, request: Request, client: Str, new: NewDraft) -> Response {
   database.write(request, caller, (state, tx) => {
     viewer = access.writer_for(state, tx, client, :prepare)
-    draft = Draft(new.statement.assemble(state, viewer), access.stamp(tx))
+    draft = Draft(new.statement.assemble(state, viewer, none), access.stamp(tx))
     insert(edit state, viewer, tx.new_id(), draft)
   })
 }
@@ -79,7 +79,8 @@ fn add_amendment(
     viewer = access.writer_for(state, tx, client, :prepare)
     amends = Amends { declaration: id, based_on: new.based_on, reason: new.reason }
     filing.check_base(state, viewer, amends)
-    draft = Draft(new.statement.assemble(state, viewer), access.stamp(tx), amends)
+    base = filing.base_of(state, viewer, amends)
+    draft = Draft(new.statement.assemble(state, viewer, base), access.stamp(tx), amends)
     insert(edit state, viewer, tx.new_id(), draft)
   })
 }
@@ -143,7 +144,12 @@ fn revise(
 
   database.write(request, caller, (state, tx) => {
     viewer = access.writer_for(state, tx, client, :prepare)
-    statement = new.statement.assemble(state, viewer)
+
+    // The other refusals come before what's left, or a lodged draft would be short of its own
+    // units.
+    _ = new.statement.find_lines(state, viewer)
+    base = filing.base_for_revising(state, tx, viewer, id, new.revision)
+    statement = new.statement.assemble(state, viewer, base)
     draft = filing.advance(edit state, tx, viewer, id, :revise(statement), new.revision)
     http.json_of(200, view_of(state, viewer, id, draft))
   })

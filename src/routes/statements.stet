@@ -4,41 +4,85 @@ import format
 import json { Json }
 import ../access { Viewer }
 import ../amounts { Amount, Currency, max_lines, Money, Quantity, Weight }
+import ../balances
 import ../invoice { Goods }
 import ../state { State }
-import ../statement { Basis, Line, Pick, Source, Statement }
+import ../statement { Basis, Line, LineNumber, Pick, Source, Statement }
 
-pub type Sources = List<Source> where 1 <= it.size <= max_lines, "must have 1 to 999 lines"
+// A line with no `quantity` asks for the invoice line's whole quantity.
+pub data NewLine { invoice: Text, line: LineNumber, quantity: Quantity? }
+pub NewLine is Json { null_is_none = false }
+
+fn NewLine.source(self) -> Source { Source { invoice: @invoice, line: @line } }
+
+pub type NewLines = List<NewLine> where 1 <= it.size <= max_lines, "must have 1 to 999 lines"
 
 // `currency` is the freight's, which the invoices have to share, since nothing is converted.
-pub data NewStatement is Json { currency: Currency, freight: Amount, basis: Basis, lines: Sources }
+pub data NewStatement is Json { currency: Currency, freight: Amount, basis: Basis, lines: NewLines }
 
-// Builds the statement from the client's stored invoices.
-pub fn NewStatement.assemble(self, state: State, viewer: Viewer) -> Statement {
+// Builds the statement from what's left of the client's stored invoices. `base` is the statement
+// that it amends, if it does.
+pub fn NewStatement.assemble(self, state: State, viewer: Viewer, base: Statement?) -> Statement {
   // It's the statement that was asked for.
   claim if succeeds {
     result.currency == @currency and result.freight == @freight and result.basis == @basis
   }
 
   claim if succeeds {
-    result.lines.size == @lines.size and every source in @lines {
-      any line in result.lines { line.source == source }
+    result.lines.size == @lines.size and every wanted in @lines {
+      any line in result.lines {
+        line.source == wanted.source()
+          and whole_goods(state, viewer, @currency, line.source) is some(whole)
+          and line.goods.quantity == (wanted.quantity else whole.quantity)
+      }
     }
   }
 
   claim if succeeds {
     every line in result.lines {
-      is_invoiced(state, viewer, @currency, line.source, line.goods)
+      is_part(state, viewer, @currency, base, line.source, line.goods)
+    }
+  }
+
+  wholes = @find_lines(state, viewer)
+  var picks = List<Pick>()
+  for index, whole in wholes {
+    invariant picks.size == index and every i in 0..index {
+      picks[i].source == wholes[i].source
+        and picks[i].goods.quantity == (@lines[i].quantity else wholes[i].goods.quantity)
+    }
+
+    invariant every pick in picks {
+      is_part(state, viewer, @currency, base, pick.source, pick.goods)
+    }
+
+    quantity = @lines[index].quantity else whole.goods.quantity
+    goods = balances.allowance_for(state, viewer, base, whole.source).part(whole.goods, quantity)
+      else fail balances.not_enough_left(whole.source)
+    picks.push(Pick { source: whole.source, goods })
+  }
+
+  @spread_over(picks)
+}
+
+// Returns the whole invoice lines, in the order that they were asked for. It fails if they wouldn't
+// make a statement, however much was left of them.
+pub fn NewStatement.find_lines(self, state: State, viewer: Viewer) -> List<Pick> {
+  claim if succeeds {
+    result.size == @lines.size and every i in 0..result.size {
+      result[i].source == @lines[i].source()
+        and whole_goods(state, viewer, @currency, result[i].source) == result[i].goods
     }
   }
 
   var picks = List<Pick>()
-  for index, source in @lines {
-    invariant picks.size == index and every i in 0..index { picks[i].source == @lines[i] }
-    invariant every pick in picks {
-      is_invoiced(state, viewer, @currency, pick.source, pick.goods)
+  for index, wanted in @lines {
+    invariant picks.size == index and every i in 0..index {
+      picks[i].source == @lines[i].source()
+        and whole_goods(state, viewer, @currency, picks[i].source) == picks[i].goods
     }
 
+    source = wanted.source()
     (currency, goods) = find_line(state, viewer, source)
       else fail refusal("this client has no such invoice line", "no_such_line", "lines[{index}]")
     if currency != @currency {
@@ -48,6 +92,13 @@ pub fn NewStatement.assemble(self, state: State, viewer: Viewer) -> Statement {
     picks.push(Pick { source, goods })
   }
 
+  _ = @spread_over(picks)
+  picks
+}
+
+fn NewStatement.spread_over(self, picks: [Pick]) -> Statement {
+  require 1 <= picks.size <= max_lines
+
   statement.assemble(@currency, @freight, @basis, picks) catch e {
     fail match e {
       :repeated_line => refusal("an invoice line is listed twice", "repeated_line", "lines")
@@ -56,18 +107,23 @@ pub fn NewStatement.assemble(self, state: State, viewer: Viewer) -> Statement {
   }
 }
 
-// Says that the viewer's client has an invoice in this currency, with these goods on that line.
-spec fn is_invoiced(
+// The goods on that line, if the viewer's client has such an invoice in this currency.
+spec fn whole_goods(state: State, viewer: Viewer, currency: Str, source: Source) -> Goods? {
+  invoice = try viewer.seen(try state.invoices.row(viewer.key(source.invoice)))
+  if invoice.currency == currency { invoice.lines.get(source.line - 1) } else { none }
+}
+
+// Says that the goods are a part of that line, with the figures that what's left of it gives them.
+spec fn is_part(
   state: State,
   viewer: Viewer,
   currency: Str,
+  base: Statement?,
   source: Source,
   goods: Goods,
 ) -> Bool {
-  state.invoices.row(viewer.key(source.invoice)) is some(row)
-    and viewer.seen(row) is some(invoice)
-    and invoice.currency == currency
-    and invoice.lines.get(source.line - 1) == goods
+  whole_goods(state, viewer, currency, source) is some(whole)
+    and balances.allowance_for(state, viewer, base, source).part(whole, goods.quantity) == goods
 }
 
 fn find_line(state: State, viewer: Viewer, source: Source) -> (Currency, Goods)? {

@@ -1,0 +1,143 @@
+import server/scenarios
+import ./scenes {
+  declaration_of, Desk, figures, is_about_line, is_refusal, open_desk, parts_json, take_step,
+  with_server,
+}
+
+with scenarios
+
+const a1_lines = `{"description":"Bolts","quantity":3,"value":100.00,"weight_kg":10.000},`
+  + `{"description":"Nuts","value":50.00,"weight_kg":5.000}`
+
+const b1_lines = `{"description":"Pins","quantity":10,"value":100.14,"weight_kg":1}`
+
+// Runs the scene for a client who has a power in force, and one invoice with these lines.
+fn with_invoice(lines: Str, scene: fn(Desk, Str)) {
+  with_server(() => {
+    desk = open_desk("acme")
+    _ = desk.add_power()
+    scene(desk, desk.post_invoice("1", lines).text_at("id"))
+  })
+}
+
+// Returns the path of a new draft.
+fn draft_of(desk: Desk, invoice: Str, parts: [(Int, Int?)]) -> Text {
+  desk.path_of(desk.post_draft(parts_json(invoice, parts)))
+}
+
+test "a part has its share of its line, and takes nothing until it's lodged" {
+  with_invoice(a1_lines, (desk, invoice) => {
+    draft = draft_of(desk, invoice, [(1, 1), (2, none)])
+    expected: List<Text> = ["1 33.33 3.333 4.00", "1 50.00 5.000 6.00"]
+    expect figures(desk.client.get(draft)) == expected
+    expect desk.left(invoice) == ["3 for 100.00", "1 for 50.00"]
+    expect figures(desk.lodge(draft)) == expected
+    expect desk.left(invoice) == ["2 for 66.67", "0 for 0.00"]
+  })
+}
+
+test "a draft can't be made or revised to have more than is left" {
+  with_invoice(a1_lines, (desk, invoice) => {
+    expect is_about_line(
+      desk.post_draft(parts_json(invoice, [(1, 4)])),
+      "not_enough_left",
+      invoice,
+      1,
+    )
+    _ = desk.lodge(draft_of(desk, invoice, [(1, 1), (2, none)]))
+    spare = draft_of(desk, invoice, [(1, 2)])
+    for line in [1, 2] {
+      statement = parts_json(invoice, [(line, none)])
+      expect is_about_line(desk.post_draft(statement), "not_enough_left", invoice, line)
+      expect is_about_line(desk.revise_to(spare, statement), "not_enough_left", invoice, line)
+    }
+
+    for quantity in ["0", "1.5", "1000000000", "null"] {
+      statement = parts_json(invoice, [(1, 7)]).replace(`"quantity":7`, "\"quantity\":{quantity}")
+      expect desk.post_draft(statement).status() == 400
+    }
+  })
+}
+
+test "a draft's other refusals come before what's left" {
+  with_invoice(a1_lines, (desk, invoice) => {
+    (lodged, spare) = (draft_of(desk, invoice, [(2, 1)]), draft_of(desk, invoice, [(1, 1)]))
+    _ = desk.lodge(lodged)
+    short = parts_json(invoice, [(2, 1)])
+    expect is_refusal(desk.post_draft(parts_json(invoice, [(2, 1), (3, 1)])), 422, "no_such_line")
+    expect is_refusal(desk.post_draft(parts_json(invoice, [(2, 1), (2, 1)])), 422, "repeated_line")
+    expect is_refusal(desk.revise_to(lodged, parts_json(invoice, [(3, 1)])), 422, "no_such_line")
+    expect is_refusal(desk.revise_to(lodged, short), 409, "wrong_status")
+    expect is_refusal(desk.revise_to(spare, short, 2), 409, "stale_revision")
+    expect desk.revise_to("{desk.path}/drafts/missing", short).status() == 404
+  })
+}
+
+test "freight is spread by the parts' weights, and not by parts that weigh nothing" {
+  light = `{"description":"Down","quantity":2,"value":1,"weight_kg":0.001}`
+  with_invoice("{a1_lines},{light}", (desk, invoice) => {
+    by_weight = parts_json(invoice, [(1, 2), (2, 1)]).replace("value", "weight")
+    expect figures(desk.post_draft(by_weight)) == ["2 66.66 6.666 5.71", "1 50.00 5.000 4.29"]
+    weightless = parts_json(invoice, [(3, 1)]).replace("value", "weight")
+    expect is_refusal(desk.post_draft(weightless), 422, "nothing_to_spread_by")
+  })
+}
+
+// Lodges parts of 2, 3 and 1 units in turn, and returns their declarations' paths.
+fn lodge_b1_parts(desk: Desk, invoice: Str) -> List<Text> {
+  [(2, "20.02"), (3, "30.04"), (1, "10.01")].map(((quantity, value)) => {
+    draft = draft_of(desk, invoice, [(1, quantity)])
+    expect desk.lodge(draft).json_at("lines.0.value") == value
+    declaration_of(draft)
+  })
+}
+
+test "an amendment that keeps a line's quantity keeps its value" {
+  with_invoice(b1_lines, (desk, invoice) => {
+    first = lodge_b1_parts(desk, invoice)[0]
+    expect desk.left(invoice) == ["4 for 40.07"]
+
+    // Its own 2 units aren't counted, so it may have 6.
+    expect is_about_line(
+      desk.amend_to(first, 0, parts_json(invoice, [(1, 7)])),
+      "not_enough_left",
+      invoice,
+      1,
+    )
+    amendment = desk.amend_to(first, 0, parts_json(invoice, [(1, 6)]))
+    expect amendment.json_at("lines.0.value") == "60.09"
+
+    draft = desk.path_of(amendment)
+    expect figures(desk.revise_to(draft, parts_json(invoice, [(1, 2)], "7")))
+      == ["2 20.02 0.200 7.00"]
+    expect figures(desk.lodge(draft, 2)) == ["2 20.02 0.200 7.00"]
+    expect desk.left(invoice) == ["4 for 40.07"]
+  })
+}
+
+test "a replaced invoice has nothing left, but an amendment can keep what it has of it" {
+  with_invoice(b1_lines, (desk, invoice) => {
+    second = lodge_b1_parts(desk, invoice)[1]
+    replacement = desk.post_invoice("1", b1_lines, copy invoice).text_at("id")
+    expect desk.left(invoice) == ["0 for 0.00"] and desk.left(replacement) == ["10 for 100.14"]
+    expect is_about_line(
+      desk.post_draft(parts_json(invoice, [(1, 1)])),
+      "not_enough_left",
+      invoice,
+      1,
+    )
+
+    kept = desk.amend_to(second, 0, parts_json(invoice, [(1, 3)]))
+    expect desk.lodge(desk.path_of(kept)).json_at("lines.0.value") == "30.04"
+    expect is_about_line(
+      desk.amend_to(second, 1, parts_json(invoice, [(1, 2)])),
+      "not_enough_left",
+      invoice,
+      1,
+    )
+
+    moved = desk.amend_to(second, 1, parts_json(replacement, [(1, 3)]))
+    expect desk.lodge(desk.path_of(moved)).status() == 201
+    expect desk.left(invoice) == ["0 for 0.00"] and desk.left(replacement) == ["7 for 70.10"]
+  })
+}
