@@ -39,6 +39,25 @@ pub fn allowance_for(state: State, viewer: Viewer, base: Statement?, source: Sou
   Allowance(balance_of(state, viewer, source), lot_in(base, source), is_replaced)
 }
 
+// Fails unless each of the statement's parts fits what's left now.
+pub fn check_lodging(state: State, viewer: Viewer, base: Statement?, stated: Statement) {
+  for line in stated.lines {
+    if not allowance_for(state, viewer, base, line.source).has_units_for(lot_of(line.goods)) {
+      fail not_enough_left(line.source)
+    }
+  }
+
+  for line in stated.lines {
+    if not allowance_for(state, viewer, base, line.source).has_value_for(lot_of(line.goods)) {
+      changed = error.conflict(
+        "the value that's left has changed, so revise the draft",
+        code: "balance_changed",
+      )
+      fail about(line.source, changed)
+    }
+  }
+}
+
 pub fn not_enough_left(source: Source) -> error.Error {
   about(source, error.conflict("too few units are left", code: "not_enough_left"))
 }

@@ -181,7 +181,9 @@ pub fn lodge(
     lodged: access.stamp(tx),
   }
 
-  balances.record(edit state, viewer, base_of(state, viewer, draft.amends), draft.statement)
+  base = base_of(state, viewer, draft.amends)
+  balances.check_lodging(state, viewer, base, draft.statement)
+  balances.record(edit state, viewer, base, draft.statement)
 
   (declaration, number) = draft.target(id)
   key: VersionKey = (viewer.client(), declaration, number)

@@ -48,3 +48,19 @@ pub fn Allowance.part(self, whole: Goods, quantity: Quantity) -> Goods? {
     else panic("a part is within its line")
   Goods { description: whole.description, value, weight_kg, quantity }
 }
+
+// A part's figures were fixed when it was drafted, and other lodgings may have come since. So it's
+// only lodged if it still passes these two tests.
+pub fn Allowance.has_units_for(self, part: Lot) -> Bool {
+  part == @held or part.quantity <= @left.quantity
+}
+
+// The last units have to take the last cents, since nothing else could.
+pub fn Allowance.has_value_for(self, part: Lot) -> Bool {
+  if part == @held { return true }
+  if part.quantity == @left.quantity {
+    part.value == @left.value
+  } else {
+    part.value <= @left.value
+  }
+}

@@ -1,4 +1,5 @@
-import server/scenarios
+import tasks
+import server/scenarios { kill, start }
 import ./scenes {
   declaration_of, Desk, figures, is_about_line, is_refusal, open_desk, parts_json, take_step,
   with_server,
@@ -139,5 +140,105 @@ test "a replaced invoice has nothing left, but an amendment can keep what it has
     moved = desk.amend_to(second, 1, parts_json(replacement, [(1, 3)]))
     expect desk.lodge(desk.path_of(moved)).status() == 201
     expect desk.left(invoice) == ["0 for 0.00"] and desk.left(replacement) == ["7 for 70.10"]
+  })
+}
+
+fn approved_draft(desk: Desk, invoice: Str, parts: [(Int, Int?)]) -> Text {
+  draft = draft_of(desk, invoice, parts)
+  desk.get_approved(draft)
+  draft
+}
+
+test "the last part takes the last cents, and an amendment frees what it drops" {
+  with_invoice(a1_lines, (desk, invoice) => {
+    first = draft_of(desk, invoice, [(1, 1), (2, none)])
+    _ = desk.lodge(first)
+    [x, y, z] =
+      [0, 1, 2].map(_ => approved_draft(desk, invoice, [(1, 1)])) else panic("there are three")
+    expect [x, y, z].all(draft => desk.broker.get(draft).json_at("lines.0.value") == "33.33")
+
+    expect take_step(desk.broker, x, "lodge").status() == 201
+    expect is_about_line(take_step(desk.broker, y, "lodge"), "balance_changed", invoice, 1)
+    expect desk.broker.get(y).text_at("status") == "approved"
+    expect desk.revise_to(y, parts_json(invoice, [(1, 1)])).json_at("lines.0.value") == "33.34"
+    expect is_refusal(take_step(desk.broker, y, "lodge", 2), 409, "wrong_status")
+    expect desk.lodge(y, 2).json_at("lines.0.value") == "33.34"
+    expect is_about_line(take_step(desk.broker, z, "lodge"), "not_enough_left", invoice, 1)
+
+    amendment =
+      desk.path_of(desk.amend_to(declaration_of(first), 0, parts_json(invoice, [(2, none)])))
+    desk.get_approved(amendment)
+    expect is_about_line(take_step(desk.broker, z, "lodge"), "not_enough_left", invoice, 1)
+    expect take_step(desk.broker, amendment, "lodge").status() == 201
+    expect desk.left(invoice) == ["1 for 33.33", "0 for 0.00"]
+    expect take_step(desk.broker, z, "lodge").json_at("lines.0.value") == "33.33"
+    expect desk.client.get("{declaration_of(first)}/versions/0").int_at("lines.size") == 2
+
+    kill()
+    start([])
+    expect desk.left(invoice) == ["0 for 0.00", "0 for 0.00"]
+  })
+}
+
+test "a part can't be lodged for more value than is left, though it leaves some units" {
+  with_invoice(
+    `{"description":"Pins","quantity":8,"value":0.01,"weight_kg":1}`,
+    (desk, invoice) => {
+      // While all else is declared, the last 2 units are worth the whole cent.
+      first = desk.path_of(desk.post_draft(parts_json(invoice, [(1, 6)], "0")))
+      _ = desk.lodge(first)
+      stale = approved_draft(desk, invoice, [(1, 2)])
+      _ = desk.lodge(draft_of(desk, invoice, [(1, 2)]))
+      cut = desk.amend_to(declaration_of(first), 0, parts_json(invoice, [(1, 1)], "0"))
+      _ = desk.lodge(desk.path_of(cut))
+      expect desk.left(invoice) == ["5 for 0.00"]
+      expect is_about_line(take_step(desk.broker, stale, "lodge"), "balance_changed", invoice, 1)
+    },
+  )
+}
+
+test "lodging's old refusals come first, then any line that's short, and then a changed value" {
+  with_invoice(a1_lines, (desk, invoice) => {
+    late = draft_of(desk, invoice, [(1, 1), (2, 1)])
+    _ = desk.lodge(draft_of(desk, invoice, [(1, 2), (2, 1)]))
+    expect is_refusal(take_step(desk.broker, late, "lodge"), 409, "wrong_status")
+
+    // Submitting and approving don't look at what's left.
+    expect is_about_line(desk.lodge(late), "not_enough_left", invoice, 2)
+
+    power = desk.broker.get("{desk.path}/powers").text_at("items.0.id")
+    _ = desk.broker.post("{desk.path}/powers/{power}/revoke", "")
+    expect is_refusal(take_step(desk.broker, late, "lodge"), 409, "power_revoked")
+  })
+}
+
+test "a draft that was approved before its invoice was replaced isn't lodged" {
+  with_invoice(b1_lines, (desk, invoice) => {
+    cut = desk.path_of(desk.amend_to(lodge_b1_parts(desk, invoice)[1], 0, parts_json(invoice, [
+      (1, 2),
+    ])))
+    drafts = [cut, draft_of(desk, invoice, [(1, 1)])]
+    for draft in drafts { desk.get_approved(draft) }
+    _ = desk.post_invoice("1", b1_lines, copy invoice)
+    for draft in drafts {
+      expect is_about_line(take_step(desk.broker, draft, "lodge"), "not_enough_left", invoice, 1)
+    }
+  })
+}
+
+test "the largest line is split exactly, and of two drafts that race for its rest, one is lodged" {
+  largest =
+    `{"description":"Rice","quantity":999999999,"value":9999999999.99,"weight_kg":999999999.999}`
+  with_invoice(largest, (desk, invoice) => {
+    expect figures(desk.lodge(draft_of(desk, invoice, [(1, 500_000_000)])))
+      == ["500000000 5000000004.99 500000000.499 10.00"]
+
+    rivals = [0, 1].map(_ => approved_draft(desk, invoice, [(1, 499_999_999)]))
+    replies =
+      simulate(only: [], () => tasks.map_index(2, i => take_step(desk.broker, rivals[i], "lodge")))
+    expect replies.filter(reply => reply.status() == 201).flat_map(reply => figures(reply))
+      == ["499999999 4999999995.00 499999999.499 10.00"]
+    expect replies.count(reply => is_about_line(reply, "not_enough_left", invoice, 1)) == 1
+    expect desk.left(invoice) == ["0 for 0.00"]
   })
 }

@@ -25,6 +25,14 @@ fn set_up_customer(name: Str) -> Customer {
   _ = take_step(desk.broker, withdrawn, "withdraw")
   _ = take_step(desk.broker, waiting, "submit")
 
+  lines = `{"description":"Pins","quantity":4,"value":0.10,"weight_kg":1}`
+  corrected = desk.post_invoice("P", lines, desk.post_invoice("P", lines).text_at("id"))
+  part = scenes.parts_json(corrected.text_at("id"), [(1, 1)])
+  partial = desk.path_of(desk.post_draft(part))
+  _ = desk.revise_to(partial, part)
+  _ = desk.lodge(partial, 2)
+  _ = desk.amend_to(scenes.declaration_of(partial), 0, part)
+
   spare = scenes.add_user("{name}-spare", :client, desk.path.trim_prefix("/clients/"))
   users = admin().get("/users")
   spare_id = users.text_at("items.{users.int_at("items.size") - 1}.id")
@@ -66,6 +74,9 @@ test "whatever fails, an acknowledged lodging is kept, and a retry doesn't lodge
         .contains(drafts[i].trim_prefix("{desk.path}/drafts/"))
       expect is_filed == (desk.broker.get(drafts[i]).text_at("status") == "lodged")
       if reply.end is :status(201) { expect is_filed }
+
+      invoice = desk.broker.get(drafts[i]).text_at("lines.0.invoice")
+      expect desk.left(invoice)[0] == if is_filed { "0 for 0.00" } else { "1 for 100.00" }
     }
 
     for draft in drafts { expect lodge_once(desk, draft).status() == 201 }

@@ -4,7 +4,7 @@
 // amended. The last two drafts are approved, and have the bolts of the first copy and of the
 // second.
 import server/scenarios { kill, start }
-import ./scenes { admin, Desk }
+import ./scenes { admin, Desk, figures, is_about_line, is_refusal, parts_json, take_step }
 
 with scenarios
 
@@ -58,5 +58,50 @@ test "an old line that was lodged twice has nothing left, and one that was dropp
       kill()
       start([])
     }
+  })
+}
+
+test "a line that was lodged twice can be kept by both declarations, and taken by no other" {
+  with_old_data(stored => {
+    (desk, invoice) = (stored.desk, stored.invoices[0])
+    bolts = parts_json(invoice, [(1, none)], "7")
+    for based_on, id in stored.declarations {
+      amendment = desk.amend_to("{desk.path}/declarations/{id}", based_on, bolts)
+      expect figures(desk.lodge(desk.path_of(amendment))) == ["1 100.00 10.000 7.00"]
+    }
+
+    expect is_about_line(desk.post_draft(bolts), "not_enough_left", invoice, 1)
+    expect is_about_line(
+      take_step(desk.broker, stored.drafts[3], "lodge"),
+      "not_enough_left",
+      invoice,
+      1,
+    )
+    expect take_step(desk.broker, stored.drafts[4], "lodge").status() == 201
+
+    nuts = desk.post_draft(parts_json(invoice, [(2, none)]))
+    expect figures(desk.lodge(desk.path_of(nuts))) == ["1 50.00 5.000 10.00"]
+  })
+}
+
+test "a line that was lodged twice is only freed once both declarations drop it" {
+  with_old_data(stored => {
+    desk = stored.desk
+    for i, id in stored.declarations {
+      expect desk.left(stored.invoices[0])[0] == "0 for 0.00"
+      other = parts_json(stored.invoices[1], [(i + 1, none)])
+      _ = desk.lodge(desk.path_of(desk.amend_to("{desk.path}/declarations/{id}", i, other)))
+    }
+
+    expect desk.left(stored.invoices[0])[0] == "1 for 100.00"
+  })
+}
+
+test "either of two old duplicates can be replaced under the same number" {
+  which = each(0, 1)
+  with_old_data(stored => {
+    line = `{"description":"Bolts","value":90,"weight_kg":10}`
+    expect is_refusal(stored.desk.post_invoice("A-1", line), 409, "duplicate_invoice")
+    expect stored.desk.post_invoice("A-1", line, copy stored.invoices[which]).status() == 201
   })
 }
