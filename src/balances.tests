@@ -1,5 +1,5 @@
 import server/scenarios { kill, set_disk_fault, start, wait }
-import ./scenes { open_desk, statement_json, take_step, with_server }
+import ./scenes { declaration_of, open_desk, statement_json, take_step, with_server }
 
 with scenarios
 
@@ -12,17 +12,20 @@ test "only a declaration's current version counts against what's left, before an
     _ = desk.add_power()
     draft = desk.add_draft()
     first = desk.broker.get(draft).text_at("lines.0.invoice")
-    expect desk.left(first) == untouched
+    expect desk.left(first) == untouched and desk.declarations_with(first).is_empty()
     _ = desk.lodge(draft)
-    expect desk.left(first) == all_declared
+    declaration = declaration_of(draft)
+    expect desk.left(first) == all_declared and desk.declarations_with(first) == [declaration]
 
-    amendment = desk.add_amendment(draft.replace("drafts", "declarations"), 0, "1")
+    amendment = desk.add_amendment(declaration, 0, "1")
     second = desk.lodge(amendment).text_at("lines.0.invoice")
     expect desk.left(first) == untouched and desk.left(second) == all_declared
 
     kill()
     start([])
     expect desk.left(first) == untouched and desk.left(second) == all_declared
+    expect desk.declarations_with(first).is_empty()
+    expect desk.declarations_with(second) == [declaration]
   })
 }
 

@@ -29,6 +29,16 @@ pub fn current_number(state: State, viewer: Viewer, declaration: Str) -> Int? {
   (try newest.first()).2
 }
 
+// Returns the current versions that have any of the invoice's lines, in the order of their keys.
+pub fn versions_with(state: State, viewer: Viewer, invoice: Str) -> List<VersionKey> {
+  state.versions
+    .all_with_key(it => it.invoices, viewer.key(invoice))
+    .keys()
+    .filter(
+      ((client, declaration, number)) => not state.versions.has((client, declaration, number + 1))
+    )
+}
+
 fn is_based_on_current(state: State, viewer: Viewer, amends: Amends) -> Bool {
   state.versions.has((viewer.client(), amends.declaration, amends.based_on))
     and not state.versions.has((viewer.client(), amends.declaration, amends.based_on + 1))

@@ -34,6 +34,7 @@ test "a part has its share of its line, and takes nothing until it's lodged" {
     expect desk.left(invoice) == ["3 for 100.00", "1 for 50.00"]
     expect figures(desk.lodge(draft)) == expected
     expect desk.left(invoice) == ["2 for 66.67", "0 for 0.00"]
+    expect desk.declarations_with(invoice) == [declaration_of(draft)]
   })
 }
 
@@ -118,9 +119,12 @@ test "an amendment that keeps a line's quantity keeps its value" {
 
 test "a replaced invoice has nothing left, but an amendment can keep what it has of it" {
   with_invoice(b1_lines, (desk, invoice) => {
-    second = lodge_b1_parts(desk, invoice)[1]
+    declarations = lodge_b1_parts(desk, invoice)
+    second = declarations[1]
     replacement = desk.post_invoice("1", b1_lines, copy invoice).text_at("id")
     expect desk.left(invoice) == ["0 for 0.00"] and desk.left(replacement) == ["10 for 100.14"]
+    expect desk.declarations_with(invoice) == declarations
+    expect desk.declarations_with(replacement).is_empty()
     expect is_about_line(
       desk.post_draft(parts_json(invoice, [(1, 1)])),
       "not_enough_left",
@@ -177,6 +181,7 @@ test "the last part takes the last cents, and an amendment frees what it drops" 
     kill()
     start([])
     expect desk.left(invoice) == ["0 for 0.00", "0 for 0.00"]
+    expect desk.declarations_with(invoice) == [first, x, y, z].map(draft => declaration_of(draft))
   })
 }
 

@@ -192,3 +192,11 @@ pub fn figures(reply: Reply) -> List<Text> {
 pub fn is_about_line(reply: Reply, code: Str, invoice: Str, line: Int) -> Bool {
   is_refusal(reply, 409, code) and reply.text_at("message").contains("{invoice}, line {line}")
 }
+
+// The paths of the declarations that the invoice lists.
+pub fn Desk.declarations_with(self, invoice: Str) -> List<Text> {
+  shown = @client.get("{@path}/invoices/{invoice}")
+  List.filled_by(shown.int_at("declarations.size"), i => {
+    "{@path}/declarations/{shown.text_at("declarations.{i}")}"
+  })
+}

@@ -65,13 +65,17 @@ DraftIndexes is store.Indexes<Key, Private<Draft>> {
   }
 }
 
-// `originals` finds version 0 of each of a client's declarations.
-pub data VersionIndexes { originals: store.Index<Text> }
+// `originals` finds version 0 of each of a client's declarations. `invoices` finds the versions
+// that have any of an invoice's lines.
+pub data VersionIndexes { originals: store.Index<Text>, invoices: store.Index<Key> }
 
 VersionIndexes is store.Indexes<VersionKey, Private<Version>> {
-  fn add_keys(edit self, key: VersionKey, _row: Private<Version>) {
+  fn add_keys(edit self, key: VersionKey, row: Private<Version>) {
     (client, _, number) = key
     if number == 0 { @originals.add(client) }
+    for line in row.read_for_index(@invoices).statement.lines {
+      @invoices.add((client, line.source.invoice))
+    }
   }
 }
 

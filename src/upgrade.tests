@@ -55,6 +55,8 @@ test "an old line that was lodged twice has nothing left, and one that was dropp
     for _ in 0..2 {
       expect stored.desk.left(stored.invoices[0]) == ["0 for 0.00", "1 for 50.00"]
       expect stored.desk.left(stored.invoices[1]) == ["1 for 100.00", "1 for 50.00"]
+      expect stored.desk.declarations_with(stored.invoices[0])
+        == stored.declarations.map(id => "{stored.desk.path}/declarations/{id}")
       kill()
       start([])
     }

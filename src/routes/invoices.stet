@@ -9,6 +9,7 @@ import ../access { Viewer }
 import ../amounts { Amount, Currency, Money, Quantity, Weight }
 import ../balances
 import ../corrections
+import ../filing
 import ../invoice { Goods, Invoice, Lines }
 import ../people { Name, Stamp }
 import ../state { database, State }
@@ -54,7 +55,11 @@ pub data LineView is Json {
   value_left: Money,
 }
 
-pub data InvoiceView is Json { summary: format.Flat<Summary>, lines: List<LineView> }
+pub data InvoiceView is Json {
+  summary: format.Flat<Summary>,
+  lines: List<LineView>,
+  declarations: List<Text>,
+}
 
 fn summary_of(state: State, viewer: Viewer, id: Str, invoice: Invoice) -> Summary {
   Invoice { number, supplier, currency, lines, recorded, replaces } = invoice
@@ -79,7 +84,8 @@ fn view_of(state: State, viewer: Viewer, id: Str, invoice: Invoice) -> InvoiceVi
     })
   }
 
-  InvoiceView { summary: format.Flat(summary_of(state, viewer, id, invoice)), lines }
+  declarations = filing.versions_with(state, viewer, id).map(key => copy key.1)
+  InvoiceView { summary: format.Flat(summary_of(state, viewer, id, invoice)), lines, declarations }
 }
 
 fn add(caller: SignedIn<Text>, request: Request, client: Str, new: NewInvoice) -> Response {
