@@ -7,6 +7,7 @@ import error
 import server/private_rows { Private }
 import ./access { Viewer }
 import ./corrections
+import ./filing
 import ./parts { Allowance, Lot, lot_in, lot_of, no_units }
 import ./state { LineKey, State }
 import ./statement { Source, Statement }
@@ -81,16 +82,28 @@ pub fn record(edit state: State, viewer: Viewer, base: Statement?, lodged: State
   }
 }
 
-// Says whether the data was saved before there were balances.
-pub fn are_uncounted(state: State) -> Bool {
-  state.versions.size() > 0 and state.balances.size() == 0
-}
-
-// Works out a client's balances from their versions.
-pub fn count(edit state: State, viewer: Viewer) {
-  for (client, declaration, number) in state.versions.all().under(viewer.client()).keys() {
-    if state.versions.has((client, declaration, number + 1)) { continue }
-    row = state.versions.get((client, declaration, number)) else panic("its key was just found")
-    record(edit state, viewer, none, viewer.open(row).statement)
+// Works out an invoice's balances from the versions alone. Returns how many lines it has.
+pub fn count(edit state: State, viewer: Viewer, id: Str) -> Size {
+  var left = state.invoices.read(
+    viewer.key(id),
+    row => viewer.open(row).lines.map(goods => lot_of(goods)),
+  ) else panic("the invoice is stored")
+  var declared = Set<Int>()
+  for key in filing.versions_with(state, viewer, id) {
+    lines = state.versions.read(
+      key,
+      row => viewer.open(row).statement.lines.filter(line => line.source.invoice == id),
+    ) else panic("the version was just found")
+    for line in lines {
+      number = line.source.line
+      left[number - 1] = left[number - 1].minus(lot_of(line.goods))
+      declared.add(number)
+    }
   }
+
+  for number in declared {
+    state.balances.put((viewer.client(), id, number), Private(viewer.client(), left[number - 1]))
+  }
+
+  left.size
 }

@@ -11,7 +11,6 @@ import server/private_rows
 import server/rules
 import server/saved_state
 import ./access
-import ./balances
 import ./people { admin_rank }
 import ./privacy
 import ./routes/clients
@@ -69,13 +68,9 @@ fn main() {
 
   // Check the settings first, since opening the data may upgrade it, and that can't be undone.
   http_config.validate(host)
-
-  // Old data is counted in one change, so that it's never half done. A request's size limits the
-  // rest.
-  with saved_state.Store =
-      database.open(saved_state.Options { max_change_bytes: system.no_limit }) {
-    // Any other start saves nothing, so that it works on a full disk.
-    if balances.are_uncounted(database.state()) {
+  with saved_state.Store = database.open() {
+    // Only the first start has anything to count, so later ones work on a full disk.
+    while database.state().count is not :done {
       database.change(rules.no_caller(), (state, _) => access.count_balances(edit state))
     }
 

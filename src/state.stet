@@ -21,6 +21,10 @@ pub type VersionKey = (Text, Text, Int)
 // A client's id, an invoice's id and the number of one of its lines.
 pub type LineKey = (Text, Text, Int)
 
+// Data that was saved before there were balances is counted in batches, before any request is
+// served. `from` has the first invoice that's still to be counted.
+pub type Count = from(Key) | done
+
 // A `Private` row belongs to a client, and a handler can only look inside it through access.stet.
 pub type State {
   pub clients: store.Table<Text, Client> = store.Table(),
@@ -32,6 +36,7 @@ pub type State {
     store.Table(),
   // This follows from the versions, as balances.stet says. A line has no row until it's declared.
   pub balances: store.Table<LineKey, Private<Lot>> = store.Table(),
+  pub count: Count = :from(("", "")),
 }
 
 pub State is store.Tables
@@ -91,8 +96,16 @@ pub State is saved_state.Stored {
   // Each is also proved for every route, by its `proved require`.
   fn rules(before: State, after: State, edit tx: Tx) {
     // A new table won't compile until it's listed here.
-    State { clients: _, users: _, invoices: _, powers: _, drafts: _, versions: _, balances: _ } =
-      after
+    State {
+      clients: _,
+      users: _,
+      invoices: _,
+      powers: _,
+      drafts: _,
+      versions: _,
+      balances: _,
+      count: _,
+    } = after
 
     kept_clients = tx.keeps_rule(
       "only the administrator adds clients, and they stay",
