@@ -80,6 +80,23 @@ pub fn record(edit state: State, viewer: Viewer, base: Statement?, lodged: State
   for i, source in sources {
     state.balances.put(key_of(viewer, source), Private(viewer.client(), balances[i]))
   }
+
+  for id in Set.of(sources.map(source => copy source.invoice)) {
+    update_open(edit state, viewer, id)
+  }
+}
+
+// Lists the invoice as open just if it has units left. Call it when that may have changed.
+pub fn update_open(edit state: State, viewer: Viewer, id: Str) {
+  key = viewer.key(id)
+  lines =
+    state.invoices.read(key, row => viewer.open(row).lines.size) else panic("the invoice is stored")
+  if corrections.is_replaced(state, key)
+      or state.balances.count_by(it => it.used_up, key) == lines {
+    state.open_invoices.remove(key)
+  } else if not state.open_invoices.has(key) {
+    state.open_invoices.put(key, ())
+  }
 }
 
 // Works out an invoice's balances from the versions alone. Returns how many lines it has.
@@ -105,5 +122,6 @@ pub fn count(edit state: State, viewer: Viewer, id: Str) -> Size {
     state.balances.put((viewer.client(), id, number), Private(viewer.client(), left[number - 1]))
   }
 
+  update_open(edit state, viewer, id)
   left.size
 }

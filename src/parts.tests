@@ -125,6 +125,7 @@ test "a replaced invoice has nothing left, but an amendment can keep what it has
     expect desk.left(invoice) == ["0 for 0.00"] and desk.left(replacement) == ["10 for 100.14"]
     expect desk.declarations_with(invoice) == declarations
     expect desk.declarations_with(replacement).is_empty()
+    expect desk.open_invoices() == [replacement]
     expect is_about_line(
       desk.post_draft(parts_json(invoice, [(1, 1)])),
       "not_enough_left",
@@ -144,6 +145,7 @@ test "a replaced invoice has nothing left, but an amendment can keep what it has
     moved = desk.amend_to(second, 1, parts_json(replacement, [(1, 3)]))
     expect desk.lodge(desk.path_of(moved)).status() == 201
     expect desk.left(invoice) == ["0 for 0.00"] and desk.left(replacement) == ["7 for 70.10"]
+    expect desk.open_invoices() == [replacement]
   })
 }
 
@@ -168,6 +170,10 @@ test "the last part takes the last cents, and an amendment frees what it drops" 
     expect is_refusal(take_step(desk.broker, y, "lodge", 2), 409, "wrong_status")
     expect desk.lodge(y, 2).json_at("lines.0.value") == "33.34"
     expect is_about_line(take_step(desk.broker, z, "lodge"), "not_enough_left", invoice, 1)
+    expect desk.open_invoices().is_empty()
+    for query in ["", "?open=false"] {
+      expect desk.client.get("{desk.path}/invoices{query}").text_at("items.0.id") == invoice
+    }
 
     amendment =
       desk.path_of(desk.amend_to(declaration_of(first), 0, parts_json(invoice, [(2, none)])))
@@ -175,6 +181,7 @@ test "the last part takes the last cents, and an amendment frees what it drops" 
     expect is_about_line(take_step(desk.broker, z, "lodge"), "not_enough_left", invoice, 1)
     expect take_step(desk.broker, amendment, "lodge").status() == 201
     expect desk.left(invoice) == ["1 for 33.33", "0 for 0.00"]
+    expect desk.open_invoices() == [invoice]
     expect take_step(desk.broker, z, "lodge").json_at("lines.0.value") == "33.33"
     expect desk.client.get("{declaration_of(first)}/versions/0").int_at("lines.size") == 2
 

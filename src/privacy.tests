@@ -29,8 +29,11 @@ test "a client can't tell whether another has a power, an invoice, a draft or a 
       _ = acme.add_power()
       draft = acme.add_draft()
       acme.get_approved(draft)
+      _ = acme.add_invoice()
       take_step(acme.broker, draft, "lodge")
     })
+
+    worlds.also_get([acme.path, bolt.path].map(path => "{path}/invoices?open=true"))
 
     for path in [acme.path, bolt.path] {
       try_writes(bolt, path, lodged.text_at("draft"), lodged.text_at("lines.0.invoice"))
@@ -73,6 +76,16 @@ test "a cursor from another list only gets the first page of a client's own" {
         expect own.client.get("{path}?from={first_cursor(other, list)}").body
           == own.client.get(path).body
       }
+    }
+
+    for desk in desks {
+      for _ in 0..2 { _ = desk.add_invoice() }
+    }
+
+    open = "{own.path}/invoices?open=true"
+    for other in [desks[0], desks[2]] {
+      next = other.client.get("{other.path}/invoices?open=true&limit=1").text_at("next")
+      expect own.client.get("{open}&from={next}").body == own.client.get(open).body
     }
 
     cursor = own.broker.get("/clients?limit=1").text_at("next")

@@ -200,3 +200,9 @@ pub fn Desk.declarations_with(self, invoice: Str) -> List<Text> {
     "{@path}/declarations/{shown.text_at("declarations.{i}")}"
   })
 }
+
+// The ids of the invoices that are listed as open.
+pub fn Desk.open_invoices(self) -> List<Text> {
+  listed = @client.get("{@path}/invoices?open=true")
+  List.filled_by(listed.int_at("items.size"), i => listed.text_at("items.{i}.id"))
+}

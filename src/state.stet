@@ -35,7 +35,9 @@ pub type State {
   pub versions: store.Table<VersionKey, Private<Version>, store.InMemory, VersionIndexes> =
     store.Table(),
   // This follows from the versions, as balances.stet says. A line has no row until it's declared.
-  pub balances: store.Table<LineKey, Private<Lot>> = store.Table(),
+  pub balances: store.Table<LineKey, Private<Lot>, store.InMemory, BalanceIndexes> = store.Table(),
+  // The invoices that have units left, so that listing them needn't pass over all the others.
+  pub open_invoices: store.Table<Key, ()> = store.Table(),
   pub count: Count = :from(("", "")),
 }
 
@@ -84,6 +86,15 @@ VersionIndexes is store.Indexes<VersionKey, Private<Version>> {
   }
 }
 
+// `used_up` finds an invoice's lines whose units have all been declared.
+pub data BalanceIndexes { used_up: store.Index<Key> }
+
+BalanceIndexes is store.Indexes<LineKey, Private<Lot>> {
+  fn add_keys(edit self, key: LineKey, row: Private<Lot>) {
+    if row.read_for_index(@used_up).quantity <= 0 { @used_up.add((key.0, key.1)) }
+  }
+}
+
 pub State is saved_state.Stored {
   // Stops a request that was already under way when its user was deactivated.
   fn check_caller(self, user: saved_state.AppUser, _now: Moment) {
@@ -104,6 +115,7 @@ pub State is saved_state.Stored {
       drafts: _,
       versions: _,
       balances: _,
+      open_invoices: _,
       count: _,
     } = after
 

@@ -57,6 +57,7 @@ test "an old line that was lodged twice has nothing left, and one that was dropp
       expect stored.desk.left(stored.invoices[1]) == ["1 for 100.00", "1 for 50.00"]
       expect stored.desk.declarations_with(stored.invoices[0])
         == stored.declarations.map(id => "{stored.desk.path}/declarations/{id}")
+      expect stored.desk.open_invoices() == stored.invoices
       kill()
       start([])
     }
@@ -83,6 +84,7 @@ test "a line that was lodged twice can be kept by both declarations, and taken b
 
     nuts = desk.post_draft(parts_json(invoice, [(2, none)]))
     expect figures(desk.lodge(desk.path_of(nuts))) == ["1 50.00 5.000 10.00"]
+    expect desk.open_invoices() == [stored.invoices[1]]
   })
 }
 

@@ -96,13 +96,31 @@ fn add(caller: SignedIn<Text>, request: Request, client: Str, new: NewInvoice) -
     corrections.check_new(state, viewer, invoice)
     id = tx.new_id()
     state.invoices.insert(viewer.key(id), Private(client, invoice))
+    balances.update_open(edit state, viewer, id)
+    if replaces is some(replaced) { balances.update_open(edit state, viewer, replaced) }
     Created(view_of(state, viewer, id, invoice)).respond()
   })
 }
 
-fn list(caller: SignedIn<Text>, request: Request, client: Str, wanted: Wanted) -> Listing<Summary> {
+// With `open=true`, a list has only the invoices that have units left.
+data Filter is http.Query { open: Bool = false }
+
+fn list(
+  caller: SignedIn<Text>,
+  request: Request,
+  client: Str,
+  wanted: Wanted,
+  filter: Filter,
+) -> Listing<Summary> {
   database.read(request, state => {
     viewer = access.viewer_for(state, caller, client)
+    if filter.open {
+      open = state.open_invoices.all().under(client)
+      return listing(open.page(wanted.from, wanted.limit, (key, _) => {
+        state.invoices.read(key, row => summary_of(state, viewer, key.1, viewer.open(row)))
+      }))
+    }
+
     rows = state.invoices.all().under(client)
     listing(
       rows.page(

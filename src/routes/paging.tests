@@ -8,11 +8,10 @@ fn check_pages(person: TestClient, path: Str, size: Int) {
   whole = person.get(path)
   expect whole.int_at("items.size") == size and whole.json_at("next") == "null"
 
-  var page = person.get("{path}?limit=1")
+  first = "{path}{if path.contains("?") { "&" } else { "?" }}limit=1"
+  var page = person.get(first)
   for i in 0..size {
-    if i > 0 {
-      page = person.get("{path}?limit=1&from={page.text_at("next")}")
-    }
+    if i > 0 { page = person.get("{first}&from={page.text_at("next")}") }
 
     expect page.int_at("items.size") == 1 and page.json_at("items.0") == whole.json_at("items.{i}")
   }
@@ -43,6 +42,7 @@ test "paging through any list gives each item once, in order" {
     check_pages(desk.supervisor, "/review-queue", 3)
     check_pages(desk.client, "{desk.path}/powers", 2)
     check_pages(desk.client, "{desk.path}/invoices", 5)
+    check_pages(desk.client, "{desk.path}/invoices?open=true", 3)
     check_pages(desk.client, "{desk.path}/drafts", 5)
     check_pages(desk.client, "{desk.path}/declarations", 2)
     check_pages(desk.client, "{declarations[0]}/versions", 3)
