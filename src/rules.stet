@@ -7,8 +7,8 @@ import ./corrections
 import ./filing { Version }
 import ./parts { Allowance, Lot, lot_in, lot_of }
 import ./people { admin_rank, Role, Stamp, User }
-import ./state { State, VersionKey }
-import ./statement { Line, Source, Statement }
+import ./state { Key, State, VersionKey }
+import ./statement { Line, LineNumber, Source, Statement }
 
 // The rules may read any client's rows. Keep this private, or a handler could too.
 fn opened<T>(row: Private<T>) -> read T {
@@ -217,4 +217,89 @@ pub fn lodged_drafts_are_filed(before: State, after: State) -> Bool {
     row = after.versions.get((client, declaration, number)) else return false
     opened(row).draft == id
   })
+}
+
+// The count of old data is the only other thing that sets a balance.
+pub fn only_lodging_moves_balances(before: State, after: State) -> Bool {
+  if before.count is not :done { return true }
+  is_lodging = after.versions.size() > before.versions.size()
+  after.count is :done and after.balances.all_changes(before.balances, (_, _, _) => is_lodging)
+}
+
+pub fn balances_follow_versions(before: State, after: State) -> Bool {
+  after.versions.all_changes(before.versions, ((client, declaration, number), _, now) => {
+    lodged = some(copy opened(now else return true).statement)
+    base = if number > 0 { statement_at(before, (client, declaration, number - 1)) } else { none }
+    lines_follow(before, after, client, base, lodged, lodged)
+      and lines_follow(before, after, client, base, lodged, base)
+      and after.balances.all_changes(before.balances, ((owner, invoice, line), _, row) => {
+        source = Source { invoice, line: LineNumber.of(line) else return false }
+        owner == client
+          and row?.owner == client
+          and follows(before, after, client, base, lodged, source)
+      })
+  })
+}
+
+fn lines_follow(
+  before: State,
+  after: State,
+  client: Str,
+  base: Statement?,
+  lodged: Statement?,
+  checked: Statement?,
+) -> Bool {
+  lines = checked?.lines else return true
+  lines.all(line => follows(before, after, client, base, lodged, line.source))
+}
+
+// Says that the line's balance got back what `base` had of it, and lost what `lodged` has.
+fn follows(
+  before: State,
+  after: State,
+  client: Str,
+  base: Statement?,
+  lodged: Statement?,
+  source: Source,
+) -> Bool {
+  was = balance_of(before, client, source) else return false
+  balance_of(after, client, source) == was.plus(lot_in(base, source)).minus(lot_in(lodged, source))
+}
+
+// A line that was lodged twice before that was refused is already below zero, and may stay there.
+pub fn nothing_is_overdeclared(before: State, after: State) -> Bool {
+  before.count is not :done
+    or after.balances.all_changes(before.balances, ((client, invoice, line), _, row) => {
+      source = Source { invoice, line: LineNumber.of(line) else return false }
+      was = balance_of(before, client, source) else return false
+      now = opened(row else return false)
+      (takes_units, takes_value) = (now.quantity < was.quantity, now.value < was.value)
+      if not takes_units and not takes_value { return true }
+      now.quantity >= 0
+        and now.value >= 0
+        and (now.quantity > 0 or now.value == 0)
+        and not corrections.is_replaced(before, (client, invoice))
+    })
+}
+
+pub fn open_invoices_have_units_left(before: State, after: State) -> Bool {
+  after.open_invoices.all_changes(
+    before.open_invoices,
+    (key, _, _) => is_listed_rightly(after, key),
+  )
+    and after.balances.all_changes(
+      before.balances,
+      ((client, id, _), _, _) => is_listed_rightly(after, (client, id)),
+    )
+    and after.invoices.all_changes(before.invoices, (key, _, now) => {
+      replaces = opened(now else return true).replaces
+      is_listed_rightly(after, key)
+        and (replaces is not some(id) or is_listed_rightly(after, (key.0, id)))
+    })
+}
+
+fn is_listed_rightly(state: State, key: Key) -> Bool {
+  used_up = state.balances.count_by(it => it.used_up, key)
+  has_units = state.invoices.read(key, row => used_up < opened(row).lines.size) else false
+  state.open_invoices.has(key) == (has_units and not corrections.is_replaced(state, key))
 }

@@ -2,12 +2,11 @@
 // rule were weakened or removed.
 import time
 import server/saved_state
-import ./amounts { Amount }
+import ./amounts { Amount, Money }
 import ./draft { Amends, Draft, Step }
 import ./invoice { Goods, Invoice }
 import ./people { Client }
 import ./samples { bolts, draft_after, stamp_of, statement_of, taker_of }
-import ./state { Key }
 import ./statement { Pick }
 
 fn user(role: Role) -> User {
@@ -21,11 +20,24 @@ fn user(role: Role) -> User {
 
 // Has a user for each role, whose id is the role's name, and the invoice of `statement_of`.
 fn staffed() -> State {
-  var state = State {}
+  var state = State { count: :done }
   state.clients.insert("acme", Client { name: "Acme" })
   for role in Role.all { state.users.insert(role.name, user(role)) }
-  state.invoices.insert(("acme", "1"), Private("acme", invoice("A")))
+  put_invoice(edit state, "1", Private("acme", invoice("A")))
   state
+}
+
+fn put_invoice(edit state: State, id: Str, row: Private<Invoice>) {
+  state.invoices.put(("acme", id), row)
+  state.open_invoices.put(("acme", id), ())
+  if opened(row).replaces is some(replaced) { state.open_invoices.remove(("acme", replaced)) }
+}
+
+// Sets the balance of an invoice's only line.
+fn put_balance(edit state: State, id: Str, balance: Lot) {
+  state.balances.put(("acme", id, 1), Private("acme", balance))
+  state.open_invoices.put(("acme", id), ())
+  if balance.quantity <= 0 { state.open_invoices.remove(("acme", id)) }
 }
 
 // Returns the name of the first rule that refuses the edit.
@@ -72,14 +84,13 @@ test "a broker records an invoice, and it never changes" {
   who = each("admin", "broker", "supervisor", "client")
   before = staffed()
   (own, foreign) = (Private("acme", invoice("B", stamp_of(who))), Private("bolt", invoice("B")))
-  expect is_allowed(before, who, state => state.invoices.put(("acme", "2"), own))
-    == (who == "broker")
-  expect not is_allowed(before, who, state => state.invoices.put(("acme", "2"), foreign))
-  expect not is_allowed(before, who, state => state.invoices.put(("acme", "1"), own))
+  expect is_allowed(before, who, state => put_invoice(edit state, "2", own)) == (who == "broker")
+  expect not is_allowed(before, who, state => put_invoice(edit state, "2", foreign))
+  expect not is_allowed(before, who, state => put_invoice(edit state, "1", own))
   expect not is_allowed(before, who, state => state.invoices.remove(("acme", "1")))
 
   forged = Private("acme", invoice("B", each(stamp_of("other"), late(stamp))))
-  expect not is_allowed(before, who, state => state.invoices.put(("acme", "2"), forged))
+  expect not is_allowed(before, who, state => put_invoice(edit state, "2", forged))
 }
 
 test "an invoice only replaces one of its client's, which no other has replaced" {
@@ -90,7 +101,7 @@ test "an invoice only replaces one of its client's, which no other has replaced"
 
   id = each("1", "2", "3", "foreign", "missing")
   correction = Private("acme", Invoice { ..invoice("A"), replaces: id })
-  expect broken_rule(before, "broker", state => state.invoices.put(("acme", "3"), correction))
+  expect broken_rule(before, "broker", state => put_invoice(edit state, "3", correction))
     == if id == "2" { none } else { some(rule) }
 }
 
@@ -333,6 +344,7 @@ fn lodging_refusal(before: State, filed: Version, key: VersionKey = original) ->
   broken_rule(before, "broker", state => {
     end_draft(edit state)
     put_version(edit state, key, filed)
+    if key.2 == 0 { put_balance(edit state, "1", parts.no_units) }
   })
 }
 
@@ -425,4 +437,89 @@ test "a draft is only marked lodged along with its version" {
   // Another draft's version doesn't count.
   put_version(edit before, original, Version { ..version(), draft: "other" })
   expect broken_rule(before, "broker", state => end_draft(edit state)) == rule
+}
+
+test "once old data is counted, only a lodging moves a balance" {
+  rule = "once old data is counted, only a lodging moves a balance"
+  var before = staffed()
+  expect broken_rule(before, "broker", state => put_balance(edit state, "1", parts.no_units))
+    == rule
+  expect broken_rule(before, "broker", state => state.count = :from(("", ""))) == rule
+  put_balance(edit before, "1", parts.no_units)
+  expect broken_rule(before, "broker", state => state.balances.remove(("acme", "1", 1))) == rule
+}
+
+// Lodges the draft of `ready_to_lodge` as this version, and leaves its invoice's line with this
+// balance, if there is one.
+fn lodge_leaving(edit state: State, key: VersionKey, balance: Lot?) {
+  end_draft(edit state)
+  put_version(edit state, key, Version {
+    ..version(),
+    reason: if key.2 > 0 { "Why" } else { none },
+  })
+
+  if balance is some(left) { put_balance(edit state, "1", left) }
+}
+
+const balance_rule = "a lodging moves the balances by just what its version adds and drops"
+
+test "a lodging takes just its own parts from the balances" {
+  var before = ready_to_lodge()
+  put_invoice(edit before, "2", Private("acme", invoice("B")))
+  wrong = each(none, some(Lot { quantity: 1, value: 0 }), some(Lot { quantity: 0, value: 0.01 }))
+  expect broken_rule(before, "broker", state => lodge_leaving(edit state, original, wrong))
+    == balance_rule
+  expect broken_rule(before, "broker", state => {
+    lodge_leaving(edit state, original, parts.no_units)
+    put_balance(edit state, "2", parts.no_units)
+  }) == balance_rule
+}
+
+test "an amendment gives back what it drops" {
+  var before = ready_to_lodge(Amends { declaration: "x", based_on: 0, reason: "Why" })
+  put_invoice(edit before, "2", Private("acme", invoice("B")))
+  put_balance(edit before, "2", parts.no_units)
+  dropped = statement.assemble("USD", 1, :value, [pick_of("2", 1)])
+  put_version(edit before, ("acme", "x", 0), Version { ..version(), statement: dropped })
+
+  is_freed = each(false, true)
+  expect broken_rule(before, "broker", state => {
+    lodge_leaving(edit state, ("acme", "x", 1), parts.no_units)
+    if is_freed { put_balance(edit state, "2", lot_of(bolts())) }
+  }) == if is_freed { none } else { some(balance_rule) }
+}
+
+test "no more is taken of a line than is left, and its last units take its last cents" {
+  rule = "no more is taken of a line than is left, and its last units take its last cents"
+  left = Lot { quantity: each(-1..=1), value: Money.units(each(-1..=1)) }
+  is_replaced = each(false, true)
+  var before = ready_to_lodge()
+  put_balance(edit before, "1", left.plus(lot_of(bolts())))
+  if is_replaced {
+    put_invoice(edit before, "2", Private("acme", Invoice { ..invoice("A"), replaces: "1" }))
+  }
+
+  fits = (left.quantity == 0 and left.value == 0) or (left.quantity == 1 and left.value >= 0)
+  expect broken_rule(before, "broker", state => lodge_leaving(edit state, original, left))
+    == if fits and not is_replaced { none } else { some(rule) }
+}
+
+test "the open invoices are those with units left" {
+  rule = "the open invoices are those with units left"
+  before = ready_to_lodge()
+  correction = Private("acme", Invoice { ..invoice("A"), replaces: "1" })
+  mistake = each(0..5)
+  expect broken_rule(before, "broker", state => match mistake {
+    0 => state.open_invoices.remove(("acme", "1"))
+    1 => state.open_invoices.put(("acme", "missing"), ())
+    2 => state.invoices.put(("acme", "2"), Private("acme", invoice("B")))
+    3 => {
+      put_invoice(edit state, "2", correction)
+      state.open_invoices.put(("acme", "1"), ())
+    }
+    else => {
+      lodge_leaving(edit state, original, parts.no_units)
+      state.open_invoices.put(("acme", "1"), ())
+    }
+  }) == rule
 }

@@ -104,7 +104,7 @@ pub State is saved_state.Stored {
   }
 
   // This runs after every change, whichever route made it. If a rule is broken, nothing is saved.
-  // Each is also proved for every route, by its `proved require`.
+  // Each that has a `proved require` is also proved for every route.
   fn rules(before: State, after: State, edit tx: Tx) {
     // A new table won't compile until it's listed here.
     State {
@@ -223,6 +223,29 @@ pub State is saved_state.Stored {
       rules.supervisors_return(before, after, tx),
     )
     proved require kept_notes
+
+    kept_stillness = tx.keeps_rule(
+      "once old data is counted, only a lodging moves a balance",
+      rules.only_lodging_moves_balances(before, after),
+    )
+    proved require kept_stillness
+
+    kept_balances = tx.keeps_rule(
+      "a lodging moves the balances by just what its version adds and drops",
+      rules.balances_follow_versions(before, after),
+    )
+    proved require kept_balances
+
+    kept_limits = tx.keeps_rule(
+      "no more is taken of a line than is left, and its last units take its last cents",
+      rules.nothing_is_overdeclared(before, after),
+    )
+    proved require kept_limits
+
+    tx.guard_rule(
+      "the open invoices are those with units left",
+      rules.open_invoices_have_units_left(before, after),
+    )
 
     // This leaves out only the tests that break a rule on purpose, as package.stet ensures.
     if not tx.skips_proof {
