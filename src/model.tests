@@ -75,7 +75,9 @@ fn Model.pick_parts(edit self) -> List<Part> {
   while parts.is_empty() {
     for invoice in copy @invoices.last_items(3) {
       for line in 1..=2 {
-        if @rng.below(4) == 0 { parts.push(Part { invoice, line, units: 1 + @rng.below(3) }) }
+        if @rng.below(4) == 0 {
+          parts.push(Part { invoice, line, units: max(@rng.below(4), 1) })
+        }
       }
     }
   }
@@ -133,9 +135,12 @@ fn Model.expect_drafted(edit self, reply: Reply, wanted: [Part], own: Str, versi
   @drafts.push(Approved { path, revision, declaration, version, parts })
 }
 
+// Makes up to three drafts of the same parts, since it takes rivals to make a value stale.
 fn Model.draft(edit self) {
   parts = @pick_parts()
-  @expect_drafted(@desk.post_draft(statement_of(parts)), parts, "", 0)
+  for _ in 0..=@rng.below(3) {
+    @expect_drafted(@desk.post_draft(statement_of(parts)), parts, "", 0)
+  }
 }
 
 fn Model.amend(edit self) {
@@ -217,16 +222,16 @@ test "any run of drafts, amendments, lodgings and corrections matches a plain mo
     var model = Model { desk: open_desk("acme"), rng: random.new(seed) }
     _ = model.desk.add_power()
     model.add_invoice()
-    for step in 1..=60 {
+    for step in 1..=150 {
       match model.rng.below(20) {
-        0 => model.add_invoice()
-        1..=5 => model.draft()
-        6..=9 => model.amend()
-        10..=11 => model.revise()
+        0..=1 => model.add_invoice()
+        2..=4 => model.draft()
+        5..=7 => model.amend()
+        8..=9 => model.revise()
         else => model.lodge()
       }
 
-      if step % 10 == 0 { model.expect_invoices() }
+      if step % 25 == 0 { model.expect_invoices() }
     }
 
     kill()
