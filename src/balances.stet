@@ -8,8 +8,11 @@ import server/private_rows { Private }
 import ./access { Viewer }
 import ./corrections
 import ./filing
+import ./invoice { Invoice }
 import ./parts { Allowance, Lot, lot_in, lot_of, no_units }
+import ./parts_spec { has_moved, only_moves }
 import ./state { LineKey, State }
+import ./parts_spec { has_moved, only_moves }
 import ./statement { Source, Statement }
 
 fn key_of(viewer: Viewer, source: Source) -> LineKey {
@@ -23,15 +26,25 @@ fn whole_line(state: State, viewer: Viewer, source: Source) -> Lot {
 }
 
 fn balance_of(state: State, viewer: Viewer, source: Source) -> Lot {
+  claim parts_spec.balance(state, viewer.client(), source) == result
+
   state.balances.read(key_of(viewer, source), row => copy viewer.open(row))
     else whole_line(state, viewer, source)
 }
 
-// What's left of one of the client's invoice lines, as it's shown.
-pub fn left_of(state: State, viewer: Viewer, source: Source) -> Lot {
-  if corrections.is_replaced(state, viewer.key(source.invoice)) { return no_units }
-  balance = balance_of(state, viewer, source)
-  Lot { quantity: max(balance.quantity, 0), value: max(balance.value, 0) }
+// What's left of each of the invoice's lines, as it's shown.
+pub fn left_of(state: State, viewer: Viewer, id: Str, invoice: Invoice) -> List<Lot> {
+  claim result.size == invoice.lines.size
+  claim every i in 0..invoice.lines.size {
+    parts_spec.left(state, viewer.client(), Source { invoice: id, line: i + 1 }) == result[i]
+  }
+
+  is_replaced = corrections.is_replaced(state, viewer.key(id))
+  List.filled_by(invoice.lines.size, i => {
+    if is_replaced { return no_units }
+    balance = balance_of(state, viewer, Source { invoice: id, line: i + 1 })
+    Lot { quantity: max(balance.quantity, 0), value: max(balance.value, 0) }
+  })
 }
 
 // `base` is the statement that the draft amends, if it does, and has to be the current version's.
@@ -42,6 +55,9 @@ pub fn allowance_for(state: State, viewer: Viewer, base: Statement?, source: Sou
 
 // Fails unless each of the statement's parts fits what's left now.
 pub fn check_lodging(state: State, viewer: Viewer, base: Statement?, stated: Statement) {
+  claim succeeds
+    == every line in stated.lines { parts_spec.fits(state, viewer.client(), base, line) }
+
   for line in stated.lines {
     if not allowance_for(state, viewer, base, line.source).has_units_for(lot_of(line.goods)) {
       fail not_enough_left(line.source)
@@ -69,21 +85,39 @@ fn about(source: Source, take refusal: error.Error) -> error.Error {
 
 // Moves the balances for a declaration whose statement has gone from `base` to `lodged`.
 pub fn record(edit state: State, viewer: Viewer, base: Statement?, lodged: Statement) {
+  claim parts_spec.is_recorded(old state, state, viewer.client(), base, lodged)
+
+  spec before = state
   var sources = lodged.lines.map(line => copy line.source)
   if base is some(earlier) { sources += earlier.lines.map(line => copy line.source) }
 
   // These are all worked out first, since a line that's in both statements comes twice.
-  balances = sources.map(source => {
-    balance_of(state, viewer, source).plus(lot_in(base, source)).minus(lot_in(lodged, source))
-  })
-
+  balances = sources.map(source => balance_after(state, viewer, base, lodged, source))
   for i, source in sources {
+    invariant every j in 0..i {
+      has_moved(before, state, viewer.client(), base, lodged, sources[j])
+    }
+
+    invariant only_moves(before, state, viewer.client(), base, lodged)
+
     state.balances.put(key_of(viewer, source), Private(viewer.client(), balances[i]))
   }
 
   for id in Set.of(sources.map(source => copy source.invoice)) {
     update_open(edit state, viewer, id)
   }
+}
+
+fn balance_after(
+  state: State,
+  viewer: Viewer,
+  base: Statement?,
+  lodged: Statement,
+  source: Source,
+) -> Lot {
+  claim parts_spec.is_moved(state, viewer.client(), base, lodged, source, result)
+
+  balance_of(state, viewer, source).plus(lot_in(base, source)).minus(lot_in(lodged, source))
 }
 
 // Lists the invoice as open just if it has units left. Call it when that may have changed.
@@ -106,7 +140,7 @@ pub fn count(edit state: State, viewer: Viewer, id: Str) -> Size {
     row => viewer.open(row).lines.map(goods => lot_of(goods)),
   ) else panic("the invoice is stored")
   var declared = Set<Int>()
-  for key in filing.versions_with(state, viewer, id) {
+  for key in filing.versions_with(state, viewer.key(id)) {
     lines = state.versions.read(
       key,
       row => viewer.open(row).statement.lines.filter(line => line.source.invoice == id),

@@ -2,15 +2,28 @@
 import error
 import ./access { Viewer }
 import ./invoice { Invoice }
+import ./ledger
 import ./state { Key, State }
 
+spec fn replaces(state: State, client: Str, newer: Str, older: Str) -> Bool {
+  ledger.contents(state.invoices.row((client, newer))) is some(invoice)
+    and invoice.replaces == older
+}
+
 pub fn is_replaced(state: State, key: Key) -> Bool {
-  state.invoices.count_by(it => it.replaces, key) > 0
+  claim result == any id: Text { replaces(state, key.0, id, key.1) }
+
+  replacement_of(state, key) is not none
 }
 
 // Returns the id of the invoice that replaced this one.
-pub fn replacement_of(state: State, viewer: Viewer, id: Str) -> Text? {
-  (try state.invoices.all_with_key(it => it.replaces, viewer.key(id)).keys().first()).1
+pub fn replacement_of(state: State, key: Key) -> Text? {
+  claim result is not some(found) or replaces(state, key.0, found, key.1)
+  claim every other: Text {
+    if replaces(state, key.0, other, key.1) { result is some(found) and found <= other }
+  }
+
+  (try state.invoices.all_with_key(it => it.replaces, key).keys().first()).1
 }
 
 // Fails unless the invoice may be stored beside the client's others.

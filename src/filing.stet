@@ -7,8 +7,9 @@ import ./attorney
 import ./balances
 import ./draft { Amends, Draft, Refusal, Step }
 import ./ledger
+import ./parts_spec
 import ./people { Note, Stamp }
-import ./state { State, VersionKey }
+import ./state { Key, State, VersionKey }
 import ./statement { Statement }
 
 // One version of a declaration, as it was filed. `draft` and `power` are the ids of the draft that
@@ -30,13 +31,26 @@ pub fn current_number(state: State, viewer: Viewer, declaration: Str) -> Int? {
 }
 
 // Returns the current versions that have any of the invoice's lines, in the order of their keys.
-pub fn versions_with(state: State, viewer: Viewer, invoice: Str) -> List<VersionKey> {
-  state.versions
-    .all_with_key(it => it.invoices, viewer.key(invoice))
-    .keys()
-    .filter(
-      ((client, declaration, number)) => not state.versions.has((client, declaration, number + 1))
-    )
+pub fn versions_with(state: State, invoice: Key) -> List<VersionKey> {
+  claim result.strictly_sorted((one, other) => one < other)
+  claim every key: VersionKey {
+    result.has(key) == (has_invoice(state, key, invoice) and is_newest(state, key))
+  }
+
+  keys = state.versions.all_with_key(it => it.invoices, invoice).keys()
+  prove every key: VersionKey { keys.has(key) == has_invoice(state, key, invoice) }
+  keys.filter(key => is_newest(state, key))
+}
+
+spec fn has_invoice(state: State, key: VersionKey, invoice: Key) -> Bool {
+  key.0 == invoice.0
+    and ledger.contents(state.versions.row(key)) is some(version)
+    and any line in version.statement.lines { line.source.invoice == invoice.1 }
+}
+
+fn is_newest(state: State, key: VersionKey) -> Bool {
+  next = key.2.checked_add(1) else return true
+  not state.versions.has((key.0, key.1, next))
 }
 
 fn is_based_on_current(state: State, viewer: Viewer, amends: Amends) -> Bool {
@@ -65,8 +79,15 @@ spec fn stored_draft(state: State, viewer: Viewer, id: Str) -> Draft? {
   viewer.seen(try state.drafts.row(viewer.key(id)))
 }
 
+spec fn stored_base(state: State, viewer: Viewer, amends: Amends?) -> Statement? {
+  Amends { declaration, based_on, .. } = try amends
+  viewer.seen(try state.versions.row((viewer.client(), declaration, based_on)))?.statement
+}
+
 // Returns the statement that an amendment is based on, or none for an original.
 pub fn base_of(state: State, viewer: Viewer, amends: Amends?) -> Statement? {
+  claim result == stored_base(state, viewer, amends)
+
   Amends { declaration, based_on, .. } = try amends
   state.versions.read(
     (viewer.client(), declaration, based_on),
@@ -133,6 +154,12 @@ spec fn is_ready(state: State, viewer: Viewer, id: Str, revision: Int) -> Bool {
     and state.versions.row((viewer.client(), amends.declaration, amends.based_on + 1)) is none
 }
 
+spec fn parts_fit(state: State, viewer: Viewer, id: Str) -> Bool {
+  draft = stored_draft(state, viewer, id) else return false
+  base = stored_base(state, viewer, draft.amends)
+  every line in draft.statement.lines { parts_spec.fits(state, viewer.client(), base, line) }
+}
+
 // Files an approved draft. An amendment only gets its number here, so one that's returned or
 // withdrawn leaves no gap.
 pub fn lodge(
@@ -145,7 +172,8 @@ pub fn lodge(
   // A lodging is refused for the spec's reasons, and for no other.
   claim succeeds
     == (is_ready(old state, viewer, id, seen)
-      and any power: Text { is_in_force(old state, viewer, power, tx.now) })
+      and any power: Text { is_in_force(old state, viewer, power, tx.now) }
+      and parts_fit(old state, viewer, id))
 
   // It records the newest power that's in force.
   claim if succeeds {
@@ -172,6 +200,18 @@ pub fn lodge(
       and result.0.0 == viewer.client()
       and (result.0.1, result.0.2) == draft.target(id)
       and result.1.draft == id
+  }
+
+  // The balances follow that version.
+  claim if succeeds {
+    stored_draft(old state, viewer, id) is some(draft)
+      and parts_spec.is_recorded(
+        old state,
+        state,
+        viewer.client(),
+        stored_base(old state, viewer, draft.amends),
+        draft.statement,
+      )
   }
 
   claim if succeeds and ledger.versions_match_drafts(old state) {

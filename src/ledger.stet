@@ -11,7 +11,7 @@ spec fn is_sound(state: State) -> Bool {
 
 pub proof fn new_state_is_sound() { claim is_sound(State {}) }
 
-spec fn contents<T: Copy>(row: Private<T>?) -> T? {
+pub spec fn contents<T: Copy>(row: Private<T>?) -> T? {
   stored = try row
   stored.read(private_rows.read_as(stored.owner))
 }

@@ -5,15 +5,19 @@ import error
 import server/http { SignedIn }
 import server/private_rows { Private }
 import ./attorney { Power }
+import ./corrections
 import ./draft { Draft }
 import ./filing { Version }
 import ./invoice { Invoice }
+import ./parts { Lot }
+import ./parts_spec
 import ./people { Client }
 import ./routes/declarations
 import ./routes/drafts
 import ./routes/invoices
 import ./routes/statements { WithLines }
-import ./state { State }
+import ./state { State, VersionKey }
+import ./statement { Source }
 
 // Adds or replaces anything of a client's. Removing it is the same two states the other way round.
 pub type Secret =
@@ -22,6 +26,8 @@ pub type Secret =
   | power(Text, Private<Power>)
   | draft(Text, Private<Draft>)
   | version(Text, Int, Private<Version>)
+  | balance(Text, Int, Private<Lot>)
+  | open_invoice(Text)
 
 fn store_secret(edit state: State, owner: Str, secret: Secret) {
   match secret {
@@ -30,6 +36,8 @@ fn store_secret(edit state: State, owner: Str, secret: Secret) {
     :power(id, row) => state.powers.put((owner, id), row)
     :draft(id, row) => state.drafts.put((owner, id), row)
     :version(id, number, row) => state.versions.put((owner, id, number), row)
+    :balance(id, line, row) => state.balances.put((owner, id, line), row)
+    :open_invoice(id) => state.open_invoices.put((owner, id), ())
   }
 }
 
@@ -70,6 +78,24 @@ pub fn reads_tell_nothing(
   if not is_outsider { return proof_only(true) }
 
   before = replies(state, caller, client, id, number)
+  versions_before = filing.versions_with(state, (client, id))
+  spec earlier = state
   store_secret(edit state, owner, secret)
-  proof_only(identical(before, replies(state, caller, client, id, number)))
+  after = replies(state, caller, client, id, number)
+  versions_after = filing.versions_with(state, (client, id))
+
+  if client != owner {
+    prove every key: VersionKey { versions_before.has(key) == versions_after.has(key) }
+    proof same_members_sorted(versions_before, versions_after, (one, other) => one < other)
+    prove corrections.replacement_of(earlier, (client, id))
+      == corrections.replacement_of(state, (client, id))
+    prove every source: Source {
+      parts_spec.left(earlier, client, source) == parts_spec.left(state, client, source)
+    }
+  }
+
+  prove identical(before.draft, after.draft)
+  prove identical(before.version, after.version)
+  prove identical(before.invoice, after.invoice)
+  proof_only(identical(before, after))
 }

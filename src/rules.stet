@@ -6,6 +6,7 @@ import ./attorney { Power }
 import ./corrections
 import ./filing { Version }
 import ./parts { Allowance, Lot, lot_in, lot_of }
+import ./parts_spec { has_currency, is_moved, is_part }
 import ./people { admin_rank, Role, Stamp, User }
 import ./state { Key, State, VersionKey }
 import ./statement { Line, LineNumber, Source, Statement }
@@ -107,6 +108,10 @@ fn statement_at(state: State, key: VersionKey) -> Statement? {
 }
 
 fn is_invoiced(state: State, client: Str, currency: Str, base: Statement?, line: Line) -> Bool {
+  claim result
+    == (has_currency(state, client, line.source, currency)
+      and is_part(state, client, base, line.source, line.goods))
+
   balance = balance_of(state, client, line.source) else return false
   is_replaced = corrections.is_replaced(state, (client, line.source.invoice))
   allowance = Allowance(balance, lot_in(base, line.source), is_replaced)
@@ -119,6 +124,8 @@ fn is_invoiced(state: State, client: Str, currency: Str, base: Statement?, line:
 
 // Returns none if the client has no such invoice line.
 fn balance_of(state: State, client: Str, source: Source) -> Lot? {
+  claim result == parts_spec.balance(state, client, source)
+
   if state.balances.get((client, source.invoice, source.line)) is some(row) { return opened(row) }
   try state.invoices.read((client, source.invoice), row => {
     opened(row).lines.get(source.line - 1).map(goods => lot_of(goods))
@@ -262,6 +269,9 @@ fn follows(
   lodged: Statement?,
   source: Source,
 ) -> Bool {
+  claim result
+    == is_moved(before, client, base, lodged, source, parts_spec.balance(after, client, source))
+
   was = balance_of(before, client, source) else return false
   balance_of(after, client, source) == was.plus(lot_in(base, source)).minus(lot_in(lodged, source))
 }

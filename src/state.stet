@@ -78,9 +78,28 @@ pub data VersionIndexes { originals: store.Index<Text>, invoices: store.Index<Ke
 
 VersionIndexes is store.Indexes<VersionKey, Private<Version>> {
   fn add_keys(edit self, key: VersionKey, row: Private<Version>) {
+    claim every owner: Text {
+      @originals.has(owner) == ((old @originals).has(owner) or (owner == key.0 and key.2 == 0))
+    }
+
+    claim every owner: Text, invoice: Text {
+      @invoices.has((owner, invoice))
+        == ((old @invoices).has((owner, invoice))
+          or (owner == key.0 and any line in row.read_for_index(@invoices).statement.lines {
+            line.source.invoice == invoice
+          }))
+    }
+
     (client, _, number) = key
     if number == 0 { @originals.add(client) }
-    for line in row.read_for_index(@invoices).statement.lines {
+    lines = row.read_for_index(@invoices).statement.lines
+    for done, line in lines {
+      invariant every owner: Text, invoice: Text {
+        @invoices.has((owner, invoice))
+          == ((old @invoices).has((owner, invoice))
+            or (owner == client and any i in 0..done { lines[i].source.invoice == invoice }))
+      }
+
       @invoices.add((client, line.source.invoice))
     }
   }

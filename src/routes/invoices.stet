@@ -11,9 +11,9 @@ import ../balances
 import ../corrections
 import ../filing
 import ../invoice { Goods, Invoice, Lines }
+import ../parts { Lot }
 import ../people { Name, Stamp }
 import ../state { database, State }
-import ../statement { Source }
 import ./paging { Listing, listing, Wanted }
 
 pub fn add_routes(edit router: http.Router<Text>) {
@@ -64,28 +64,35 @@ pub data InvoiceView is Json {
 fn summary_of(state: State, viewer: Viewer, id: Str, invoice: Invoice) -> Summary {
   Invoice { number, supplier, currency, lines, recorded, replaces } = invoice
   value = lines.sum(goods => goods.value)
-  replaced_by = corrections.replacement_of(state, viewer, id)
+  replaced_by = corrections.replacement_of(state, viewer.key(id))
   Summary { id, number, supplier, currency, value, recorded, replaces, replaced_by }
 }
 
-fn view_of(state: State, viewer: Viewer, id: Str, invoice: Invoice) -> InvoiceView {
+fn lines_of(invoice: Invoice, left: [Lot]) -> List<LineView> {
   var lines = List<LineView>()
   for index, goods in invoice.lines {
     Goods { description, quantity, value, weight_kg } = goods
-    left = balances.left_of(state, viewer, Source { invoice: id, line: index + 1 })
+    Lot { quantity: quantity_left, value: value_left } = left[index]
     lines.push(LineView {
       line: index + 1,
       description,
       quantity,
       value,
       weight_kg,
-      quantity_left: left.quantity,
-      value_left: left.value,
+      quantity_left,
+      value_left,
     })
   }
 
-  declarations = filing.versions_with(state, viewer, id).map(key => copy key.1)
-  InvoiceView { summary: format.Flat(summary_of(state, viewer, id, invoice)), lines, declarations }
+  lines
+}
+
+fn view_of(state: State, viewer: Viewer, id: Str, invoice: Invoice) -> InvoiceView {
+  InvoiceView {
+    summary: format.Flat(summary_of(state, viewer, id, invoice)),
+    lines: lines_of(invoice, balances.left_of(state, viewer, id, invoice)),
+    declarations: filing.versions_with(state, viewer.key(id)).map(key => copy key.1),
+  }
 }
 
 fn add(caller: SignedIn<Text>, request: Request, client: Str, new: NewInvoice) -> Response {

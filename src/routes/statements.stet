@@ -6,6 +6,7 @@ import ../access { Viewer }
 import ../amounts { Amount, Currency, max_lines, Money, Quantity, Weight }
 import ../balances
 import ../invoice { Goods }
+import ../parts_spec { has_currency, is_part }
 import ../state { State }
 import ../statement { Basis, Line, LineNumber, Pick, Source, Statement }
 
@@ -40,7 +41,8 @@ pub fn NewStatement.assemble(self, state: State, viewer: Viewer, base: Statement
 
   claim if succeeds {
     every line in result.lines {
-      is_part(state, viewer, @currency, base, line.source, line.goods)
+      has_currency(state, viewer.client(), line.source, @currency)
+        and is_part(state, viewer.client(), base, line.source, line.goods)
     }
   }
 
@@ -53,7 +55,8 @@ pub fn NewStatement.assemble(self, state: State, viewer: Viewer, base: Statement
     }
 
     invariant every pick in picks {
-      is_part(state, viewer, @currency, base, pick.source, pick.goods)
+      has_currency(state, viewer.client(), pick.source, @currency)
+        and is_part(state, viewer.client(), base, pick.source, pick.goods)
     }
 
     quantity = @lines[index].quantity else whole.goods.quantity
@@ -109,21 +112,8 @@ fn NewStatement.spread_over(self, picks: [Pick]) -> Statement {
 
 // The goods on that line, if the viewer's client has such an invoice in this currency.
 spec fn whole_goods(state: State, viewer: Viewer, currency: Str, source: Source) -> Goods? {
-  invoice = try viewer.seen(try state.invoices.row(viewer.key(source.invoice)))
-  if invoice.currency == currency { invoice.lines.get(source.line - 1) } else { none }
-}
-
-// Says that the goods are a part of that line, with the figures that what's left of it gives them.
-spec fn is_part(
-  state: State,
-  viewer: Viewer,
-  currency: Str,
-  base: Statement?,
-  source: Source,
-  goods: Goods,
-) -> Bool {
-  whole_goods(state, viewer, currency, source) is some(whole)
-    and balances.allowance_for(state, viewer, base, source).part(whole, goods.quantity) == goods
+  if not has_currency(state, viewer.client(), source, currency) { return none }
+  parts_spec.whole_goods(state, viewer.client(), source)
 }
 
 fn find_line(state: State, viewer: Viewer, source: Source) -> (Currency, Goods)? {
