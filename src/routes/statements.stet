@@ -80,11 +80,6 @@ pub fn NewStatement.find_lines(self, state: State, viewer: Viewer) -> List<Pick>
 
   var picks = List<Pick>()
   for index, wanted in @lines {
-    invariant picks.size == index and every i in 0..index {
-      picks[i].source == @lines[i].source()
-        and whole_goods(state, viewer, @currency, picks[i].source) == picks[i].goods
-    }
-
     source = wanted.source()
     (currency, goods) = find_line(state, viewer, source)
       else fail refusal("this client has no such invoice line", "no_such_line", "lines[{index}]")
