@@ -59,7 +59,8 @@ pub const max_amount = "9999999999.99"
 // random, so that no invoice is a duplicate.
 pub fn invoice_json(line_count: Size, letter: Str = "x") -> Text {
   description = json.quote(letter.repeat(500))
-  line = "\{\"description\":{description},\"value\":{max_amount},\"weight_kg\":999999999.999}"
+  amounts = "\"quantity\":999999999,\"value\":{max_amount},\"weight_kg\":999999999.999"
+  line = "\{\"description\":{description},{amounts}}"
   lines = List.filled(line_count, line).join(",")
   number = codec.hex(Random.bytes(16))
   "\{\"number\":\"{number}\",\"supplier\":\"Forge\",\"currency\":\"USD\",\"lines\":[{lines}]}"

@@ -1,5 +1,6 @@
 // Takes the largest declaration through the built server: 999 lines of the longest text and the
 // largest amounts, each from a different invoice. It's lodged, amended, and read back after a kill.
+// Then it's cut to half of each line, and another declaration takes the rest.
 import exec
 import json
 import web
@@ -9,20 +10,31 @@ const max_lines = 999
 
 data Line is json.Json { freight: Money }
 data Version is json.Json { version: Int, customs_value: Money, lines: List<Line> }
+data Left is json.Json { quantity_left: Int, value_left: Money }
+data Invoice is json.Json { lines: List<Left>, declarations: List<Text> }
+data Listing is json.Json { items: List<Added> }
 type Money = Decimal(2)
 
-fn statement_json(invoices: [Text], basis: Str) -> Text {
-  lines = invoices.map(id => json.object().put("invoice", id).put("line", 1).finish()).join(",")
+fn statement_json(invoices: [Text], basis: Str, quantity: Int = 999_999_999) -> Text {
+  lines = invoices
+    .map(id => json.object().put("invoice", id).put("line", 1).put("quantity", quantity).finish())
+    .join(",")
   "\{\"currency\":\"USD\",\"freight\":{max_amount},\"basis\":\"{basis}\",\"lines\":[{lines}]}"
 }
 
-fn lodge(broker: web.Client, supervisor: web.Client, client: Str, draft: Str) -> Version {
+fn lodge(
+  broker: web.Client,
+  supervisor: web.Client,
+  client: Str,
+  draft: Str,
+  total: Money = 9_999_999_999_990.00,
+) -> Version {
   seen = `{"revision":1}`
   _ = broker.post_json<Added>("/clients/{client}/drafts/{draft}/submit", seen)
   _ = supervisor.post_json<Added>("/clients/{client}/drafts/{draft}/approve", seen)
   version = broker.post_json<Version>("/clients/{client}/drafts/{draft}/lodge", seen)
   if version.lines.sum(line => line.freight).text() != max_amount { panic("a cent is lost") }
-  if version.customs_value != 9_999_999_999_990.00 { panic("the total is wrong") }
+  if version.customs_value != total { panic("the total is wrong") }
   version
 }
 
@@ -56,6 +68,20 @@ fn main() {
       panic("a version is lost")
     }
   }
+
+  cut: Text = "\{\"based_on\":1,\"reason\":\"Half came\",\"statement\":{statement_json(invoices, "value", 500_000_000)}}"
+  cut_id = broker.post_json<Added>("/clients/{client}/declarations/{id}/amendments", cut).id
+  _ = lodge(broker, supervisor, client, cut_id, 5_005_000_004_985.00)
+
+  rest: Text = "\{\"statement\":{statement_json(invoices, "weight", 499_999_999)}}"
+  rest_id = broker.post_json<Added>("/clients/{client}/drafts", rest).id
+  _ = lodge(broker, supervisor, client, rest_id, 5_004_999_995_004.99)
+
+  first = broker.get_json<Invoice>("/clients/{client}/invoices/{invoices[0]}")
+  if first.lines[0] != (Left { quantity_left: 0, value_left: 0 }) { panic("something is left") }
+  if first.declarations != [id, rest_id] { panic("the invoice has the wrong declarations") }
+  open = broker.get_json<Listing>("/clients/{client}/invoices?open=true").items
+  if open.map(item => copy item.id) != invoices[..5] { panic("the wrong invoices are open") }
 
   if exec.stop(server, :term, 10s) is not :exited(0) { panic("the server didn't stop cleanly") }
 }
