@@ -1,6 +1,6 @@
 # Import declaration approval desk
 
-An HTTP service for a customs brokerage. Brokers build import declarations from stored invoice lines, and spread the freight over them to the cent. A supervisor approves or returns each draft, and a broker then lodges it under the client's power of attorney. Amendments take the same path, and every version stays readable. NOTES.md has the open questions and the finer rules.
+An HTTP service for a customs brokerage. Brokers build import declarations from stored invoice lines, whole or in parts, and spread the freight over them to the cent. A supervisor approves or returns each draft, and a broker then lodges it under the client's power of attorney. Amendments take the same path, and every version stays readable. NOTES.md has the open questions and the finer rules.
 
 ## Running it
 
@@ -41,6 +41,8 @@ lodge $amendment   # version 1, with shares of 25.00 and 75.00
 curl -s 127.0.0.1:8080$client/declarations/$id/versions/0 -H "Authorization: Bearer $broker"
 ```
 
+**Data from before lines had quantities** is counted once, at the first start, which takes about 3 s and 100 MB for each million declared lines. If it runs short of memory or disk, the server exits, and the next start carries on. Take a backup first, since the older program can't open the data afterwards.
+
 ## Routes
 
 Every route but `GET /healthz` takes a bearer token. *Staff* are brokers and supervisors, and *readers* are staff and the client's own users. `…` stands for `/clients/:client`.
@@ -54,9 +56,10 @@ Every route but `GET /healthz` takes a bearer token. *Staff* are brokers and sup
 | `POST …/powers` | supervisor | `signed_by`, `valid_from`, `valid_through` |
 | `POST …/powers/:id/revoke` | staff | |
 | `GET …/powers` | readers | Each has its `standing` now |
-| `POST …/invoices` | broker | `number`, `supplier`, `currency`, `lines` |
-| `GET …/invoices`, `…/invoices/:id` | readers | |
-| `POST …/drafts` | broker | `statement` |
+| `POST …/invoices` | broker | `number`, `supplier`, `currency`, `lines`, and for a correction, `replaces`. A line's `quantity` is 1 if it's left out |
+| `GET …/invoices` | readers | With `open=true`, only those that have units left |
+| `GET …/invoices/:id` | readers | Each line has `quantity_left` and `value_left`. `declarations` are those whose current version has any of its lines |
+| `POST …/drafts` | broker | `statement`. A line's `quantity` is the invoice line's whole quantity if it's left out |
 | `POST …/declarations/:id/amendments` | broker | `based_on`, `reason` and the whole new `statement`. It makes a draft |
 | `POST …/drafts/:id/revise` | broker | `revision`, `statement` |
 | `POST …/drafts/:id/submit`, `/lodge`, `/withdraw` | broker | `revision` |
@@ -68,13 +71,23 @@ Every route but `GET /healthz` takes a bearer token. *Staff* are brokers and sup
 
 A list takes `limit` and `from`, and returns `items` and `next`, which is the next page's `from`. An error has a code in `error`, and a `message`:
 
-- **409:** `stale_revision`, `wrong_status`, `outdated_amendment`, `power_missing`, `power_not_yet_valid`, `power_expired`, `power_revoked`
-- **422:** `no_such_line`, `repeated_line`, `wrong_currency`, `nothing_to_spread_by`, `no_such_client`
+- **409:** `stale_revision`, `wrong_status`, `outdated_amendment`, `power_missing`, `power_not_yet_valid`, `power_expired`, `power_revoked`, `duplicate_invoice`, `already_replaced`, and `not_enough_left` and `balance_changed`, whose messages name the invoice and the line
+- **422:** `no_such_line`, `repeated_line`, `wrong_currency`, `nothing_to_spread_by`, `no_such_client`, `no_such_invoice`
 - **429:** a client's users already have 32 requests open between them. Staff have no such limit
 
 **A write can be retried** for a day with the same `Idempotency-Key` header, and isn't done twice. A retry gets the first reply, or 409 `already_done` if that had a token or was too large to keep. Revoking and deactivating ignore the header, since they're safe to repeat.
 
 **Rounding** is by largest remainder. Each share is rounded down, and the leftover cents go to the lines that lost most. A tie goes to the invoice that was stored first, and then to its earlier line, in whatever order the request lists them.
+
+**What's left** of an invoice line is its quantity and value, less those on the current versions of the client's declarations, and never below zero. Drafts reserve nothing, and an amendment's own declaration isn't counted against it.
+
+**A part's figures** are fixed when its draft is made or revised. Its value is its share of the value left, rounded down, so the last part takes every remaining cent. Its weight is its share of the whole line's, rounded down. Freight is spread by those.
+
+- Making, revising or lodging a draft gets `not_enough_left` if a line asks for more units than are left.
+- Otherwise, lodging gets `balance_changed` if a part's value is more than is left, or it takes the last units without the last cents. Revise the draft, and have it approved again.
+- A line that an amendment keeps at the same quantity keeps its value, and gets neither.
+
+**To correct an invoice,** store one that `replaces` it. Otherwise, the supplier and number of an unreplaced invoice get `duplicate_invoice`. The old one shows `replaced_by`, and has nothing left. **The replacement starts with nothing declared,** so the broker has to amend the old one's `declarations` over to it. Until then, nothing stops the same goods from being declared again from the replacement.
 
 **When amendments compete,** the first to be lodged gets the next number. The others show `is_outdated`, and can only be returned or withdrawn, so the broker starts again from the new version.
 
@@ -89,7 +102,9 @@ The proofs trust sign-in, the store and the machine's clock. They say nothing of
 
 **Proved of every route,** and also checked on every write (src/rules.stet):
 
-- A statement's lines are that client's stored invoice lines, in the statement's currency. An invoice never changes.
+- A statement's lines are parts of that client's stored invoice lines, in the statement's currency, with the figures that their balances gave them when it was written. An invoice never changes, and only replaces one of its client's that wasn't yet replaced.
+- Each line has a running balance of units and value. A lodging moves it by just what its version adds and drops, and once old data has been counted, nothing else moves it.
+- From then on, no lodging lowers a balance below zero, or takes the last units without the last cents, or takes anything more of a replaced invoice. That old data's balances start out right is only tested.
 - Nothing is lodged unless that client has a power of attorney that's unrevoked and within its dates at that moment. A power's dates never change, and a revocation is never undone.
 - What's lodged has an approved draft's statement, preparer, approver and reason. Only a submitted draft is approved. Changing its statement ends the approval and raises the revision.
 - Lodging a version ends its draft, and nothing else marks a draft as lodged. A lodged or withdrawn draft is final.
@@ -103,21 +118,24 @@ The proofs trust sign-in, the store and the machine's clock. They say nothing of
 
 **Proved of what a request gets.** These are about the functions that the handlers call. That a handler passes on the right inputs, and sends what it's given, is only tested, unless it says otherwise.
 
-- Once the caller is let in, a lodging succeeds just when the draft is approved at the named revision, isn't an outdated amendment, and the client has a power in force. Of those in force, it records the one with the greatest id.
+- Once the caller is let in, a lodging succeeds just when the draft is approved at the named revision, isn't an outdated amendment, the client has a power in force, and each part is kept as it was or fits its line's balance. Of those in force, it records the one with the greatest id.
 - A step is only taken on the revision that it names, and it's proved that each handler passes on the request's.
-- A statement that's built has the lines, currency, charge and basis that were asked for. Once its lines are found in that currency, it's only refused for a repeated line, or a charge with nothing to spread it by. That finding them succeeds is only tested.
+- A statement that's built has the lines, quantities, currency, charge and basis that were asked for. Spreading its freight is only refused for a repeated line, or a charge with nothing to spread it by. That its lines are found, and aren't refused while enough is left, is only tested.
+- What's left of a line is its balance, but not below zero, or nothing if its invoice was replaced. An invoice's declarations are found from just the current versions that have its lines, in order.
 - A draft or a version shows its stored lines, and totals that are their sums.
 
 **Proved about privacy:**
 
 - Every route but `GET /healthz` requires sign-in.
-- A handler can only open a client's invoices, powers, drafts and versions for active staff or that client's own users.
+- A handler can only open a client's invoices, balances, powers, drafts and versions for active staff or that client's own users.
 - When a client's user asks for one invoice, draft or numbered version, neither the reply nor a refusal depends on another client's records, or on whether that client exists (src/privacy.stet). That trusts those handlers to pass the real caller, and says nothing of timing.
 
 **Only tested:**
 
 - Which lines get the leftover cents, against a plain model.
 - That ids sort in the order of storing, even after a restart with the clock set back. Ties, the newest power and the review queue rest on that.
+- That the balances equal the sums over all current versions, against a plain model, and on data that the older program wrote.
+- Which invoices are duplicates, and which are open. The list of open ones is also checked on every write.
 - That each stored rule refuses a bad change.
 - That the other good requests succeed and are saved as they were asked for, a revocation among them.
 - Which error a bad request gets, that replies show the right records and their other fields, and paging.
