@@ -64,7 +64,12 @@ pub fn check_lodging(state: State, viewer: Viewer, base: Statement?, stated: Sta
     }
   }
 
-  for line in stated.lines {
+  for done, line in stated.lines {
+    // This step keeps the search for a proof short.
+    invariant every i in 0..done {
+      parts_spec.fits(state, viewer.client(), base, stated.lines[i])
+    }
+
     if not allowance_for(state, viewer, base, line.source).has_value_for(lot_of(line.goods)) {
       changed = error.conflict(
         "the value that's left has changed, so revise the draft",
