@@ -1,10 +1,10 @@
 # Notes
 
 ## Open questions about the spec
-- **How is a whole declaration taken back?** A statement needs at least one line. So if all of a declaration's lines were already lodged on another before that was refused, no amendment can drop them all. Here it stays lodged, and its invoices list both declarations.
+- **How is a line's converted freight worked out?** The ticket converts the whole charge, and doesn't say how the lines share it. Converting each share by itself could gain or lose cents, against rule 1. Here the converted charge is spread afresh, just as the original is, by the lines' weights or unconverted values. So a line's converted freight needn't be its shown share times the rate: 100.00 over three equal lines is 33.34, 33.33 and 33.33, and at a rate of 150 it's 5,000.00 each.
 
 ## Rules that must always hold
-1. The freight shares add up to the charge, to the cent, and the same lines always get the same shares.
+1. The freight shares add up to the charge, to the cent, and the same lines always get the same shares. So do the converted shares and the converted charge.
 2. Nothing is lodged in my name unless my power of attorney is in force at that moment.
 3. What's lodged is exactly what a supervisor saw and approved, and one approval is lodged only once.
 4. A lodged version never changes, and stays readable.
@@ -13,6 +13,8 @@
 7. A declaration has only my own stored invoice lines, or parts of them, each once.
 8. Where a record says who took a step and when, that's the truth, and nobody approves their own work.
 9. No lodging raises what's declared of my invoice line above its quantity or value, even when two race. The lodging that takes its last units brings its parts to exactly its value.
+10. The rate and converted figures that are lodged are those that the supervisor approved, and they never change.
+11. A draft or version with no conversion shows nothing of one, and reads exactly as it did before there were conversions.
 
 ## Other rules
 - The administrator manages clients and users, and can't read a client's records with that token. All staff work for all clients.
@@ -24,9 +26,13 @@
 - A list of invoices shows `replaces` and `replaced_by`, but not the lines or `declarations`. `open=false` is the plain list.
 - A quantity is a whole number from 1 to 999,999,999, and can't be null.
 - Each part's weight is rounded down by itself, so a line's parts may weigh a few grams less than the line. A part's value or weight may be zero.
-- Making or revising a draft only gets `not_enough_left` if nothing else refuses it. The exception is `nothing_to_spread_by`, where it's only the parts that are all zero.
+- Making or revising a draft only gets `not_enough_left` if nothing else refuses it. The exceptions are `nothing_to_spread_by`, where it's only the parts that are all zero, and `same_currency` and `too_large`, which come last, in that order.
 - If several lines are short, the refusal names the first: in the request's order when drafting, and in the draft's when lodging.
-- All of a statement's invoices have to be in the freight's currency, and every currency has two decimal places.
+- All of a statement's invoices have to be in the freight's currency, whatever it's converted to, and what's left of them is counted in that. Every currency has two decimal places.
+- A rate is 0.000001 to 999,999.999999, and is shown with six decimal places. More are refused, and never rounded. A null `conversion` is the same as none.
+- A line's value and the freight charge are each multiplied by the rate, and rounded to the nearest cent, with a half going up. The other converted figures are sums.
+- `too_large` goes by the converted customs value of the parts that are declared, after rounding, which may be up to 9,999,999,999,999.99.
+- A conversion belongs to its statement, so a revision or an amendment that gives none has none.
 - An invoice or a statement has 1 to 999 lines. An amount is 0 to 9,999,999,999.99, and a weight 0 to 999,999,999.999 kg. More decimal places are refused, and never rounded.
 - A line's customs value is its value plus its share of the freight.
 - Freight can't be spread by a basis that's zero on every line, unless the charge is zero too.
@@ -42,3 +48,4 @@
 - Once memory is 75% full, a write that adds data gets 507, and from 70% so does one with a new idempotency key from someone who has used 1,000 that day. A revocation can use a small reserve beyond that, and a deactivation needs no room.
 - A disk that takes no writes refuses a revocation too, with 507. The power stays in force until it's sent again.
 - A declaration has the id of the draft that it was first lodged from.
+- A declaration can't be cancelled, or amended down to no lines. That's so even if all its lines were already lodged on another before that was refused, and then its invoices list both.

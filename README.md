@@ -89,6 +89,8 @@ A list takes `limit` and `from`, and returns `items` and `next`, which is the ne
 
 **To correct an invoice,** store one that `replaces` it. Otherwise, the supplier and number of an unreplaced invoice get `duplicate_invoice`. The old one shows `replaced_by`, and has nothing left. **The replacement starts with nothing declared,** so the broker has to amend the old one's `declarations` over to it. Until then, nothing stops the same goods from being declared again from the replacement.
 
+**A declaration can't be cancelled,** or amended down to no lines. So one that was lodged by mistake stays lodged, with at least one line.
+
 **When amendments compete,** the first to be lodged gets the next number. The others show `is_outdated`, and can only be returned or withdrawn, so the broker starts again from the new version.
 
 ## What's proved, and what's tested
