@@ -9,8 +9,16 @@ const admin_token = "a-token-for-the-administrator"
 // The clock starts on 2027-03-01, just after 09:00 UTC.
 pub fn with_server(scene: fn()) { with_files([], scene) }
 
-pub fn with_files(files: [(Str, [u8])], scene: fn()) {
+fn with_files(files: [(Str, [u8])], scene: fn()) {
   scenarios.run(main.main, settings: ["ADMIN_TOKEN={admin_token}"], files: files, scene)
+}
+
+// Starts the server on a data folder that has these files, and one client.
+pub fn with_saved_desk(files: [(Str, [u8])], scene: fn(Desk)) {
+  paths = files.map(((name, _)) => "data/{name}")
+  with_files(List.filled_by(paths.size, i => (paths[i][..], files[i].1)), () => {
+    scene(desk_for("acme", admin().get("/clients").text_at("items.0.id")))
+  })
 }
 
 pub fn admin() -> TestClient {

@@ -4,7 +4,7 @@
 // amended. The last two drafts are approved, and have the bolts of the first copy and of the
 // second.
 import server/scenarios { kill, start }
-import ./scenes { admin, Desk, figures, is_about_line, is_refusal, parts_json, take_step }
+import ./scenes { Desk, figures, is_about_line, is_refusal, parts_json, take_step }
 
 with scenarios
 
@@ -18,9 +18,7 @@ fn listed(desk: Desk, list: Str, field: Str) -> List<Text> {
 }
 
 fn with_old_data(scene: fn(OldData)) {
-  paths = old_files.map(((name, _)) => "data/{name}")
-  scenes.with_files(List.filled_by(paths.size, i => (paths[i][..], old_files[i].1)), () => {
-    desk = scenes.desk_for("acme", admin().get("/clients").text_at("items.0.id"))
+  scenes.with_saved_desk(old_files, desk => {
     scene(OldData {
       desk,
       invoices: listed(desk, "invoices", "id"),

@@ -1,0 +1,2 @@
+
+3561325853 7523 17 2 3138
