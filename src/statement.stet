@@ -3,6 +3,7 @@
 import json { Json }
 import server/store
 import ./amounts { Amount, Currency, max_lines, Money }
+import ./conversion { Conversion, Converted }
 import ./invoice { Goods }
 
 // What the freight is spread by.
@@ -20,12 +21,13 @@ pub data Pick { source: Source, goods: Goods }
 
 pub data Line { source: Source, goods: Goods, freight: Amount }
 
-// Every amount is in `currency`.
+// Every amount is in `currency`, except those in `converted`.
 pub type Statement {
   pub readonly currency: Currency,
   pub readonly freight: Amount,
   pub readonly basis: Basis,
   pub readonly lines: List<Line>,
+  pub readonly converted: Converted? = none,
 }
   claim 1 <= @lines.size <= max_lines
   // The shares add up to the charge, to the cent.
@@ -126,8 +128,16 @@ spec fn portion(goods: Goods, basis: Basis) -> Int {
   }
 }
 
+pub fn Basis.measure(self, goods: Goods) -> Int {
+  if self is :value { goods.value.units } else { goods.weight_kg.units }
+}
+
 // Spreads the charge by the largest remainder method. Each share is rounded down, and the leftover
 // cents go to the lines that lost most by that, or to the earlier of two that lost the same.
+pub fn spread(charge: Money, weights: [Int]) -> List<Money>? {
+  if charge == 0 { List.filled(weights.size, Money(0)) } else { charge.split_by_weights(weights) }
+}
+
 fn apportion(charge: Amount, basis: Basis, picks: [Pick]) -> List<Line>? {
   spec whole = picks.sum(pick => portion(pick.goods, basis))
   claim (result is none) == (charge > 0 and whole == 0)
@@ -146,22 +156,17 @@ fn apportion(charge: Amount, basis: Basis, picks: [Pick]) -> List<Line>? {
     }
   }
 
-  if charge == 0 {
-    return picks.map(pick => Line { source: pick.source, goods: pick.goods, freight: 0 })
-  }
-
-  weights = picks.map(pick => if basis is :value {
-    pick.goods.value.units
-  } else {
-    pick.goods.weight_kg.units
-  })
-
-  shares = try Money(charge).split_by_weights(weights)
+  shares = try spread(charge, picks.map(pick => basis.measure(pick.goods)))
   List.filled_by(picks.size, i => Line {
     source: picks[i].source,
     goods: picks[i].goods,
     freight: shares[i],
   })
+}
+
+pub fn Statement.with_conversion(take self, wanted: Conversion) -> Statement {
+  converted = conversion.convert(self, wanted)
+  Statement { ..self, converted }
 }
 
 pub fn Line.customs_value(self) -> Money { @goods.value + @freight }

@@ -1,13 +1,6 @@
 import random
 import ./amounts { Weight }
-
-// Lines 1, 2, 3 and so on of one invoice, each with a value and a weight.
-fn picks_of(sizes: [(Amount, Weight)]) -> List<Pick> {
-  List.filled_by(sizes.size, i => Pick {
-    source: Source { invoice: "a", line: i + 1 },
-    goods: Goods { description: "Bolts", value: sizes[i].0, weight_kg: sizes[i].1 },
-  })
-}
+import ./samples { picks_of, plain_shares }
 
 fn cents(charge: Amount, basis: Basis, sizes: [(Amount, Weight)]) -> List<Int> {
   assemble("USD", charge, basis, picks_of(sizes)).lines.map(line => line.freight.units)
@@ -34,23 +27,6 @@ test "the largest amounts are spread exactly" {
 test "a line can't be declared twice" {
   picks = picks_of([(1, 1), (2, 2)])
   expect assemble("USD", 1, :value, picks + picks[..1]) fails :repeated_line
-}
-
-// Rounds each share down, and then hands out the leftover cents one at a time.
-fn plain_shares(charge: Int, weights: [Int]) -> List<Int> {
-  whole = i128(weights.sum())
-  var shares = weights.map(weight => Int(i128(charge) * weight / whole))
-  while shares.sum() < charge {
-    owed = List.filled_by(shares.size, i => i128(charge) * weights[i] - whole * shares[i])
-    var neediest = 0
-    for i in 1..owed.size {
-      if owed[i] > owed[neediest] { neediest = i }
-    }
-
-    shares[neediest] += 1
-  }
-
-  shares
 }
 
 test "the shares match a plain model, in whatever order the lines are picked" (
