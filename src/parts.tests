@@ -2,7 +2,7 @@ import tasks
 import server/scenarios { kill, start }
 import ./scenes {
   declaration_of, Desk, figures, is_about_line, is_refusal, open_desk, parts_json, take_step,
-  with_server,
+  with_invoice, with_server,
 }
 
 with scenarios
@@ -11,15 +11,6 @@ const a1_lines = `{"description":"Bolts","quantity":3,"value":100.00,"weight_kg"
   + `{"description":"Nuts","value":50.00,"weight_kg":5.000}`
 
 const b1_lines = `{"description":"Pins","quantity":10,"value":100.14,"weight_kg":1}`
-
-// Runs the scene for a client who has a power in force, and one invoice with these lines.
-fn with_invoice(lines: Str, scene: fn(Desk, Str)) {
-  with_server(() => {
-    desk = open_desk("acme")
-    _ = desk.add_power()
-    scene(desk, desk.post_invoice("1", lines).text_at("id"))
-  })
-}
 
 // Returns the path of a new draft.
 fn draft_of(desk: Desk, invoice: Str, parts: [(Int, Int?)]) -> Text {

@@ -13,6 +13,15 @@ fn with_files(files: [(Str, [u8])], scene: fn()) {
   scenarios.run(main.main, settings: ["ADMIN_TOKEN={admin_token}"], files: files, scene)
 }
 
+// Runs the scene for a client who has a power in force, and one invoice with these lines.
+pub fn with_invoice(lines: Str, scene: fn(Desk, Str)) {
+  with_server(() => {
+    desk = open_desk("acme")
+    _ = desk.add_power()
+    scene(desk, desk.post_invoice("1", lines).text_at("id"))
+  })
+}
+
 // Starts the server on a data folder that has these files, and one client.
 pub fn with_saved_desk(files: [(Str, [u8])], scene: fn(Desk)) {
   paths = files.map(((name, _)) => "data/{name}")
@@ -99,6 +108,15 @@ pub fn parts_json(invoice: Str, parts: [(Int, Int?)], freight: Str = "10") -> Te
   })
 
   "\{\"currency\":\"USD\",\"freight\":{freight},\"basis\":\"value\",\"lines\":[{lines.join(",")}]}"
+}
+
+// Adds a conversion to a statement. Both are in JSON.
+pub fn with_conversion(statement: Str, conversion: Str) -> Text {
+  "{statement.trim_suffix("}")},\"conversion\":{conversion}}"
+}
+
+pub fn at_rate(statement: Str, rate: Str, currency: Str = "EUR") -> Text {
+  with_conversion(statement, "\{\"currency\":\"{currency}\",\"rate\":{rate}}")
 }
 
 pub fn Desk.post_draft(self, statement: Str) -> Reply {
@@ -194,6 +212,19 @@ pub fn figures(reply: Reply) -> List<Text> {
       .map(name => reply.json_at("lines.{i}.{name}"))
       .join(" ")
   })
+}
+
+// The converted value, freight and customs value of each line, and then of the whole statement.
+pub fn converted_figures(reply: Reply) -> List<Text> {
+  lines = List.filled_by(reply.int_at("lines.size"), i => {
+    ["value", "freight", "customs_value"]
+      .map(name => reply.json_at("lines.{i}.converted.{name}"))
+      .join(" ")
+  })
+
+  totals =
+    ["goods_value", "freight", "customs_value"].map(name => reply.json_at("converted.{name}"))
+  lines + [totals.join(" ")]
 }
 
 // Says that the reply is a 409 with this code, whose message names the invoice and the line.

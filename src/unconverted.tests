@@ -4,7 +4,7 @@
 // with freight of 10.00, and the other nuts are on an approved draft.
 import json
 import server/scenarios
-import ./scenes { figures, take_step, with_saved_desk }
+import ./scenes { at_rate, converted_figures, figures, parts_json, take_step, with_saved_desk }
 
 with scenarios
 
@@ -27,5 +27,21 @@ test "an old declaration and draft read exactly as they did, and the draft can b
 
     lodged = take_step(desk.broker, draft, "lodge")
     expect figures(lodged) == ["2 66.67 25.000 5.00"] and not lodged.contains("converted")
+  })
+}
+
+test "an amendment can add a conversion to an old declaration, and change nothing else" {
+  with_saved_desk(old_files, desk => {
+    declaration = "{desk.path}/declarations/{text_in(old_declaration, "declaration")}"
+    original = desk.client.get(declaration)
+    invoice = original.text_at("lines.0.invoice")
+    statement = at_rate(parts_json(invoice, [(1, 1), (2, 1)]), "0.9")
+    lodged = desk.lodge(desk.path_of(desk.amend_to(declaration, 0, statement)))
+    expect lodged.int_at("version") == 1 and figures(lodged) == figures(original)
+    expect converted_figures(lodged)
+      == ["180.00 7.71 187.71", "30.00 1.29 31.29", "210.00 9.00 219.00"]
+
+    expect desk.client.get("{declaration}/versions/0").body == old_declaration
+    expect desk.left(invoice) == ["0 for 0.00", "2 for 66.67"]
   })
 }

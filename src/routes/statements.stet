@@ -5,6 +5,7 @@ import json { Json }
 import ../access { Viewer }
 import ../amounts { Amount, Currency, max_lines, Money, Quantity, Weight }
 import ../balances
+import ../conversion { Conversion, Converted, ConvertedLine, Rate }
 import ../invoice { Goods }
 import ../parts_spec { has_currency, is_part }
 import ../state { State }
@@ -18,8 +19,14 @@ fn NewLine.source(self) -> Source { Source { invoice: @invoice, line: @line } }
 
 pub type NewLines = List<NewLine> where 1 <= it.size <= max_lines, "must have 1 to 999 lines"
 
-// `currency` is the freight's, which the invoices have to share, since nothing is converted.
-pub data NewStatement is Json { currency: Currency, freight: Amount, basis: Basis, lines: NewLines }
+// `currency` is the freight's, which the invoices have to share even if there's a `conversion`.
+pub data NewStatement is Json {
+  currency: Currency,
+  freight: Amount,
+  basis: Basis,
+  lines: NewLines,
+  conversion: Conversion?,
+}
 
 // Builds the statement from what's left of the client's stored invoices. `base` is the statement
 // that it amends, if it does.
@@ -65,7 +72,8 @@ pub fn NewStatement.assemble(self, state: State, viewer: Viewer, base: Statement
     picks.push(Pick { source: whole.source, goods })
   }
 
-  @spread_over(picks)
+  // This comes last, since every other refusal comes before a conversion's.
+  @convert(@spread_over(picks))
 }
 
 // Returns the whole invoice lines, in the order that they were asked for. It fails if they wouldn't
@@ -105,6 +113,17 @@ fn NewStatement.spread_over(self, picks: [Pick]) -> Statement {
   }
 }
 
+fn NewStatement.convert(self, take stated: Statement) -> Statement {
+  wanted = @conversion else return stated
+  stated.with_conversion(wanted) catch e {
+    fail match e {
+      :same_currency =>
+        refusal("the statement is already in that currency", "same_currency", "conversion.currency")
+      :too_large => refusal("the converted customs value is too large", "too_large", "conversion")
+    }
+  }
+}
+
 // The goods on that line, if the viewer's client has such an invoice in this currency.
 spec fn whole_goods(state: State, viewer: Viewer, currency: Str, source: Source) -> Goods? {
   if not has_currency(state, viewer.client(), source, currency) { return none }
@@ -122,12 +141,31 @@ fn refusal(reason: error.Sentence, code: error.Sentence, field: Str) -> error.Er
   error.with_field(error.new(422, reason, code: code), field)
 }
 
+pub data ConvertedTotals is Json {
+  currency: Text,
+  rate: Rate,
+  goods_value: Money,
+  freight: Money,
+  customs_value: Money,
+}
+
+fn converted_totals(converted: Converted) -> ConvertedTotals {
+  ConvertedTotals {
+    currency: converted.conversion.currency,
+    rate: converted.conversion.rate,
+    goods_value: converted.goods_value(),
+    freight: converted.freight,
+    customs_value: converted.customs_value(),
+  }
+}
+
 pub data Totals is Json {
   currency: Text,
   basis: Basis,
   goods_value: Money,
   freight: Amount,
   customs_value: Money,
+  converted: ConvertedTotals?,
 }
 
 pub fn totals_of(stated: Statement) -> Totals {
@@ -143,6 +181,17 @@ pub fn totals_of(stated: Statement) -> Totals {
     goods_value: stated.goods_value(),
     freight: stated.freight,
     customs_value: stated.customs_value(),
+    converted: stated.converted.map(converted => converted_totals(converted)),
+  }
+}
+
+pub data ConvertedLineView is Json { value: Money, freight: Money, customs_value: Money }
+
+fn converted_view(line: ConvertedLine) -> ConvertedLineView {
+  ConvertedLineView {
+    value: line.value,
+    freight: line.freight,
+    customs_value: line.customs_value(),
   }
 }
 
@@ -155,6 +204,7 @@ pub data LineView is Json {
   value: Amount,
   freight: Amount,
   customs_value: Money,
+  converted: ConvertedLineView?,
 }
 
 // The reply to a request for one draft or version. A list has only the summaries.
@@ -178,15 +228,19 @@ pub fn with_lines<T: Owned>(take summary: T, stated: Statement) -> WithLines<T> 
   claim result.lines.size == stated.lines.size
   claim every i, line in stated.lines { shows(result.lines[i], line) }
 
-  lines = stated.lines.map(line => LineView {
-    invoice: line.source.invoice,
-    line: line.source.line,
-    description: line.goods.description,
-    quantity: line.goods.quantity,
-    weight_kg: line.goods.weight_kg,
-    value: line.goods.value,
-    freight: line.freight,
-    customs_value: line.customs_value(),
+  lines = List.filled_by(stated.lines.size, i => {
+    line = stated.lines[i]
+    LineView {
+      invoice: line.source.invoice,
+      line: line.source.line,
+      description: line.goods.description,
+      quantity: line.goods.quantity,
+      weight_kg: line.goods.weight_kg,
+      value: line.goods.value,
+      freight: line.freight,
+      customs_value: line.customs_value(),
+      converted: stated.converted.map(converted => converted_view(converted.lines[i])),
+    }
   })
 
   WithLines { summary: format.Flat(summary), lines }
