@@ -3,6 +3,7 @@
 import time
 import server/saved_state
 import ./amounts { Amount, Money }
+import ./conversion { Conversion, Rate }
 import ./draft { Amends, Draft, Step }
 import ./invoice { Goods, Invoice }
 import ./people { Client }
@@ -372,6 +373,21 @@ test "what's lodged is what was approved" {
   expect lodging_refusal(before, version(2)) == rule
   put_draft(edit before, draft_after([:submit]))
   expect lodging_refusal(before, version()) == rule
+}
+
+fn in_euros(rate: Rate?) -> Statement {
+  statement_of(1)
+    .with_conversion(Conversion { currency: "EUR", rate: rate else return statement_of(1) })
+}
+
+// The two rates give the same figures, so only the rate tells them apart.
+test "a version has the rate that was approved, or none if none was" {
+  rates: List<Rate?> = [none, 0.9, 0.900001]
+  (approved, lodged) = (each(rates), each(rates))
+  var before = ready_to_lodge()
+  put_draft(edit before, draft_after([:revise(in_euros(approved)), :submit, :approve]))
+  expect lodging_refusal(before, Version { ..version(), statement: in_euros(lodged) })
+    == if lodged == approved { none } else { some("what's lodged is what was approved") }
 }
 
 test "a version names its draft's preparer, approver and reason" {

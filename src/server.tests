@@ -27,7 +27,7 @@ fn set_up_customer(name: Str) -> Customer {
 
   lines = `{"description":"Pins","quantity":4,"value":0.10,"weight_kg":1}`
   corrected = desk.post_invoice("P", lines, desk.post_invoice("P", lines).text_at("id"))
-  part = scenes.parts_json(corrected.text_at("id"), [(1, 1)])
+  part = scenes.at_rate(scenes.parts_json(corrected.text_at("id"), [(1, 1)]), "0.9")
   partial = desk.path_of(desk.post_draft(part))
   _ = desk.revise_to(partial, part)
   _ = desk.lodge(partial, 2)

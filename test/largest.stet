@@ -1,6 +1,7 @@
 // Takes the largest declaration through the built server: 999 lines of the longest text and the
 // largest amounts, each from a different invoice. It's lodged, amended, and read back after a kill.
-// Then it's cut to half of each line, and another declaration takes the rest.
+// Then it's cut to half of each line, and another declaration takes the rest. The first amendment
+// has a conversion, at a rate of 1, which is the highest that it can have.
 import exec
 import json
 import web
@@ -8,8 +9,16 @@ import ./built { add_user, Added, invoice_json, max_amount, start }
 
 const max_lines = 999
 
-data Line is json.Json { freight: Money }
-data Version is json.Json { version: Int, customs_value: Money, lines: List<Line> }
+data Converted is json.Json { freight: Money, customs_value: Money }
+data Line is json.Json { freight: Money, converted: Converted? }
+
+data Version is json.Json {
+  version: Int,
+  customs_value: Money,
+  converted: Converted?,
+  lines: List<Line>,
+}
+
 data Left is json.Json { quantity_left: Int, value_left: Money }
 data Invoice is json.Json { lines: List<Left>, declarations: List<Text> }
 data Listing is json.Json { items: List<Added> }
@@ -20,6 +29,10 @@ fn statement_json(invoices: [Text], basis: Str, quantity: Int = 999_999_999) -> 
     .map(id => json.object().put("invoice", id).put("line", 1).put("quantity", quantity).finish())
     .join(",")
   "\{\"currency\":\"USD\",\"freight\":{max_amount},\"basis\":\"{basis}\",\"lines\":[{lines}]}"
+}
+
+fn in_euros(statement: Str) -> Text {
+  "{statement.trim_suffix("}")},\"conversion\":\{\"currency\":\"EUR\",\"rate\":1}}"
 }
 
 fn lodge(
@@ -55,11 +68,14 @@ fn main() {
   id = broker.post_json<Added>("/clients/{client}/drafts", draft).id
   original = lodge(broker, supervisor, client, id)
 
-  amendment: Text =
-    "\{\"based_on\":0,\"reason\":\"By weight\",\"statement\":{statement_json(invoices, "weight")}}"
+  amendment: Text = "\{\"based_on\":0,\"reason\":\"By weight\",\"statement\":{in_euros(statement_json(invoices, "weight"))}}"
   amendment_id =
     broker.post_json<Added>("/clients/{client}/declarations/{id}/amendments", amendment).id
   amended = lodge(broker, supervisor, client, amendment_id)
+  if amended.converted?.customs_value != amended.customs_value { panic("the conversion is wrong") }
+  if amended.lines.any(line => line.converted?.freight != line.freight) {
+    panic("a converted share is wrong")
+  }
 
   _ = exec.stop(server, :kill, 0s)
   server = start()

@@ -1,3 +1,4 @@
+import tasks
 import server/scenarios { kill, start }
 import ../scenes {
   at_rate, converted_figures, declaration_of, figures, is_refusal, parts_json, statement_json,
@@ -65,6 +66,26 @@ test "a new rate needs a new approval, and each version keeps its own conversion
     expect converted_figures(versions[0]) == at_0_90 and converted_figures(versions[1]) == at_0_92
     expect versions[..2].map(it => it.json_at("converted.rate")) == ["0.900000", "0.920000"]
     expect versions[2].int_at("version") == 2 and not versions[2].contains("converted")
+  })
+}
+
+test "a new rate that races a lodging is never lodged" {
+  with_invoice(a1_lines, (desk, invoice) => {
+    draft = desk.path_of(desk.post_draft(at_rate(both_lines(invoice), "0.9")))
+    desk.get_approved(draft)
+    (lodged, revised) = simulate(only: [], () => {
+      tasks.all(
+        () => take_step(desk.broker, draft, "lodge"),
+        () => desk.revise_to(draft, at_rate(both_lines(invoice), "0.92")),
+      )
+    })
+
+    version = desk.client.get(declaration_of(draft))
+    if lodged.status() == 201 {
+      expect is_refusal(revised, 409, "wrong_status") and converted_figures(version) == at_0_90
+    } else {
+      expect is_refusal(lodged, 409, "stale_revision") and version.status() == 404
+    }
   })
 }
 
@@ -163,5 +184,13 @@ test "every other refusal comes before a conversion's" {
     expect is_refusal(desk.revise_to(draft, bad), 409, "wrong_status")
     expect is_refusal(desk.amend_to(declaration_of(draft), 1, bad), 409, "outdated_amendment")
     expect is_refusal(desk.amend_to(declaration_of(draft), 0, bad), 422, code)
+  })
+}
+
+test "a declaration can't be amended down to no lines" {
+  with_invoice(a1_lines, (desk, invoice) => {
+    draft = desk.path_of(desk.post_draft(both_lines(invoice)))
+    _ = desk.lodge(draft)
+    expect desk.amend_to(declaration_of(draft), 0, parts_json(invoice, [], "0")).status() == 400
   })
 }
