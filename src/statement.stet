@@ -35,6 +35,12 @@ pub type Statement {
   claim is_spread_fairly(@freight, @basis, @lines)
   // The lines are in the order of their sources, so none is there twice.
   claim every i in 1..@lines.size { @lines[i - 1].source < @lines[i].source }
+  claim if @converted is some(converted) {
+    converted.conversion.currency != @currency
+      and converted.is_at_rate(@freight, @lines)
+      and converted.is_spread_fairly(@basis, @lines)
+      and converted.is_within_limit()
+  }
 
 // Says that no line is over- or undercharged by as much as a cent. Lines that are all zero by the
 // basis have no exact shares, so they can't carry a charge.
@@ -62,6 +68,7 @@ pub fn assemble(currency: Currency, freight: Amount, basis: Basis, picks: [Pick]
     result.currency == currency and result.freight == freight and result.basis == basis
   }
 
+  claim if succeeds { result.converted is none }
   claim if succeeds { apportion(freight, basis, in_order(picks)) == result.lines }
 
   // It has just the lines that were picked.
@@ -121,7 +128,7 @@ pub proof fn order_is_ignored(
 }
 
 // A line's value in cents, or its weight in grams.
-spec fn portion(goods: Goods, basis: Basis) -> Int {
+pub spec fn portion(goods: Goods, basis: Basis) -> Int {
   match basis {
     :value => goods.value.units
     :weight => goods.weight_kg.units
@@ -165,6 +172,15 @@ fn apportion(charge: Amount, basis: Basis, picks: [Pick]) -> List<Line>? {
 }
 
 pub fn Statement.with_conversion(take self, wanted: Conversion) -> Statement {
+  // It's the conversion that was asked for, and no other figure changes.
+  claim if succeeds {
+    result.converted?.conversion == wanted
+      and result.currency == @currency
+      and result.freight == @freight
+      and result.basis == @basis
+      and result.lines == @lines
+  }
+
   converted = conversion.convert(self, wanted)
   Statement { ..self, converted }
 }

@@ -36,6 +36,8 @@ pub fn NewStatement.assemble(self, state: State, viewer: Viewer, base: Statement
     result.currency == @currency and result.freight == @freight and result.basis == @basis
   }
 
+  claim if succeeds { result.converted?.conversion == @conversion }
+
   claim if succeeds {
     result.lines.size == @lines.size and every wanted in @lines {
       any line in result.lines {
@@ -174,6 +176,14 @@ pub fn totals_of(stated: Statement) -> Totals {
   claim result.freight.units == stated.lines.sum(line => line.freight.units)
   claim result.customs_value.units
     == stated.lines.sum(line => line.goods.value.units + line.freight.units)
+  claim (result.converted is none) == (stated.converted is none)
+  claim if result.converted is some(shown) and stated.converted is some(converted) {
+    shown.currency == converted.conversion.currency
+      and shown.rate == converted.conversion.rate
+      and shown.goods_value.units == converted.lines.sum(line => line.value.units)
+      and shown.freight.units == converted.lines.sum(line => line.freight.units)
+      and shown.customs_value.units == shown.goods_value.units + shown.freight.units
+  }
 
   Totals {
     currency: stated.currency,
@@ -222,11 +232,21 @@ spec fn shows(view: LineView, line: Line) -> Bool {
     and view.customs_value.units == line.goods.value.units + line.freight.units
 }
 
+spec fn shows_converted(view: LineView, stated: Statement, index: Int) -> Bool {
+  converted = stated.converted else return view.converted is none
+  view.converted is some(shown)
+    and converted.lines.get(index) is some(line)
+    and shown.value == line.value
+    and shown.freight == line.freight
+    and shown.customs_value.units == line.value.units + line.freight.units
+}
+
 pub fn with_lines<T: Owned>(take summary: T, stated: Statement) -> WithLines<T> {
   // The shares that are shown add up to the charge too.
   claim result.lines.sum(line => line.freight.units) == stated.freight.units
   claim result.lines.size == stated.lines.size
   claim every i, line in stated.lines { shows(result.lines[i], line) }
+  claim every i, view in result.lines { shows_converted(view, stated, i) }
 
   lines = List.filled_by(stated.lines.size, i => {
     line = stated.lines[i]

@@ -145,6 +145,9 @@ test "a converted customs value can't pass 15 digits" {
       expect is_refusal(desk.revise_to(desk.path_of(made), statement), 422, "too_large")
     }
 
+    // A start checks each saved statement's figures, and this one's products don't fit in an Int.
+    kill()
+    start([])
     expect desk.client.get(desk.path_of(made)).body == made.body
   })
 }
