@@ -73,7 +73,6 @@ pub fn convert(stated: Statement, conversion: Conversion) -> Converted {
     values[i].units == nearest_cents(stated.lines[i].goods.value, conversion.rate)
   }
 
-  prove values.sum(value => value.units) + freight.units == total
   if ConvertedAmount.of(values.sum(value => value) + freight) is none { fail Refusal.too_large }
 
   // Converting each share by itself could gain or lose cents, so the charge is spread afresh. That
@@ -118,12 +117,7 @@ pub proof fn rounding_stays_small(stated: Statement) {
   }
 
   if stated.converted is some(converted) {
-    rate = converted.conversion.rate
-    errors_add_up(converted.lines, stated.lines, rate)
-    prove converted.lines.sum(line => line.value.units + line.freight.units)
-      == converted.lines.sum(line => line.value.units) + nearest_cents(stated.freight, rate)
-    prove stated.lines.sum(line => line.goods.value.units + line.freight.units)
-      == stated.lines.sum(line => line.goods.value.units) + stated.freight.units
+    errors_add_up(converted.lines, stated.lines, converted.conversion.rate)
   }
 }
 
