@@ -1,6 +1,6 @@
 # Import declaration approval desk
 
-An HTTP service for a customs brokerage. Brokers build import declarations from stored invoice lines, whole or in parts, and spread the freight over them to the cent. A supervisor approves or returns each draft, and a broker then lodges it under the client's power of attorney. Amendments take the same path, and every version stays readable. NOTES.md has the open questions and the finer rules.
+An HTTP service for a customs brokerage. Brokers build import declarations from stored invoice lines, whole or in parts, and spread the freight over them to the cent. The figures can be shown in the importing country's currency too. A supervisor approves or returns each draft, and a broker then lodges it under the client's power of attorney. Amendments take the same path, and every version stays readable. NOTES.md has the open questions and the finer rules.
 
 ## Running it
 
@@ -43,6 +43,8 @@ curl -s 127.0.0.1:8080$client/declarations/$id/versions/0 -H "Authorization: Bea
 
 **Data from before lines had quantities** is counted once, at the first start, which takes about 3 s and 100 MB for each million declared lines. If it runs short of memory or disk, the server exits, and the next start carries on. Take a backup first, since the older program can't open the data afterwards.
 
+**Data from before conversions** opens as it is. Take a backup before that upgrade too, since going back may need one.
+
 ## Routes
 
 Every route but `GET /healthz` takes a bearer token. *Staff* are brokers and supervisors, and *readers* are staff and the client's own users. `…` stands for `/clients/:client`.
@@ -59,7 +61,7 @@ Every route but `GET /healthz` takes a bearer token. *Staff* are brokers and sup
 | `POST …/invoices` | broker | `number`, `supplier`, `currency`, `lines`, and for a correction, `replaces`. A line's `quantity` is 1 if it's left out |
 | `GET …/invoices` | readers | With `open=true`, only those that have units left |
 | `GET …/invoices/:id` | readers | Each line has `quantity_left` and `value_left`. `declarations` are those whose current version has any of its lines |
-| `POST …/drafts` | broker | `statement`. A line's `quantity` is the invoice line's whole quantity if it's left out |
+| `POST …/drafts` | broker | `statement`, which may have a `conversion`. A line's `quantity` is the invoice line's whole quantity if it's left out |
 | `POST …/declarations/:id/amendments` | broker | `based_on`, `reason` and the whole new `statement`. It makes a draft |
 | `POST …/drafts/:id/revise` | broker | `revision`, `statement` |
 | `POST …/drafts/:id/submit`, `/lodge`, `/withdraw` | broker | `revision` |
@@ -72,12 +74,20 @@ Every route but `GET /healthz` takes a bearer token. *Staff* are brokers and sup
 A list takes `limit` and `from`, and returns `items` and `next`, which is the next page's `from`. An error has a code in `error`, and a `message`:
 
 - **409:** `stale_revision`, `wrong_status`, `outdated_amendment`, `power_missing`, `power_not_yet_valid`, `power_expired`, `power_revoked`, `duplicate_invoice`, `already_replaced`, and `not_enough_left` and `balance_changed`, whose messages name the invoice and the line
-- **422:** `no_such_line`, `repeated_line`, `wrong_currency`, `nothing_to_spread_by`, `no_such_client`, `no_such_invoice`
+- **422:** `no_such_line`, `repeated_line`, `wrong_currency`, `nothing_to_spread_by`, `no_such_client`, `no_such_invoice`, `same_currency`, `too_large`
 - **429:** a client's users already have 32 requests open between them. Staff have no such limit
 
 **A write can be retried** for a day with the same `Idempotency-Key` header, and isn't done twice. A retry gets the first reply, or 409 `already_done` if that had a token or was too large to keep. Revoking and deactivating ignore the header, since they're safe to repeat.
 
 **Rounding** is by largest remainder. Each share is rounded down, and the leftover cents go to the lines that lost most. A tie goes to the invoice that was stored first, and then to its earlier line, in whatever order the request lists them.
+
+**A conversion** is given in a statement, as in `"conversion": {"currency": "EUR", "rate": 0.9}`. The rate is what one unit of the statement's currency is worth in the other, from 0.000001 to 999,999.999999. Revising or amending gives the whole statement, so no conversion carries over.
+
+- The draft or version then shows `converted`, in lists and the review queue too, with the `currency`, `rate`, `goods_value`, `freight` and `customs_value`. Each line's `converted` has its `value`, `freight` and `customs_value`.
+- Each line's value and the freight charge are multiplied by the rate, and rounded to the nearest cent, with a half going up. The goods value and the customs values are sums of the converted figures.
+- The converted charge is spread afresh, by the same weights or unconverted values as the original, so that its shares add up to it. A line's converted freight therefore needn't be its shown share times the rate.
+- Converting to the statement's own currency gets `same_currency`. Otherwise, a converted customs value above 9,999,999,999,999.99 gets `too_large`. Every other refusal comes first.
+- Invoices still have to be in the statement's currency, and what's left of them is counted in it.
 
 **What's left** of an invoice line is its quantity and value, less those on the current versions of the client's declarations, and never below zero. Drafts reserve nothing, and an amendment's own declaration isn't counted against it.
 
@@ -97,10 +107,12 @@ A list takes `limit` and `from`, and returns `items` and `next`, which is the ne
 
 The proofs trust sign-in, the store and the machine's clock. They say nothing of a request that panics or runs out of memory or time.
 
-**Proved of every statement,** in a draft or a version (src/statement.stet):
+**Proved of every statement,** in a draft or a version (src/statement.stet and src/conversion.stet):
 
 - The freight shares add up to the charge, and each is less than a cent from its exact share.
 - No invoice line is there twice, and the order of a request's lines doesn't change their shares.
+- If it has a conversion, that's to another currency. Each converted value, and the converted charge, is the original times the rate, to the nearest cent with a half going up. The converted shares add up to that charge, and each is less than a cent from its exact share.
+- The converted customs value is within its limit. It differs from the customs value times the rate by at most half a cent for each line, and half a cent for the freight.
 
 **Proved of every route,** and also checked on every write (src/rules.stet):
 
@@ -108,7 +120,7 @@ The proofs trust sign-in, the store and the machine's clock. They say nothing of
 - Each line has a running balance of units and value. A lodging moves it by just what its version adds and drops, and once old data has been counted, nothing else moves it.
 - From then on, no lodging lowers a balance below zero, or takes the last units without the last cents, or takes anything more of a replaced invoice. That old data's balances start out right is only tested.
 - Nothing is lodged unless that client has a power of attorney that's unrevoked and within its dates at that moment. A power's dates never change, and a revocation is never undone.
-- What's lodged has an approved draft's statement, preparer, approver and reason. Only a submitted draft is approved. Changing its statement ends the approval and raises the revision.
+- What's lodged has an approved draft's statement, with any rate and converted figures, and its preparer, approver and reason. Only a submitted draft is approved. Changing its statement ends the approval and raises the revision.
 - Lodging a version ends its draft, and nothing else marks a draft as lodged. A lodged or withdrawn draft is final.
 - A lodged version is never changed or removed. It's either version 0 under its draft's id, or directly follows the existing version that its amendment was based on.
 - Only the administrator adds clients and users. Neither is ever removed, and the only change to either is that the administrator deactivates a user.
@@ -122,9 +134,9 @@ The proofs trust sign-in, the store and the machine's clock. They say nothing of
 
 - Once the caller is let in, a lodging succeeds just when the draft is approved at the named revision, isn't an outdated amendment, the client has a power in force, and each part is kept as it was or fits its line's balance. Of those in force, it records the one with the greatest id.
 - A step is only taken on the revision that it names, and it's proved that each handler passes on the request's.
-- A statement that's built has the lines, quantities, currency, charge and basis that were asked for. Spreading its freight is only refused for a repeated line, or a charge with nothing to spread it by. That its lines are found, and aren't refused while enough is left, is only tested.
+- A statement that's built has the lines, quantities, currency, charge, basis and conversion that were asked for. Spreading its freight is only refused for a repeated line, or a charge with nothing to spread it by. Converting it changes no other figure, and is only refused for the same currency, or a converted customs value above the limit. That its lines are found, and aren't refused while enough is left, is only tested.
 - What's left of a line is its balance, but not below zero, or nothing if its invoice was replaced. An invoice's declarations are found from just the current versions that have its lines, in order.
-- A draft or a version shows its stored lines, and totals that are their sums.
+- A draft or a version shows its stored lines, and totals that are their sums. It shows the stored rate and converted figures in the same way, and has no `converted` if there's no conversion.
 
 **Proved about privacy:**
 
@@ -134,7 +146,8 @@ The proofs trust sign-in, the store and the machine's clock. They say nothing of
 
 **Only tested:**
 
-- Which lines get the leftover cents, against a plain model.
+- Which lines get the leftover cents, converted or not, against a plain model.
+- That a draft or a version from before conversions reads as it did, byte for byte, on data that the older program wrote.
 - That ids sort in the order of storing, even after a restart with the clock set back. Ties, the newest power and the review queue rest on that.
 - That the balances equal the sums over all current versions, against a plain model, and on data that the older program wrote.
 - Which invoices are duplicates, and which are open. The list of open ones is also checked on every write.
