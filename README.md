@@ -105,13 +105,14 @@ A list takes `limit` and `from`, and returns `items` and `next`, which is the ne
 
 ## What's proved, and what's tested
 
-The proofs trust sign-in, the store and the machine's clock. They say nothing of a request that panics or runs out of memory or time.
+The proofs trust sign-in, the store and the machine's clock. They say nothing of a request that panics, runs out of memory or time, or can't be saved to disk.
 
 **Proved of every statement,** in a draft or a version (src/statement.stet and src/conversion.stet):
 
 - The freight shares add up to the charge, and each is less than a cent from its exact share.
 - No invoice line is there twice, and the order of a request's lines doesn't change their shares.
-- If it has a conversion, that's to another currency. Each converted value, and the converted charge, is the original times the rate, to the nearest cent with a half going up. The converted shares add up to that charge, and each is less than a cent from its exact share.
+- If it has a conversion, that's to another currency. Each converted value, and the converted charge, is the original times the rate, to the nearest cent with a half going up.
+- The converted shares add up to the converted charge. Each is less than a cent from its exact share of that charge, by weight or unconverted value.
 - The converted customs value is within its limit. It differs from the customs value times the rate by at most half a cent for each line, and half a cent for the freight.
 
 **Proved of every route,** and also checked on every write (src/rules.stet):
@@ -132,16 +133,18 @@ The proofs trust sign-in, the store and the machine's clock. They say nothing of
 
 **Proved of what a request gets.** These are about the functions that the handlers call. That a handler passes on the right inputs, and sends what it's given, is only tested, unless it says otherwise.
 
-- Once the caller is let in, a lodging succeeds just when the draft is approved at the named revision, isn't an outdated amendment, the client has a power in force, and each part is kept as it was or fits its line's balance. Of those in force, it records the one with the greatest id.
+- A broker's lodging succeeds just when the draft is approved at the named revision, it isn't an outdated amendment, the client has a power in force, and each part is kept as it was or fits what's left.
+- If several powers are in force, a lodging records the one whose id sorts last.
 - A step is only taken on the revision that it names, and it's proved that each handler passes on the request's.
-- A statement that's built has the lines, quantities, currency, charge, basis and conversion that were asked for. Spreading its freight is only refused for a repeated line, or a charge with nothing to spread it by. Converting it changes no other figure, and is only refused for the same currency, or a converted customs value above the limit. That its lines are found, and aren't refused while enough is left, is only tested.
+- A statement that's accepted has the lines, quantities, currency, charge, basis and conversion that were asked for. Converting it changes no other figure.
+- Spreading freight only fails for a repeated line, or a charge with nothing to spread it by. Working out converted figures only fails for the same currency, or a customs value above the limit. That covers just those two calculations. That a good statement is accepted, with or without a conversion, is only tested.
 - What's left of a line is its balance, but not below zero, or nothing if its invoice was replaced. An invoice's declarations are found from just the current versions that have its lines, in order.
-- A draft or a version shows its stored lines, and totals that are their sums. It shows the stored rate and converted figures in the same way, and has no `converted` if there's no conversion.
+- A draft or a version shows its stored lines, and totals that are their sums. It shows the stored rate and converted figures in the same way, and has no `converted` if there's no conversion. That it names the statement's own currency and basis rightly is only tested.
 
 **Proved about privacy:**
 
 - Every route but `GET /healthz` requires sign-in.
-- A handler can only open a client's invoices, balances, powers, drafts and versions for active staff or that client's own users.
+- A handler can only open a client's invoices, balances, powers, drafts and versions for active staff or that client's own users. That leaves out what records are looked up by, such as ids, suppliers, invoice numbers and which invoices are open. That lists and writes don't give those away is only tested.
 - When a client's user asks for one invoice, draft or numbered version, neither the reply nor a refusal depends on another client's records, or on whether that client exists (src/privacy.stet). That trusts those handlers to pass the real caller, and says nothing of timing.
 
 **Only tested:**
