@@ -28,3 +28,30 @@ Each of these was seen, and could hurt a user. The worst come first. README.md o
 7. **A draft's history is lost.** Withdrawing an approved draft erases who approved it, and doesn't record who withdrew it.
 8. **Any three capital letters are a currency,** always with two decimal places. A draft with a conversion to `EUT`, a slip for `EUR`, gets 201.
 9. **Swapping the data folder under a running server can strand a lodging.** With the folder renamed and a copy put in its place, a lodging sent at once got 201. Two seconds later writes got 503, and the log said why, though `/healthz` still gave 200. After a restart that declaration got 404, since it was only in the renamed folder. It isn't counted as a bug, since it takes an operator's mistake, it's logged, and the data still exists.
+
+## 2027-01-06, of 3c27889
+
+**No bug found.** This review looked where the one above didn't.
+
+### Tried, on the built server
+- **Full memory,** with a limit of 128 MB and declarations of 1 to 999 lines. Writes got 507, while reading, revoking and deactivating worked. It restarted under the same limit, after a stop and after a kill, with every lodging.
+- **A full or failing disk,** made by failing the server's system calls. On a disk that filled up, revoking and deactivating still worked. With writes or syncs failing amid 2,880 lodgings, and restarts between, none that got 201 was lost, none that was refused appeared, and a retry of each lodged it once.
+- **The clock,** shifted for the server alone: a power's first and last seconds, a leap day, 600 lodgings across the midnight when a power ends, a request whose body arrives after it, restarts in 1970 and 2099, and an idempotency key's last minutes.
+- **Upgrading** 267,648 declared lines, many of them lodged twice, that a build of 48e1443 wrote. Every balance and current version was right, also after 12 interrupted starts, and after four that ran out of memory. Both older releases refuse to open data that has a conversion.
+- **Other races,** 300 of each: lodging against a revocation, lodging against a return and a correction, approving against revising, duplicate invoices, rival corrections, and requests with one idempotency key. Also a supervisor who's deactivated in mid-request.
+- **Long histories:** 30,000 declarations of one invoice line, 3,000 amendments, 3,000 corrections, 5,000 powers, and a draft from 999 invoices of the largest size. Every request that was timed took under 0.05 s.
+- Twelve copies of a busy data folder, which all opened with what had been lodged. Odd paths, methods, encodings and ids, uploads that a client or a stranger leaves unfinished, and README.md's example.
+
+Not tried: a real power cut, HTTP/2, or a proxy in front.
+
+### For the owner to decide
+The nine above still stand. Each of these was seen too, and the worst come first.
+
+10. **An invoice that's stored under the wrong client can't be taken back.** That client's users can still read its lines after it's replaced, and nothing removes it. So one slip by a broker shows one importer's supplier and prices to another for good.
+11. **A corrected invoice's old number can be stored and declared again.** Lodge A-1, replace it with A-1R, and amend the declaration over to that. If A-1 is then keyed in a second time, it gets 201, and so does lodging it. Only unreplaced invoices count as duplicates, as the ticket on corrections asked.
+12. **An amendment that leaves out a quantity takes the whole line.** Lodge 2 of 10 units, and amend the freight, naming the line with no `quantity`. Version 1 has all 10, and the goods value goes from 20.00 to 100.00. README.md gives the rule, and the supervisor sees the new figures, but nothing shows what changed.
+13. **A disk that takes no writes refuses a deactivation,** with 507, so a stolen token can go on reading. NOTES.md says that only of a revocation. `/healthz` gives 200 throughout.
+14. **Whoever has the administrator's token can do everything.** They can make a broker and a supervisor, and with those tokens read any client's records, and prepare, approve and lodge alone. Records name users only by id, and only the administrator can look those up.
+15. **A correction to another currency can't always be amended over.** If a declaration has two USD invoices and one is replaced in EUR, an amendment with both gets `wrong_currency` in either currency. The corrected goods need a declaration of their own.
+16. **A list ignores what it doesn't understand.** `from=null`, `from=50` or an id as `from` gets 200 and the first page, so a caller that pages wrongly may count records twice. `drafts?status=approved` gets 200 too, though there's no such filter.
+17. **Idempotency keys have costs that README.md doesn't give.** Their replies stay in memory for a day, so 128 MB filled after 1,609 declarations of 50 lines with keys, and 3,282 without. After 100,000 keys in a day, a broker gets 429 `too_many`. That code and 409 `key_reused` aren't in the list of errors.
