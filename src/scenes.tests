@@ -30,6 +30,25 @@ pub fn with_saved_desk(files: [(Str, [u8])], scene: fn(Desk)) {
   })
 }
 
+// The ids of a saved client's invoices and declarations, and the paths of its drafts.
+pub data OldData { desk: Desk, invoices: List<Text>, declarations: List<Text>, drafts: List<Text> }
+
+fn Desk.listed(self, list: Str, field: Str) -> List<Text> {
+  reply = @client.get("{@path}/{list}")
+  List.filled_by(reply.int_at("items.size"), i => reply.text_at("items.{i}.{field}"))
+}
+
+pub fn with_old_data(files: [(Str, [u8])], scene: fn(OldData)) {
+  with_saved_desk(files, desk => {
+    scene(OldData {
+      desk,
+      invoices: desk.listed("invoices", "id"),
+      declarations: desk.listed("declarations", "declaration"),
+      drafts: desk.listed("drafts", "id").map(id => "{desk.path}/drafts/{id}"),
+    })
+  })
+}
+
 pub fn admin() -> TestClient {
   as_user("admin").with_header("authorization", "Bearer {admin_token}")
 }

@@ -4,32 +4,14 @@
 // amended. The last two drafts are approved, and have the bolts of the first copy and of the
 // second.
 import server/scenarios { kill, start }
-import ./scenes { Desk, figures, is_about_line, is_refusal, parts_json, take_step }
+import ./scenes { figures, is_about_line, is_refusal, parts_json, take_step, with_old_data }
 
 with scenarios
 
 const old_files: [(Str, [u8])] = embed "before_quantities/"
 
-data OldData { desk: Desk, invoices: List<Text>, declarations: List<Text>, drafts: List<Text> }
-
-fn listed(desk: Desk, list: Str, field: Str) -> List<Text> {
-  reply = desk.client.get("{desk.path}/{list}")
-  List.filled_by(reply.int_at("items.size"), i => reply.text_at("items.{i}.{field}"))
-}
-
-fn with_old_data(scene: fn(OldData)) {
-  scenes.with_saved_desk(old_files, desk => {
-    scene(OldData {
-      desk,
-      invoices: listed(desk, "invoices", "id"),
-      declarations: listed(desk, "declarations", "declaration"),
-      drafts: listed(desk, "drafts", "id").map(id => "{desk.path}/drafts/{id}"),
-    })
-  })
-}
-
 test "old versions keep their figures, with a quantity of 1" {
-  with_old_data(stored => {
+  with_old_data(old_files, stored => {
     versions = [(0, 0, 0), (1, 0, 0), (1, 0, 1), (1, 1, 0)].map(((declaration, number, line)) => {
       path = "{stored.desk.path}/declarations/{stored.declarations[declaration]}/versions/{number}"
       shown = stored.desk.client.get(path)
@@ -48,7 +30,7 @@ test "old versions keep their figures, with a quantity of 1" {
 }
 
 test "an old line that was lodged twice has nothing left, and one that was dropped has it all" {
-  with_old_data(stored => {
+  with_old_data(old_files, stored => {
     // The second start mustn't count them again.
     for _ in 0..2 {
       expect stored.desk.left(stored.invoices[0]) == ["0 for 0.00", "1 for 50.00"]
@@ -63,7 +45,7 @@ test "an old line that was lodged twice has nothing left, and one that was dropp
 }
 
 test "a line that was lodged twice can be kept by both declarations, and taken by no other" {
-  with_old_data(stored => {
+  with_old_data(old_files, stored => {
     (desk, invoice) = (stored.desk, stored.invoices[0])
     bolts = parts_json(invoice, [(1, none)], "7")
     for based_on, id in stored.declarations {
@@ -87,7 +69,7 @@ test "a line that was lodged twice can be kept by both declarations, and taken b
 }
 
 test "a line that was lodged twice is only freed once both declarations drop it" {
-  with_old_data(stored => {
+  with_old_data(old_files, stored => {
     desk = stored.desk
     for i, id in stored.declarations {
       expect desk.left(stored.invoices[0])[0] == "0 for 0.00"
@@ -101,7 +83,7 @@ test "a line that was lodged twice is only freed once both declarations drop it"
 
 test "either of two old duplicates can be replaced under the same number" {
   which = each(0, 1)
-  with_old_data(stored => {
+  with_old_data(old_files, stored => {
     line = `{"description":"Bolts","value":90,"weight_kg":10}`
     expect is_refusal(stored.desk.post_invoice("A-1", line), 409, "duplicate_invoice")
     expect stored.desk.post_invoice("A-1", line, copy stored.invoices[which]).status() == 201

@@ -1,0 +1,54 @@
+// Opens a data folder that the program wrote before lodgings looked at forerunners. Its one client
+// has a power of attorney, and five invoices of 10 bolts for 100.00:
+// - "H-1" and "h-1 " are undeclared.
+// - J-1 is on the first declaration, and its replacement J-1R is on the second.
+// - Two units of K-1 are on the third. The last draft is an approved amendment of that, which took
+//   all 10 by giving no quantity.
+import server/scenarios
+import ./scenes { figures, parts_json, take_step, with_old_data, with_saved_desk }
+
+with scenarios
+
+const old_files: [(Str, [u8])] = embed "before_forerunners/data/"
+
+// Each line has a path, a space and the reply that the program sent then.
+const old_replies: Str = embed "before_forerunners/replies.txt"
+
+test "what was stored before forerunners reads exactly as it did" {
+  with_saved_desk(old_files, desk => {
+    for line in old_replies.lines() {
+      (path, reply) = line.cut(' ')
+      expect reply == desk.client.get("{desk.path}/{path}").body
+    }
+  })
+}
+
+test "of two old invoices that differ in case and spacing, each can be declared or replaced" {
+  (declared, replaced, number) = each((0, 1, "h-1 "), (1, 0, "H-1"))
+  with_old_data(old_files, stored => {
+    desk = stored.desk
+    draft = desk.post_draft(parts_json(stored.invoices[declared], [(1, none)]))
+    expect desk.lodge(desk.path_of(draft)).status() == 201
+
+    line = `{"description":"Bolts","value":90,"weight_kg":1}`
+    expect desk.post_invoice(number, line, copy stored.invoices[replaced]).status() == 201
+  })
+}
+
+test "old declarations of an invoice and of its replacement can both have their freight amended" {
+  with_old_data(old_files, stored => {
+    desk = stored.desk
+    for i in 0..2 {
+      statement = parts_json(stored.invoices[2 + i], [(1, none)], "7")
+      amendment = desk.amend_to("{desk.path}/declarations/{stored.declarations[i]}", 0, statement)
+      expect figures(desk.lodge(desk.path_of(amendment))) == ["10 100.00 1.000 7.00"]
+    }
+  })
+}
+
+test "an old amendment that took a whole line is lodged as it was approved" {
+  with_old_data(old_files, stored => {
+    lodged = take_step(stored.desk.broker, stored.drafts[3], "lodge")
+    expect figures(lodged) == ["10 100.00 1.000 0.00"]
+  })
+}

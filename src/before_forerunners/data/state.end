@@ -1,0 +1,2 @@
+
+3709300353 12639 29 2 3252
