@@ -213,8 +213,14 @@ pub fn Desk.left(self, invoice: Str) -> List<Text> {
 }
 
 // Stores an invoice from Forge with these lines, which are in JSON.
-pub fn Desk.post_invoice(self, number: Str, lines: Str, replaces: Text? = none) -> Reply {
-  var body = json.object().put("supplier", "Forge").put("number", number).put("currency", "USD")
+pub fn Desk.post_invoice(
+  self,
+  number: Str,
+  lines: Str,
+  replaces: Text? = none,
+  currency: Str = "USD",
+) -> Reply {
+  var body = json.object().put("supplier", "Forge").put("number", number).put("currency", currency)
   if replaces is some(id) { body = body.put("replaces", id) }
   @broker.post("{@path}/invoices", "{body.finish().trim_suffix("}")},\"lines\":[{lines}]}")
 }
@@ -249,6 +255,11 @@ pub fn converted_figures(reply: Reply) -> List<Text> {
 // Says that the reply is a 409 with this code, whose message names the invoice and the line.
 pub fn is_about_line(reply: Reply, code: Str, invoice: Str, line: Int) -> Bool {
   is_refusal(reply, 409, code) and reply.text_at("message").contains("{invoice}, line {line}")
+}
+
+// Says that the reply is a `correction_pending`, whose message names the invoice.
+pub fn is_pending(reply: Reply, invoice: Str) -> Bool {
+  is_refusal(reply, 409, "correction_pending") and reply.text_at("message").contains(invoice)
 }
 
 // The paths of the declarations that the invoice lists.
