@@ -48,7 +48,7 @@ spec fn has_invoice(state: State, key: VersionKey, invoice: Key) -> Bool {
     and any line in version.statement.lines { line.source.invoice == invoice.1 }
 }
 
-fn is_newest(state: State, key: VersionKey) -> Bool {
+pub fn is_newest(state: State, key: VersionKey) -> Bool {
   next = key.2.checked_add(1) else return true
   not state.versions.has((key.0, key.1, next))
 }

@@ -4,7 +4,7 @@ import json
 import random { Rng }
 import server/scenarios { kill, Reply, start }
 import ./scenes {
-  declaration_of, Desk, is_about_line, is_refusal, open_desk, take_step, with_server,
+  declaration_of, Desk, is_about_line, is_pending, is_refusal, open_desk, take_step, with_server,
 }
 
 with scenarios
@@ -27,6 +27,7 @@ type Model {
   rng: Rng,
   invoices: List<Text> = [],
   replaced: Set<Text> = Set(),
+  forerunners: Map<Text, List<Text>> = Map(),
   declarations: Map<Text, Declaration> = Map(),
   drafts: List<Approved> = [],
 }
@@ -63,6 +64,23 @@ fn Model.kept(self, part: Part, own: Str) -> Int? {
 
 fn Model.first_short(self, parts: [Part], own: Str) -> Part? {
   parts.first_where(part => @kept(part, own) is none and part.units > @left(part, own).0)
+}
+
+fn Model.has_forerunner(self, parts: [Part], invoice: Str) -> Bool {
+  parts.any(part => @forerunners[invoice].has(part.invoice))
+}
+
+// The first part that adds units while a forerunner of its invoice is declared, without moving
+// over.
+fn Model.first_held_up(self, draft: Approved) -> Part? {
+  amended: List<Part> = @declarations.get(draft.declaration)?.parts else []
+  draft.parts.first_where(part => {
+    adds_units = not amended.any(it => it.is_of(part) and it.units >= part.units)
+    is_declared = @declarations.any((_, other) => @has_forerunner(other.parts, part.invoice))
+    moves_over =
+      @has_forerunner(amended, part.invoice) and not @has_forerunner(draft.parts, part.invoice)
+    adds_units and is_declared and not moves_over
+  })
 }
 
 fn Model.is_outdated(self, draft: Approved) -> Bool {
@@ -177,6 +195,8 @@ fn Model.lodge(edit self) {
     expect is_about_line(reply, "not_enough_left", short.invoice, short.line)
   } else if changed is some(part) {
     expect is_about_line(reply, "balance_changed", part.invoice, part.line)
+  } else if @first_held_up(draft) is some(held_up) {
+    expect is_pending(reply, held_up.invoice)
   } else {
     expect reply.status() == 201 and shown_parts(reply) == draft.parts
     @declarations[draft.declaration] = Declaration { version: draft.version, parts: draft.parts }
@@ -187,7 +207,9 @@ fn Model.lodge(edit self) {
 fn Model.add_invoice(edit self) {
   replaces = if @rng.below(2) == 0 { @invoices.last().map(id => copy id) } else { none }
   if replaces is some(id) { @replaced.add(id) }
-  @invoices.push(@desk.post_invoice("{@invoices.size}", lines_json, replaces).text_at("id"))
+  invoice = @desk.post_invoice("{@invoices.size}", lines_json, replaces).text_at("id")
+  @forerunners[invoice] = if replaces is some(id) { @forerunners[id] + [id] } else { [] }
+  @invoices.push(invoice)
 }
 
 fn Model.expect_invoices(self) {

@@ -6,6 +6,7 @@ import server/store
 import ./attorney { Power }
 import ./draft { Draft }
 import ./filing { Version }
+import ./forerunners_spec
 import ./invoice { Invoice }
 import ./ledger
 import ./parts { Lot }
@@ -25,11 +26,13 @@ pub type LineKey = (Text, Text, Int)
 // served. `from` has the first invoice that's still to be counted.
 pub type Count = from(Key) | done
 
+pub type Invoices = store.Table<Key, Private<Invoice>, store.InMemory, InvoiceIndexes>
+
 // A `Private` row belongs to a client, and a handler can only look inside it through access.stet.
 pub type State {
   pub clients: store.Table<Text, Client> = store.Table(),
   pub users: store.Table<Text, User, store.InMemory, UserIndexes> = store.Table(),
-  pub invoices: store.Table<Key, Private<Invoice>, store.InMemory, InvoiceIndexes> = store.Table(),
+  pub invoices: Invoices = store.Table(),
   pub powers: store.Table<Key, Private<Power>> = store.Table(),
   pub drafts: store.Table<Key, Private<Draft>, store.InMemory, DraftIndexes> = store.Table(),
   pub versions: store.Table<VersionKey, Private<Version>, store.InMemory, VersionIndexes> =
@@ -55,7 +58,7 @@ UserIndexes is store.Indexes<Text, User> {
 // replacement, so the one that's replaced needn't change.
 pub data InvoiceIndexes { references: store.Index<(Text, Text, Text)>, replaces: store.Index<Key> }
 
-InvoiceIndexes is store.Indexes<Key, Private<Invoice>> {
+pub InvoiceIndexes is store.Indexes<Key, Private<Invoice>> {
   fn add_keys(edit self, key: Key, row: Private<Invoice>) {
     invoice = row.read_for_index(@references)
     @references.add((key.0, invoice.supplier, invoice.number))
@@ -271,6 +274,8 @@ pub State is saved_state.Stored {
       proved require if ledger.has_no_gaps(before) { ledger.has_no_gaps(after) }
       proved require if ledger.versions_match_drafts(before) { ledger.versions_match_drafts(after) }
       proved require if ledger.drafts_name_staff(before) { ledger.drafts_name_staff(after) }
+      proved require forerunners_spec.nothing_held_up_is_lodged(before, after)
+      proved require forerunners_spec.new_declarations_wait(before, after)
     }
   }
 }
