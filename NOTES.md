@@ -15,6 +15,8 @@
 9. No lodging raises what's declared of my invoice line above its quantity or value, even when two race. The lodging that takes its last units brings its parts to exactly its value.
 10. The rate and converted figures that are lodged are those that the supervisor approved, and they never change.
 11. A draft or version with no conversion shows nothing of one, and reads exactly as it did before there were conversions.
+12. No new declaration takes goods from my corrected invoice while an invoice that it corrects is still declared, even when lodgings race.
+13. Everything that's already stored still opens, and reads as before.
 
 ## Other rules
 - The administrator manages clients and users, and can't read a client's records with that token. All staff work for all clients.
@@ -27,7 +29,8 @@
 - A quantity is a whole number from 1 to 999,999,999, and can't be null.
 - Each part's weight is rounded down by itself, so a line's parts may weigh a few grams less than the line. A part's value or weight may be zero.
 - Making or revising a draft only gets `not_enough_left` if nothing else refuses it. The exceptions are `nothing_to_spread_by`, where it's only the parts that are all zero, and `same_currency` and `too_large`, which come last, in that order.
-- If several lines are short, the refusal names the first: in the request's order when drafting, and in the draft's when lodging.
+- If several lines are short, the refusal names the first: in the request's order when drafting, and in the draft's when lodging. If several invoices are held up by forerunners, it names the first in the draft's order.
+- Moving over is judged for each invoice by itself, so an amendment that moves over to one correction can still be refused for another.
 - All of a statement's invoices have to be in the freight's currency, whatever it's converted to, and what's left of them is counted in that. Every currency has two decimal places.
 - A rate is 0.000001 to 999,999.999999, and is shown with six decimal places. More are refused, and never rounded. A null `conversion` is the same as none.
 - A line's value and the freight charge are each multiplied by the rate, and rounded to the nearest cent, with a half going up. The other converted figures are sums.

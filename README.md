@@ -73,7 +73,7 @@ Every route but `GET /healthz` takes a bearer token. *Staff* are brokers and sup
 
 A list takes `limit` and `from`, and returns `items` and `next`, which is the next page's `from`. An error has a code in `error`, and a `message`:
 
-- **409:** `stale_revision`, `wrong_status`, `outdated_amendment`, `power_missing`, `power_not_yet_valid`, `power_expired`, `power_revoked`, `duplicate_invoice`, `already_replaced`, and `not_enough_left` and `balance_changed`, whose messages name the invoice and the line
+- **409:** `stale_revision`, `wrong_status`, `outdated_amendment`, `power_missing`, `power_not_yet_valid`, `power_expired`, `power_revoked`, `duplicate_invoice`, `already_replaced`, `correction_pending`, whose message names the invoice, and `not_enough_left` and `balance_changed`, whose messages name the invoice and the line
 - **422:** `no_such_line`, `repeated_line`, `wrong_currency`, `nothing_to_spread_by`, `no_such_client`, `no_such_invoice`, `same_currency`, `too_large`
 - **429:** a client's users already have 32 requests open between them. Staff have no such limit
 
@@ -97,7 +97,14 @@ A list takes `limit` and `from`, and returns `items` and `next`, which is the ne
 - Otherwise, lodging gets `balance_changed` if a part's value is more than is left, or it takes the last units without the last cents. Revise the draft, and have it approved again.
 - A line that an amendment keeps at the same quantity keeps its value, and gets neither.
 
-**To correct an invoice,** store one that `replaces` it. Otherwise, the supplier and number of an unreplaced invoice get `duplicate_invoice`. The old one shows `replaced_by`, and has nothing left. **The replacement starts with nothing declared,** so the broker has to amend the old one's `declarations` over to it. Until then, nothing stops the same goods from being declared again from the replacement.
+**To correct an invoice,** store one that `replaces` it. Otherwise, the supplier and number of an unreplaced invoice get `duplicate_invoice`. The old one shows `replaced_by`, and has nothing left. **The replacement starts with nothing declared,** so the broker has to amend the old one's `declarations` over to it.
+
+**A declaration that's left on a forerunner holds up the replacement.** An invoice's *forerunners* are those that it replaces, directly or through other corrections. While any current version has a forerunner's line, a lodging that adds units of the invoice gets `correction_pending`.
+
+- The exception is an amendment that *moves over*: the version that it amends has a line of those forerunners, and it has none. If the replacement is in another currency than the declaration's other lines, drop the forerunner's lines, and then declare the replacement apart.
+- **Nothing says which new line stands for which old one,** so the broker chooses a move's lines and quantities, and they aren't compared with what it drops.
+- Keeping, cutting or dropping a line adds no units.
+- Only lodging checks this, after every other refusal. The draft stays approved, and can be lodged once no declaration is left on a forerunner, if it still fits.
 
 **A declaration can't be cancelled,** or amended down to no lines. So one that was lodged by mistake stays lodged, with at least one line.
 

@@ -6,6 +6,7 @@ import ./access { Viewer }
 import ./attorney
 import ./balances
 import ./draft { Amends, Draft, Refusal, Step }
+import ./forerunners
 import ./ledger
 import ./parts_spec
 import ./people { Note, Stamp }
@@ -233,6 +234,7 @@ pub fn lodge(
 
   base = base_of(state, viewer, draft.amends)
   balances.check_lodging(state, viewer, base, draft.statement)
+  forerunners.check_lodging(state, viewer, base, draft.statement)
   balances.record(edit state, viewer, base, draft.statement)
 
   (declaration, number) = draft.target(id)
