@@ -12,15 +12,26 @@ fn store(desk: Desk, supplier: Str, number: Str, replaces: Text? = none) -> Repl
   desk.broker.post("{desk.path}/invoices", "{body.finish().trim_suffix("}")},\"lines\":[{line}]}")
 }
 
-test "an invoice is a duplicate just if the same client has its exact supplier and number" {
+test "a duplicate has the same client, supplier and number, whatever its case and spacing" {
   with_server(() => {
     (acme, bolt) = (open_desk("acme"), open_desk("bolt"))
-    expect store(acme, "Forge", "B-1").status() == 201
-    expect is_refusal(store(acme, "Forge", "B-1"), 409, "duplicate_invoice")
-    expect store(bolt, "Forge", "B-1").status() == 201
-    for (supplier, number) in [("Forge", "b-1"), ("Forge ", "B-1"), ("ForgeB", "-1")] {
+    first = store(acme, "Forge", "E-1").text_at("id")
+    for number in ["E-1", "E-1 ", "e-1", "E - 1", "E-1\n", "E-1\u{a0}"] {
+      expect is_refusal(store(acme, "Forge", number), 409, "duplicate_invoice")
+    }
+
+    for supplier in [" FORGE", "Forge "] {
+      expect is_refusal(store(acme, supplier, "E-1"), 409, "duplicate_invoice")
+    }
+
+    expect store(bolt, "Forge", "e-1").status() == 201
+    for (supplier, number) in [("Forge", "E1"), ("Forge", "E-01"), ("ForgeE", "-1")] {
       expect store(acme, supplier, number).status() == 201
     }
+
+    retyped = store(acme, " FORGE", "e-1 ", first).text_at("id")
+    shown = acme.client.get("{acme.path}/invoices/{retyped}")
+    expect shown.text_at("supplier") == " FORGE" and shown.text_at("number") == "e-1 "
   })
 }
 
