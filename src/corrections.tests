@@ -1,4 +1,5 @@
 import json
+import random { Rng }
 import tasks
 import server/scenarios { kill, Reply, start }
 import ./scenes { Desk, is_refusal, open_desk, with_server }
@@ -81,5 +82,75 @@ test "when two brokers store or replace one invoice at once, only one does" {
     code = if is_correction { "already_replaced" } else { "duplicate_invoice" }
     expect replies.count(reply => reply.status() == 201) == 1
     expect replies.count(reply => is_refusal(reply, 409, code)) == 1
+  })
+}
+
+// All of Unicode's white space.
+const spaces =
+  "\t\n\u{b}\u{c}\r \u{85}\u{a0}\u{1680}\u{2000}\u{2001}\u{2002}\u{2003}\u{2004}\u{2005}"
+    + "\u{2006}\u{2007}\u{2008}\u{2009}\u{200a}\u{2028}\u{2029}\u{202f}\u{205f}\u{3000}"
+
+// Each has the ways to type one sign. No two signs are the same, however alike they look.
+const signs: List<Text> = [
+  "aA",
+  "kK",
+  "zZ",
+  "\u{212a}",
+  "é",
+  "É",
+  "@",
+  "`",
+  "[",
+  "\{",
+  "-",
+  "0",
+  "\u{1f}",
+  "\u{200b}",
+  "\u{feff}",
+]
+
+fn one_char(edit rng: Rng, choices: Str) -> Char {
+  rng.choice(choices.char_list()) else panic("there are choices")
+}
+
+// Types each sign in any of its ways, with any white space around them.
+fn typed(edit rng: Rng, meant: [Str]) -> Text {
+  var text = ""
+  for i in 0..=meant.size {
+    for _ in 0..rng.below(3) { text.push_char(one_char(edit rng, spaces)) }
+    if meant.get(i) is some(sign) { text.push_char(one_char(edit rng, sign)) }
+  }
+
+  text
+}
+
+// A stored invoice, with the signs that tell its supplier and its number from others.
+data Keyed { id: Text, meant: (Int, Int), is_replaced: Bool = false }
+
+test "however invoices are typed and corrected, just the duplicates are refused" (seed: u32) {
+  set_time_limit(5m)
+  with_server(() => {
+    desk = open_desk("acme")
+    var rng = random.new(seed), stored = List<Keyed>()
+    for _ in 0..60 {
+      meant = (rng.below(2), rng.below(signs.size))
+      unreplaced = stored.filter(it => not it.is_replaced)
+      replaces: Text? = if rng.below(2) == 0 { rng.choice(unreplaced)?.id } else { none }
+      supplier = typed(edit rng, ["fF", signs[meant.0]])
+      number = typed(edit rng, [signs[meant.1], "1"])
+      reply = store(desk, supplier, number, replaces)
+
+      matches = unreplaced.filter(it => it.meant == meant)
+      if matches.is_empty() or matches.any(it => replaces == it.id) {
+        expect reply.text_at("supplier") == supplier and reply.text_at("number") == number
+        if edit stored.first_where(it => replaces == it.id) is some(corrected) {
+          corrected.is_replaced = true
+        }
+
+        stored.push(Keyed { id: reply.text_at("id"), meant })
+      } else {
+        expect is_refusal(reply, 409, "duplicate_invoice")
+      }
+    }
   })
 }
