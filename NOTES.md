@@ -24,7 +24,7 @@
 - A client can read their drafts, with any supervisor's note, as well as what was lodged. Another client's records get 404.
 - A client's users may have 32 requests open between them, so that they can't crowd out the staff.
 - An invoice can't be changed. To correct one, store another that `replaces` it, which may have another supplier, number or currency.
-- A duplicate has the same supplier and number, byte for byte. Duplicates that were stored before they were refused stay, and each can be replaced.
+- Duplicates that were stored before they were refused stay, and each can be declared or replaced.
 - A list of invoices shows `replaces` and `replaced_by`, but not the lines or `declarations`. `open=false` is the plain list.
 - A quantity is a whole number from 1 to 999,999,999, and can't be null.
 - Each part's weight is rounded down by itself, so a line's parts may weigh a few grams less than the line. A part's value or weight may be zero.

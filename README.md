@@ -97,7 +97,11 @@ A list takes `limit` and `from`, and returns `items` and `next`, which is the ne
 - Otherwise, lodging gets `balance_changed` if a part's value is more than is left, or it takes the last units without the last cents. Revise the draft, and have it approved again.
 - A line that an amendment keeps at the same quantity keeps its value, and gets neither.
 
-**To correct an invoice,** store one that `replaces` it. Otherwise, the supplier and number of an unreplaced invoice get `duplicate_invoice`. The old one shows `replaced_by`, and has nothing left. **The replacement starts with nothing declared,** so the broker has to amend the old one's `declarations` over to it.
+**A duplicate** has the same supplier and number as another of the client's invoices, ignoring all Unicode white space and the case of the letters A to Z. Both are still stored and shown as typed. **Any other difference makes another invoice,** so `A-1`, `A1` and `A-01` can all be stored and declared, as can `É` and `é`.
+
+- An invoice gets `duplicate_invoice` if it matches an unreplaced one, unless it also matches the one that it `replaces`.
+
+**To correct an invoice,** store one that `replaces` it. The old one shows `replaced_by`, and has nothing left. **The replacement starts with nothing declared,** so the broker has to amend the old one's `declarations` over to it.
 
 **A declaration that's left on a forerunner holds up the replacement.** An invoice's *forerunners* are those that it replaces, directly or through other corrections. While any current version has a forerunner's line, a lodging that adds units of the invoice gets `correction_pending`.
 

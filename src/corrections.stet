@@ -40,9 +40,8 @@ pub fn check_new(state: State, viewer: Viewer, invoice: Invoice) {
   }
 
   // There can be several, if they were stored before duplicates were refused.
-  reference = (copy viewer.client(), copy invoice.supplier, copy invoice.number)
   duplicates = state.invoices
-    .all_with_key(it => it.references, reference)
+    .all_with_key(it => it.references, invoice.reference(viewer.client()))
     .keys()
     .filter(key => not is_replaced(state, key))
   if not duplicates.is_empty() and not duplicates.any(key => invoice.replaces == key.1) {

@@ -25,3 +25,21 @@ pub data Invoice {
   recorded: Stamp,
   replaces: Text? = none,
 }
+
+// What duplicates have in common: the client's id, and the supplier and number, however they're
+// typed.
+pub type Reference = (Text, Text, Text)
+
+pub fn Invoice.reference(self, client: Str) -> Reference {
+  (client, comparable(@supplier), comparable(@number))
+}
+
+// Leaves out all Unicode white space, and the case of the letters A to Z.
+fn comparable(typed: Str) -> Text {
+  var kept = ""
+  for char in typed.chars {
+    if not char.is_space() { kept.push_char(char.lower_ascii()) }
+  }
+
+  kept
+}

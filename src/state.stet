@@ -7,7 +7,7 @@ import ./attorney { Power }
 import ./draft { Draft }
 import ./filing { Version }
 import ./forerunners_spec
-import ./invoice { Invoice }
+import ./invoice { Invoice, Reference }
 import ./ledger
 import ./parts { Lot }
 import ./people { admin_rank, Client, User }
@@ -56,12 +56,12 @@ UserIndexes is store.Indexes<Text, User> {
 
 // `references` finds invoices by client, supplier and number. `replaces` finds an invoice's
 // replacement, so the one that's replaced needn't change.
-pub data InvoiceIndexes { references: store.Index<(Text, Text, Text)>, replaces: store.Index<Key> }
+pub data InvoiceIndexes { references: store.Index<Reference>, replaces: store.Index<Key> }
 
 pub InvoiceIndexes is store.Indexes<Key, Private<Invoice>> {
   fn add_keys(edit self, key: Key, row: Private<Invoice>) {
     invoice = row.read_for_index(@references)
-    @references.add((key.0, invoice.supplier, invoice.number))
+    @references.add(invoice.reference(key.0))
     if invoice.replaces is some(id) { @replaces.add_unique((key.0, id)) }
   }
 }
