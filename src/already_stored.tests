@@ -37,7 +37,7 @@ test "of two old invoices that differ in case and spacing, each can be declared 
 
 test "an old invoice that's retyped is a duplicate" {
   with_saved_desk(old_files, desk => {
-    for number in ["h-1", "k - 1"] {
+    for number in ["h-1", "j-1", "k - 1"] {
       expect is_refusal(desk.post_invoice(number, bolts), 409, "duplicate_invoice")
     }
   })

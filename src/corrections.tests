@@ -66,9 +66,18 @@ test "a replacement may change its number, but not to another invoice's" {
     _ = store(desk, "Forge", "B-2")
     expect is_refusal(store(desk, "Forge", "B-2", mistyped), 409, "duplicate_invoice")
     expect store(desk, "Forge", "B-3", mistyped).status() == 201
+  })
+}
 
-    // That frees the old number.
-    expect store(desk, "Forge", "B-1").status() == 201
+test "a replaced invoice's number can only be used again through a correction" {
+  with_server(() => {
+    desk = open_desk("acme")
+    expect store(desk, "Forge", "F-1R", store(desk, "Forge", "F-1").text_at("id")).status() == 201
+    for number in ["F-1", "f-1"] {
+      expect is_refusal(store(desk, "Forge", number), 409, "duplicate_invoice")
+    }
+
+    expect store(desk, "Forge", "F-1", store(desk, "Forge", "F-2").text_at("id")).status() == 201
   })
 }
 
