@@ -149,7 +149,8 @@ test "however invoices are typed and corrected, just the duplicates are refused"
       number = typed(edit rng, [signs[meant.1], "1"])
       reply = store(desk, supplier, number, replaces)
 
-      matches = unreplaced.filter(it => it.meant == meant)
+      compared = if replaces is none { stored } else { unreplaced }
+      matches = compared.filter(it => it.meant == meant)
       if matches.is_empty() or matches.any(it => replaces == it.id) {
         expect reply.text_at("supplier") == supplier and reply.text_at("number") == number
         if edit stored.first_where(it => replaces == it.id) is some(corrected) {
