@@ -99,7 +99,9 @@ A list takes `limit` and `from`, and returns `items` and `next`, which is the ne
 
 **A duplicate** has the same supplier and number as another of the client's invoices, ignoring all Unicode white space and the case of the letters A to Z. Both are still stored and shown as typed. **Any other difference makes another invoice,** so `A-1`, `A1` and `A-01` can all be stored and declared, as can `É` and `é`.
 
-- An invoice gets `duplicate_invoice` if it matches an unreplaced one, unless it also matches the one that it `replaces`.
+- An invoice with no `replaces` gets `duplicate_invoice` if it matches any other, replaced or not.
+- One with `replaces` only gets that if it matches an unreplaced invoice, and doesn't match the one that it replaces.
+- **To reuse a number that was typed in error,** first replace the mistyped invoice under its right number. Then store the new invoice under a stand-in number, and before declaring it, replace that with one that has the number you want.
 
 **To correct an invoice,** store one that `replaces` it. The old one shows `replaced_by`, and has nothing left. **The replacement starts with nothing declared,** so the broker has to amend the old one's `declarations` over to it.
 

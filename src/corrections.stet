@@ -39,11 +39,12 @@ pub fn check_new(state: State, viewer: Viewer, invoice: Invoice) {
     }
   }
 
-  // There can be several, if they were stored before duplicates were refused.
+  // A correction may take a replaced invoice's number, which may have been typed in error. Several
+  // unreplaced invoices can match, if they were stored before duplicates were refused.
   duplicates = state.invoices
     .all_with_key(it => it.references, invoice.reference(viewer.client()))
     .keys()
-    .filter(key => not is_replaced(state, key))
+    .filter(key => invoice.replaces is none or not is_replaced(state, key))
   if not duplicates.is_empty() and not duplicates.any(key => invoice.replaces == key.1) {
     fail error.conflict(
       "an invoice already has this supplier and number",
