@@ -108,6 +108,29 @@ test "an amendment that keeps a line's quantity keeps its value" {
   })
 }
 
+test "an amendment that gives no quantity keeps a line's, and takes the whole of a new line" {
+  lines = `{"description":"Bolts","quantity":10,"value":100.00,"weight_kg":1},`
+    + `{"description":"Nuts","quantity":4,"value":60.00,"weight_kg":1}`
+  with_invoice(lines, (desk, invoice) => {
+    original = draft_of(desk, invoice, [(1, 2)])
+    _ = desk.lodge(original)
+    unstated = parts_json(invoice, [(1, none), (2, none)], "8")
+    expected: List<Text> = ["2 20.00 0.200 2.00", "4 60.00 1.000 6.00"]
+    amendment = desk.amend_to(declaration_of(original), 0, unstated)
+    expect figures(amendment) == expected
+
+    draft = desk.path_of(amendment)
+    raised = desk.revise_to(draft, parts_json(invoice, [(1, 5), (2, none)], "8"))
+    expect raised.json_at("lines.0.value") == "50.00"
+    expect figures(desk.revise_to(draft, unstated, 2)) == expected
+    expect figures(desk.lodge(draft, 3)) == expected
+
+    expect desk.left(invoice) == ["8 for 80.00", "0 for 0.00"]
+    whole = desk.post_draft(parts_json(invoice, [(1, none)]))
+    expect is_about_line(whole, "not_enough_left", invoice, 1)
+  })
+}
+
 test "a replaced invoice has nothing left, but an amendment can keep what it has of it" {
   with_invoice(b1_lines, (desk, invoice) => {
     declarations = lodge_b1_parts(desk, invoice)
