@@ -66,6 +66,10 @@ fn Model.first_short(self, parts: [Part], own: Str) -> Part? {
   parts.first_where(part => @kept(part, own) is none and part.units > @left(part, own).0)
 }
 
+fn Model.parts_of(self, declaration: Str) -> List<Part> {
+  @declarations.get(declaration)?.parts else []
+}
+
 fn Model.has_forerunner(self, parts: [Part], invoice: Str) -> Bool {
   parts.any(part => @forerunners[invoice].has(part.invoice))
 }
@@ -73,7 +77,7 @@ fn Model.has_forerunner(self, parts: [Part], invoice: Str) -> Bool {
 // The first part that adds units while a forerunner of its invoice is declared, without moving
 // over.
 fn Model.first_held_up(self, draft: Approved) -> Part? {
-  amended: List<Part> = @declarations.get(draft.declaration)?.parts else []
+  amended = @parts_of(draft.declaration)
   draft.parts.first_where(part => {
     adds_units = not amended.any(it => it.is_of(part) and it.units >= part.units)
     is_declared = @declarations.any((_, other) => @has_forerunner(other.parts, part.invoice))
@@ -103,13 +107,14 @@ fn Model.pick_parts(edit self) -> List<Part> {
   parts
 }
 
-fn statement_of(parts: [Part]) -> Text {
+// It often leaves out a quantity that goes without saying.
+fn Model.statement_of(edit self, parts: [Part], own: Str) -> Text {
   wanted = parts.map(part => {
-    json.object()
-      .put("invoice", part.invoice)
-      .put("line", part.line)
-      .put("quantity", part.units)
-      .finish()
+    implied =
+      @parts_of(own).first_where(it => it.is_of(part))?.units else lines[part.line - 1].units
+    var line = json.object().put("invoice", part.invoice).put("line", part.line)
+    if part.units != implied or @rng.below(2) == 0 { line = line.put("quantity", part.units) }
+    line.finish()
   })
 
   "\{\"currency\":\"USD\",\"freight\":0,\"basis\":\"value\",\"lines\":[{wanted.join(",")}]}"
@@ -157,7 +162,8 @@ fn Model.expect_drafted(edit self, reply: Reply, wanted: [Part], own: Str, versi
 fn Model.draft(edit self) {
   parts = @pick_parts()
   for _ in 0..=@rng.below(3) {
-    @expect_drafted(@desk.post_draft(statement_of(parts)), parts, "", 0)
+    statement = @statement_of(parts, "")
+    @expect_drafted(@desk.post_draft(statement), parts, "", 0)
   }
 }
 
@@ -166,13 +172,15 @@ fn Model.amend(edit self) {
   current = copy (@declarations.get(path) else panic("it was just chosen"))
   var parts = if @rng.below(3) == 0 { @pick_parts() } else { copy current.parts }
   parts[0].units = 1 + @rng.below(3)
-  reply = @desk.amend_to(path, current.version, statement_of(parts))
+  statement = @statement_of(parts, path)
+  reply = @desk.amend_to(path, current.version, statement)
   @expect_drafted(reply, parts, path, current.version + 1)
 }
 
 fn Model.revise(edit self) {
   draft = copy (@rng.choice(@drafts) else return)
-  reply = @desk.revise_to(draft.path, statement_of(draft.parts), draft.revision)
+  statement = @statement_of(draft.parts, draft.declaration)
+  reply = @desk.revise_to(draft.path, statement, draft.revision)
   if @is_outdated(draft) {
     expect is_refusal(reply, 409, "outdated_amendment")
   } else {

@@ -7,6 +7,7 @@ import ../amounts { Amount, Currency, max_lines, Money, Quantity, Weight }
 import ../balances
 import ../conversion { Conversion, Converted, ConvertedLine, Rate }
 import ../invoice { Goods }
+import ../parts { lot_in }
 import ../parts_spec { has_currency, is_part }
 import ../state { State }
 import ../statement { Basis, Line, LineNumber, Pick, Source, Statement }
@@ -43,7 +44,24 @@ pub fn NewStatement.assemble(self, state: State, viewer: Viewer, base: Statement
       any line in result.lines {
         line.source == wanted.source()
           and whole_goods(state, viewer, @currency, line.source) is some(whole)
-          and line.goods.quantity == (wanted.quantity else whole.quantity)
+          and if wanted.quantity is some(quantity) {
+            line.goods.quantity == quantity
+          } else {
+            lot_in(base, line.source).quantity > 0 or line.goods.quantity == whole.quantity
+          }
+      }
+    }
+  }
+
+  // An amendment keeps each remaining line's quantity, unless the broker gives another.
+  claim if succeeds and base is some(amended) {
+    every was in amended.lines {
+      every line in result.lines {
+        if line.source == was.source and line.goods.quantity != was.goods.quantity {
+          any wanted in @lines {
+            wanted.source() == line.source and wanted.quantity == line.goods.quantity
+          }
+        }
       }
     }
   }
