@@ -17,6 +17,7 @@
 11. A draft or version with no conversion shows nothing of one, and reads exactly as it did before there were conversions.
 12. No new declaration takes goods from my corrected invoice while an invoice that it corrects is still declared, even when lodgings race.
 13. Everything that's already stored still opens, and reads as before.
+14. Making or revising an amendment keeps each remaining line's quantity, unless the broker gives another.
 
 ## Other rules
 - The administrator manages clients and users, and can't read a client's records with that token. All staff work for all clients.

@@ -62,7 +62,7 @@ Every route but `GET /healthz` takes a bearer token. *Staff* are brokers and sup
 | `GET …/invoices` | readers | With `open=true`, only those that have units left |
 | `GET …/invoices/:id` | readers | Each line has `quantity_left` and `value_left`. `declarations` are those whose current version has any of its lines |
 | `POST …/drafts` | broker | `statement`, which may have a `conversion`. A line's `quantity` is the invoice line's whole quantity if it's left out |
-| `POST …/declarations/:id/amendments` | broker | `based_on`, `reason` and the whole new `statement`. It makes a draft |
+| `POST …/declarations/:id/amendments` | broker | `based_on`, `reason` and the whole new `statement`. It makes a draft. A line with no `quantity` keeps the one that it has |
 | `POST …/drafts/:id/revise` | broker | `revision`, `statement` |
 | `POST …/drafts/:id/submit`, `/lodge`, `/withdraw` | broker | `revision` |
 | `POST …/drafts/:id/approve`, `/return` | supervisor | `revision`, and for a return, a `note` |
@@ -90,6 +90,8 @@ A list takes `limit` and `from`, and returns `items` and `next`, which is the ne
 - Invoices still have to be in the statement's currency, and what's left of them is counted in it.
 
 **What's left** of an invoice line is its quantity and value, less those on the current versions of the client's declarations, and never below zero. Drafts reserve nothing, and an amendment's own declaration isn't counted against it.
+
+**A missing `quantity`,** when an amendment is made or revised, means that line's quantity in the version being amended. For a new line, or in an original draft, it means the whole invoice line. A replacement's lines are new lines, so give their quantities when moving a part over.
 
 **A part's figures** are fixed when its draft is made or revised. Its value is its share of the value left, rounded down, so the last part takes every remaining cent. Its weight is its share of the whole line's, rounded down. Freight is spread by those.
 

@@ -12,11 +12,17 @@ import ../parts_spec { has_currency, is_part }
 import ../state { State }
 import ../statement { Basis, Line, LineNumber, Pick, Source, Statement }
 
-// A line with no `quantity` asks for the invoice line's whole quantity.
 pub data NewLine { invoice: Text, line: LineNumber, quantity: Quantity? }
 pub NewLine is Json { null_is_none = false }
 
 fn NewLine.source(self) -> Source { Source { invoice: @invoice, line: @line } }
+
+// A line with no `quantity` keeps the one that it has in `base`, the statement that's amended. If
+// it isn't there, it asks for the whole invoice line.
+fn NewLine.units(self, base: Statement?, whole: Goods) -> Quantity {
+  held = Quantity.of(lot_in(base, @source()).quantity)
+  @quantity else held else whole.quantity
+}
 
 pub type NewLines = List<NewLine> where 1 <= it.size <= max_lines, "must have 1 to 999 lines"
 
@@ -78,7 +84,7 @@ pub fn NewStatement.assemble(self, state: State, viewer: Viewer, base: Statement
   for index, whole in wholes {
     invariant picks.size == index and every i in 0..index {
       picks[i].source == wholes[i].source
-        and picks[i].goods.quantity == (@lines[i].quantity else wholes[i].goods.quantity)
+        and picks[i].goods.quantity == @lines[i].units(base, wholes[i].goods)
     }
 
     invariant every pick in picks {
@@ -86,7 +92,7 @@ pub fn NewStatement.assemble(self, state: State, viewer: Viewer, base: Statement
         and is_part(state, viewer.client(), base, pick.source, pick.goods)
     }
 
-    quantity = @lines[index].quantity else whole.goods.quantity
+    quantity = @lines[index].units(base, whole.goods)
     goods = balances.allowance_for(state, viewer, base, whole.source).part(whole.goods, quantity)
       else fail balances.not_enough_left(whole.source)
     picks.push(Pick { source: whole.source, goods })
