@@ -8,7 +8,7 @@ An HTTP service for a customs brokerage. Brokers build import declarations from 
     export ADMIN_TOKEN=$(openssl rand -hex 24)
     tmp/main &
 
-It listens on `HOST` and `PORT` (127.0.0.1:8080), and keeps its data in the folder `DATA` (data/). `ADMIN_TOKEN` needs at least 16 bytes. All of the data is also held in memory, and nothing is ever removed, so keep it under half of `STET_MEMORY` (the machine's, by default). This lodges a declaration, and then an amendment:
+It listens on `HOST` and `PORT` (127.0.0.1:8080), and keeps its data in the folder `DATA` (data/). `ADMIN_TOKEN` needs at least 16 bytes of UTF-8, with no control character, such as a newline, and no space at either end. Otherwise the server says what's wrong, and exits without touching the data. All of the data is also held in memory, and nothing is ever removed, so keep it under half of `STET_MEMORY` (the machine's, by default). This lodges a declaration, and then an amendment:
 
 ```sh
 post() { curl -s "127.0.0.1:8080$2" -H "Authorization: Bearer $1" --json "$3"; echo; }

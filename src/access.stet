@@ -2,8 +2,8 @@
 // test the caller themselves.
 import codec
 import error
-import keys
 import server/auth
+import server/config
 import server/http
 import server/private_rows { Private, Reader }
 import server/saved_state { Tx }
@@ -21,11 +21,8 @@ pub const max_open_requests = 32
 // The largest multiple of that limit that the library takes, which is as good as no limit.
 const brokerage_share = 1_000_000
 
-pub fn sign_in(request: http.SignInRequest, admin_token: keys.Key) -> auth.SignIn<Text> {
-  admin = auth.verify_key("admin", request.bearer(), admin_token) catch e {
-    return auth.key_unavailable(e)
-  }
-
+pub fn sign_in(request: http.SignInRequest, admin_token: config.Tokens) -> auth.SignIn<Text> {
+  admin = auth.verify_token(request.bearer(), admin_token)
   if admin is not none {
     return auth.by_proof(admin, admin_rank).with_tenant_size(_ => brokerage_share)
   }

@@ -2,7 +2,6 @@
 // the stored data. NOTES.md lists what must always hold.
 
 import cores
-import keys { Keys }
 import settings
 import system
 import server/config
@@ -46,13 +45,23 @@ fn add_routes(edit router: http.Router<Text>) {
   router.health("/healthz", () => true)
 }
 
-fn read_admin_token() -> keys.Key {
-  token = Keys.get("ADMIN_TOKEN") else fail settings.invalid("ADMIN_TOKEN", "is required")
-  if not keys.has_min_size(token, 16) {
+// Refuses a token that could be guessed, or that no request could carry.
+fn read_admin_token() -> config.Tokens {
+  secret = settings.secret("ADMIN_TOKEN") else fail settings.invalid("ADMIN_TOKEN", "is required")
+  token = secret.expose()
+  if token.size < 16 {
     fail settings.invalid("ADMIN_TOKEN", "must have at least 16 bytes")
   }
 
-  token
+  if token.chars.any(char => Int(char) is 0..=0x1f | 0x7f..=0x9f) {
+    fail settings.invalid("ADMIN_TOKEN", "must not have a control character, such as a newline")
+  }
+
+  if token.starts_with(" ") or token.ends_with(" ") {
+    fail settings.invalid("ADMIN_TOKEN", "must not begin or end with a space")
+  }
+
+  config.token_from_env("ADMIN_TOKEN", "admin")
 }
 
 fn main() {
