@@ -7,6 +7,7 @@ import ./attorney
 import ./balances
 import ./draft { Amends, Draft, Refusal, Step }
 import ./forerunners
+import ./forerunners_spec
 import ./ledger
 import ./parts_spec
 import ./people { Note, Stamp }
@@ -161,6 +162,14 @@ spec fn parts_fit(state: State, viewer: Viewer, id: Str) -> Bool {
   every line in draft.statement.lines { parts_spec.fits(state, viewer.client(), base, line) }
 }
 
+spec fn is_held_up(state: State, viewer: Viewer, id: Str) -> Bool {
+  draft = stored_draft(state, viewer, id) else return false
+  base = stored_base(state, viewer, draft.amends)
+  any line in draft.statement.lines {
+    forerunners_spec.is_held_up(state, viewer.client(), base, draft.statement, line)
+  }
+}
+
 // Files an approved draft. An amendment only gets its number here, so one that's returned or
 // withdrawn leaves no gap.
 pub fn lodge(
@@ -174,7 +183,8 @@ pub fn lodge(
   claim succeeds
     == (is_ready(old state, viewer, id, seen)
       and any power: Text { is_in_force(old state, viewer, power, tx.now) }
-      and parts_fit(old state, viewer, id))
+      and parts_fit(old state, viewer, id)
+      and not is_held_up(old state, viewer, id))
 
   // It records the newest power that's in force.
   claim if succeeds {

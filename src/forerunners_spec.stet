@@ -16,6 +16,17 @@ pub spec fn earlier(invoices: Invoices, client: Str, id: Str, steps: Int) -> Tex
   (try contents(invoices.row((client, newer)))).replaces
 }
 
+// Nothing comes before an invoice that replaces none.
+pub proof fn stays_ended(invoices: Invoices, client: Str, id: Str, end: Int, steps: Int) {
+  require client.size <= Size.max_items(), id.size <= Size.max_items()
+  decreases max(steps - end, 0)
+  claim if end <= steps and earlier(invoices, client, id, end) is none {
+    earlier(invoices, client, id, steps) is none
+  }
+
+  if end < steps { stays_ended(invoices, client, id, end, steps - 1) }
+}
+
 pub spec fn corrects(state: State, client: Str, id: Str, forerunner: Str) -> Bool {
   any steps: Int {
     steps > 0 and earlier(state.invoices, client, id, steps) == forerunner
@@ -28,7 +39,7 @@ pub spec fn has_forerunner(state: State, client: Str, stated: Statement?, id: St
   any line in lines { corrects(state, client, id, line.source.invoice) }
 }
 
-spec fn statement_at(state: State, key: VersionKey) -> Statement? {
+pub spec fn statement_at(state: State, key: VersionKey) -> Statement? {
   contents(state.versions.row(key))?.statement
 }
 
@@ -41,8 +52,20 @@ pub spec fn is_pending(state: State, client: Str, id: Str) -> Bool {
   }
 }
 
-// Says that this line of `stated` adds units while its invoice is pending, and isn't part of a move
-// over. `base` is the statement that's amended.
+// Says that the invoice isn't pending, or that `stated` moves over to it from `base`, which is the
+// statement that it amends.
+pub spec fn may_add(
+  state: State,
+  client: Str,
+  base: Statement?,
+  stated: Statement,
+  id: Str,
+) -> Bool {
+  not is_pending(state, client, id)
+    or (has_forerunner(state, client, base, id) and not has_forerunner(state, client, stated, id))
+}
+
+// Says that this line of `stated` adds units when it may not.
 pub spec fn is_held_up(
   state: State,
   client: Str,
@@ -50,12 +73,8 @@ pub spec fn is_held_up(
   stated: Statement,
   line: Line,
 ) -> Bool {
-  id = line.source.invoice
-  moves_over =
-    has_forerunner(state, client, base, id) and not has_forerunner(state, client, stated, id)
   line.goods.quantity > lot_in(base, line.source).quantity
-    and is_pending(state, client, id)
-    and not moves_over
+    and not may_add(state, client, base, stated, line.source.invoice)
 }
 
 pub spec fn nothing_held_up_is_lodged(before: State, after: State) -> Bool {
