@@ -1,7 +1,8 @@
 // Takes the largest declaration through the built server: 999 lines of the longest text and the
 // largest amounts, each from a different invoice. It's lodged, amended, and read back after a kill.
 // Then it's cut to half of each line, and another declaration takes the rest. The first amendment
-// has a conversion, at a rate of 1, which is the highest that it can have.
+// has a conversion, at a rate of 1, which is the highest that it can have. Last, every invoice is
+// replaced, and both declarations move over.
 import exec
 import json
 import web
@@ -98,6 +99,20 @@ fn main() {
   if first.declarations != [id, rest_id] { panic("the invoice has the wrong declarations") }
   open = broker.get_json<Listing>("/clients/{client}/invoices?open=true").items
   if open.map(item => copy item.id) != invoices[..5] { panic("the wrong invoices are open") }
+
+  replacements = invoices.map(invoice => {
+    body: Text = "{invoice_json(1).trim_suffix("}")},\"replaces\":\"{invoice}\"}"
+    broker.post_json<Added>("/clients/{client}/invoices", body).id
+  })
+
+  for (declaration, based_on, quantity, total) in [
+    (id, 2, 500_000_000, Money(5_005_000_004_985.00)),
+    (rest_id, 0, 499_999_999, Money(5_004_999_995_004.99)),
+  ] {
+    move: Text = "\{\"based_on\":{based_on},\"reason\":\"Corrected\",\"statement\":{statement_json(replacements, "value", quantity)}}"
+    moved = broker.post_json<Added>("/clients/{client}/declarations/{declaration}/amendments", move)
+    _ = lodge(broker, supervisor, client, moved.id, total)
+  }
 
   if exec.stop(server, :term, 10s) is not :exited(0) { panic("the server didn't stop cleanly") }
 }
