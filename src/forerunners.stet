@@ -15,11 +15,7 @@ pub fn check_lodging(state: State, viewer: Viewer, base: Statement?, stated: Sta
     == every line in stated.lines { not is_held_up(state, viewer.client(), base, stated, line) }
 
   var cleared = Set<Text>()  // so that each invoice's forerunners are only looked up once
-  for done, line in stated.lines {
-    invariant every i in 0..done {
-      not is_held_up(state, viewer.client(), base, stated, stated.lines[i])
-    }
-
+  for line in stated.lines {
     invariant every other: Text {
       if cleared.has(other) {
         forerunners_spec.may_add(state, viewer.client(), base, stated, other)
