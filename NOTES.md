@@ -1,7 +1,7 @@
 # Notes
 
 ## Open questions about the spec
-- **How is a line's converted freight worked out?** The ticket converts the whole charge, and doesn't say how the lines share it. Converting each share by itself could gain or lose cents, against rule 1. Here the converted charge is spread afresh, just as the original is, by the lines' weights or unconverted values. So a line's converted freight needn't be its shown share times the rate: 100.00 over three equal lines is 33.34, 33.33 and 33.33, and at a rate of 150 it's 5,000.00 each.
+None.
 
 ## Rules that must always hold
 1. The freight shares add up to the charge, to the cent, and the same lines always get the same shares. So do the converted shares and the converted charge.
@@ -35,6 +35,7 @@
 - All of a statement's invoices have to be in the freight's currency, whatever it's converted to, and what's left of them is counted in that. Every currency has two decimal places.
 - A rate is 0.000001 to 999,999.999999, and is shown with six decimal places. More are refused, and never rounded. A null `conversion` is the same as none.
 - A line's value and the freight charge are each multiplied by the rate, and rounded to the nearest cent, with a half going up. The other converted figures are sums.
+- The converted charge is spread afresh, just as the original is, by the lines' weights or unconverted values. So a line's converted freight needn't be its shown share times the rate: 100.00 over three equal lines is 33.34, 33.33 and 33.33, and at a rate of 150 it's 5,000.00 each.
 - `too_large` goes by the converted customs value of the parts that are declared, after rounding, which may be up to 9,999,999,999,999.99.
 - A conversion belongs to its statement, so a revision or an amendment that gives none has none.
 - An invoice or a statement has 1 to 999 lines. An amount is 0 to 9,999,999,999.99, and a weight 0 to 999,999,999.999 kg. More decimal places are refused, and never rounded.
