@@ -45,6 +45,8 @@ curl -s 127.0.0.1:8080$client/declarations/$id/versions/0 -H "Authorization: Bea
 
 **Data from before conversions** opens as it is. Take a backup before that upgrade too, since going back may need one.
 
+**Data from before forerunners held up a lodging** opens as it is too. Invoices that now match each other stay, as do goods that were declared twice, and drafts keep their figures.
+
 ## Routes
 
 Every route but `GET /healthz` takes a bearer token. *Staff* are brokers and supervisors, and *readers* are staff and the client's own users. `…` stands for `/clients/:client`.
@@ -142,16 +144,22 @@ The proofs trust sign-in, the store and the machine's clock. They say nothing of
 - Only the administrator adds clients and users. Neither is ever removed, and the only change to either is that the administrator deactivates a user.
 - Only brokers store invoices, and write, submit, withdraw or lodge drafts. Only supervisors record powers, and approve or return drafts. Only staff revoke. Wherever one of those records says who and when, that's the real user and time.
 
+**Proved of every route,** and not checked again on each write (src/forerunners_spec.stet):
+
+- No new declaration takes goods from an invoice while a current version has a line of any of its forerunners.
+- Nor does an amendment add units of that invoice, unless it moves over.
+
 **Proved of all the stored data,** starting from an empty store, and not checked at run time (src/ledger.stet):
 
 - A declaration's versions have no gaps, no draft is lodged twice, and no version was prepared and approved by the same user.
 
 **Proved of what a request gets.** These are about the functions that the handlers call. That a handler passes on the right inputs, and sends what it's given, is only tested, unless it says otherwise.
 
-- A broker's lodging succeeds just when the draft is approved at the named revision, it isn't an outdated amendment, the client has a power in force, and each part is kept as it was or fits what's left.
+- A broker's lodging succeeds just when the draft is approved at the named revision, it isn't an outdated amendment, the client has a power in force, each part is kept as it was or fits what's left, and no forerunner holds it up.
 - If several powers are in force, a lodging records the one whose id sorts last.
 - A step is only taken on the revision that it names, and it's proved that each handler passes on the request's.
 - A statement that's accepted has the lines, quantities, currency, charge, basis and conversion that were asked for. Converting it changes no other figure.
+- An amendment keeps each remaining line's quantity, unless the broker gives another. Any other line with no quantity gets the whole invoice line's.
 - Spreading freight only fails for a repeated line, or a charge with nothing to spread it by. Working out converted figures only fails for the same currency, or a customs value above the limit. That covers just those two calculations. That a good statement is accepted, with or without a conversion, is only tested.
 - What's left of a line is its balance, but not below zero, or nothing if its invoice was replaced. An invoice's declarations are found from just the current versions that have its lines, in order.
 - A draft or a version shows its stored lines, and totals that are their sums. It shows the stored rate and converted figures in the same way, and has no `converted` if there's no conversion. That it names the statement's own currency and basis rightly is only tested.
@@ -165,7 +173,7 @@ The proofs trust sign-in, the store and the machine's clock. They say nothing of
 **Only tested:**
 
 - Which lines get the leftover cents, converted or not, against a plain model.
-- That a draft or a version from before conversions reads as it did, byte for byte, on data that the older program wrote.
+- That a draft or a version from before conversions, and what was stored before forerunners, read as they did, byte for byte, on data that the older programs wrote.
 - That ids sort in the order of storing, even after a restart with the clock set back. Ties, the newest power and the review queue rest on that.
 - That the balances equal the sums over all current versions, against a plain model, and on data that the older program wrote.
 - Which invoices are duplicates, and which are open. The list of open ones is also checked on every write.
@@ -173,7 +181,7 @@ The proofs trust sign-in, the store and the machine's clock. They say nothing of
 - That the other good requests succeed and are saved as they were asked for, a revocation among them.
 - Which error a bad request gets, that replies show the right records and their other fields, and paging.
 - That lists, a declaration's current version and writes tell a client nothing about another, by running the server with and without a secret.
-- Tokens, and who may read the users, the clients and the review queue.
+- Tokens, which values of `ADMIN_TOKEN` are refused, and who may read the users, the clients and the review queue.
 - Races, crashes and disk faults, in simulation.
 - The limit on a client's open requests.
 - On the built server: the largest declaration, revoking and deactivating when memory is full, and that staff can work while a client leaves replies unread.

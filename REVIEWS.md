@@ -1,5 +1,7 @@
 # Reviews
 
+Gaps 1, 2, 11 and 12 have since been mended, within the limits that README.md gives, and 6 is settled as a rule. The others stand.
+
 ## 2027-01-06, of c0cb822
 
 **No bug found.**
