@@ -4,20 +4,20 @@
 None.
 
 ## Rules that must always hold
+These are in a client's words.
+
 1. The freight shares add up to the charge, to the cent, and the same lines always get the same shares. So do the converted shares and the converted charge.
 2. Nothing is lodged in my name unless my power of attorney is in force at that moment.
-3. What's lodged is exactly what a supervisor saw and approved, and one approval is lodged only once.
+3. What's lodged is exactly what a supervisor saw and approved, with any rate and converted figures, and one approval is lodged only once.
 4. A lodged version never changes, and stays readable.
 5. Amendments are numbered 1, 2, 3 with no gaps, and none undoes another that its author never saw.
 6. No other client can read my records, and nobody without a working token can read anything.
 7. A declaration has only my own stored invoice lines, or parts of them, each once.
 8. Where a record says who took a step and when, that's the truth, and nobody approves their own work.
 9. No lodging raises what's declared of my invoice line above its quantity or value, even when two race. The lodging that takes its last units brings its parts to exactly its value.
-10. The rate and converted figures that are lodged are those that the supervisor approved, and they never change.
-11. A draft or version with no conversion shows nothing of one, and reads exactly as it did before there were conversions.
-12. No new declaration takes goods from my corrected invoice while an invoice that it corrects is still declared, even when lodgings race.
-13. Everything that's already stored still opens, and reads as before.
-14. Making or revising an amendment keeps each remaining line's quantity, unless the broker gives another.
+10. A draft or version with no conversion shows nothing of one.
+11. No new declaration takes goods from my corrected invoice while an invoice that it corrects is still declared, even when lodgings race.
+12. Making or revising an amendment keeps each remaining line's quantity, unless the broker gives another.
 
 ## Other rules
 - The administrator manages clients and users, and can't read a client's records with that token. All staff work for all clients.
