@@ -5,6 +5,7 @@
 // - Two units of K-1 are on the third. The last draft is an approved amendment of that, which took
 //   all 10 by giving no quantity.
 import server/scenarios
+import ./bodies { InvoiceBody }
 import ./scenes { figures, is_refusal, parts_json, take_step, with_old_data, with_saved_desk }
 
 with scenarios
@@ -13,8 +14,6 @@ const old_files: [(Str, [u8])] = embed "before_forerunners/data/"
 
 // Each line has a path, a space and the reply that the program sent then.
 const old_replies: Str = embed "before_forerunners/replies.txt"
-
-const bolts = `{"description":"Bolts","value":90,"weight_kg":1}`
 
 test "what was stored before forerunners reads exactly as it did" {
   with_saved_desk(old_files, desk => {
@@ -31,14 +30,15 @@ test "of two old invoices that differ in case and spacing, each can be declared 
     desk = stored.desk
     draft = desk.post_draft(parts_json(stored.invoices[declared], [(1, none)]))
     expect desk.lodge(desk.path_of(draft)).status() == 201
-    expect desk.post_invoice(number, bolts, copy stored.invoices[replaced]).status() == 201
+    expect desk.post_invoice(InvoiceBody { number, replaces: stored.invoices[replaced] }).status()
+      == 201
   })
 }
 
 test "an old invoice that's retyped is a duplicate" {
   with_saved_desk(old_files, desk => {
     for number in ["h-1", "j-1", "k - 1"] {
-      expect is_refusal(desk.post_invoice(number, bolts), 409, "duplicate_invoice")
+      expect is_refusal(desk.post_invoice(InvoiceBody { number }), 409, "duplicate_invoice")
     }
   })
 }

@@ -1,36 +1,30 @@
-import json
 import random { Rng }
 import tasks
 import server/scenarios { kill, Reply, start }
-import ./scenes { Desk, is_refusal, open_desk, with_server }
+import ./bodies { InvoiceBody }
+import ./scenes { is_refusal, open_desk, with_server }
 
 with scenarios
-
-fn store(desk: Desk, supplier: Str, number: Str, replaces: Text? = none) -> Reply {
-  var body = json.object().put("supplier", supplier).put("number", number).put("currency", "USD")
-  if replaces is some(id) { body = body.put("replaces", id) }
-  line = json.object().put("description", "Bolts").put("value", 1).put("weight_kg", 1).finish()
-  desk.broker.post("{desk.path}/invoices", "{body.finish().trim_suffix("}")},\"lines\":[{line}]}")
-}
 
 test "a duplicate has the same client, supplier and number, whatever its case and spacing" {
   with_server(() => {
     (acme, bolt) = (open_desk("acme"), open_desk("bolt"))
-    first = store(acme, "Forge", "E-1").text_at("id")
+    first = acme.add_invoice(InvoiceBody { number: "E-1" })
     for number in ["E-1", "E-1 ", "e-1", "E - 1", "E-1\n", "E-1\u{a0}"] {
-      expect is_refusal(store(acme, "Forge", number), 409, "duplicate_invoice")
+      expect is_refusal(acme.post_invoice(InvoiceBody { number }), 409, "duplicate_invoice")
     }
 
     for supplier in [" FORGE", "Forge "] {
-      expect is_refusal(store(acme, supplier, "E-1"), 409, "duplicate_invoice")
+      reply = acme.post_invoice(InvoiceBody { supplier, number: "E-1" })
+      expect is_refusal(reply, 409, "duplicate_invoice")
     }
 
-    expect store(bolt, "Forge", "e-1").status() == 201
+    expect bolt.post_invoice(InvoiceBody { number: "e-1" }).status() == 201
     for (supplier, number) in [("Forge", "E1"), ("Forge", "E-01"), ("ForgeE", "-1")] {
-      expect store(acme, supplier, number).status() == 201
+      expect acme.post_invoice(InvoiceBody { supplier, number }).status() == 201
     }
 
-    retyped = store(acme, " FORGE", "e-1 ", first).text_at("id")
+    retyped = acme.add_invoice(InvoiceBody { supplier: " FORGE", number: "e-1 ", replaces: first })
     shown = acme.client.get("{acme.path}/invoices/{retyped}")
     expect shown.text_at("supplier") == " FORGE" and shown.text_at("number") == "e-1 "
   })
@@ -39,12 +33,15 @@ test "a duplicate has the same client, supplier and number, whatever its case an
 test "an invoice is replaced once, by one of its own client's, and stays readable" {
   with_server(() => {
     (acme, bolt) = (open_desk("acme"), open_desk("bolt"))
-    first = store(acme, "Forge", "B-1").text_at("id")
-    expect is_refusal(store(bolt, "Forge", "B-1", first), 422, "no_such_invoice")
-    expect is_refusal(store(acme, "Forge", "B-1", "missing"), 422, "no_such_invoice")
+    original = InvoiceBody { number: "B-1" }
+    first = acme.add_invoice(original)
+    correction = InvoiceBody { ..original, replaces: first }
+    stray = InvoiceBody { ..original, replaces: "missing" }
+    expect is_refusal(bolt.post_invoice(correction), 422, "no_such_invoice")
+    expect is_refusal(acme.post_invoice(stray), 422, "no_such_invoice")
     expect not acme.client.get("{acme.path}/invoices/{first}").contains("replace")
 
-    second = store(acme, "Forge", "B-1", first)
+    second = acme.post_invoice(correction)
     expect second.text_at("replaces") == first and not second.contains("replaced_by")
 
     kill()
@@ -54,30 +51,33 @@ test "an invoice is replaced once, by one of its own client's, and stays readabl
     listed = acme.client.get("{acme.path}/invoices")
     expect listed.text_at("items.0.replaced_by") == second.text_at("id")
     expect listed.text_at("items.1.replaces") == first
-    expect is_refusal(store(acme, "Forge", "B-1", first), 409, "already_replaced")
-    expect is_refusal(store(acme, "Forge", "B-1"), 409, "duplicate_invoice")
+    expect is_refusal(acme.post_invoice(correction), 409, "already_replaced")
+    expect is_refusal(acme.post_invoice(original), 409, "duplicate_invoice")
   })
 }
 
 test "a replacement may change its number, but not to another invoice's" {
   with_server(() => {
     desk = open_desk("acme")
-    mistyped = store(desk, "Forge", "B-1").text_at("id")
-    _ = store(desk, "Forge", "B-2")
-    expect is_refusal(store(desk, "Forge", "B-2", mistyped), 409, "duplicate_invoice")
-    expect store(desk, "Forge", "B-3", mistyped).status() == 201
+    mistyped = desk.add_invoice(InvoiceBody { number: "B-1" })
+    _ = desk.post_invoice(InvoiceBody { number: "B-2" })
+    taken = desk.post_invoice(InvoiceBody { number: "B-2", replaces: mistyped })
+    expect is_refusal(taken, 409, "duplicate_invoice")
+    expect desk.post_invoice(InvoiceBody { number: "B-3", replaces: mistyped }).status() == 201
   })
 }
 
 test "a replaced invoice's number can only be used again through a correction" {
   with_server(() => {
     desk = open_desk("acme")
-    expect store(desk, "Forge", "F-1R", store(desk, "Forge", "F-1").text_at("id")).status() == 201
+    first = desk.add_invoice(InvoiceBody { number: "F-1" })
+    expect desk.post_invoice(InvoiceBody { number: "F-1R", replaces: first }).status() == 201
     for number in ["F-1", "f-1"] {
-      expect is_refusal(store(desk, "Forge", number), 409, "duplicate_invoice")
+      expect is_refusal(desk.post_invoice(InvoiceBody { number }), 409, "duplicate_invoice")
     }
 
-    expect store(desk, "Forge", "F-1", store(desk, "Forge", "F-2").text_at("id")).status() == 201
+    stand_in = desk.add_invoice(InvoiceBody { number: "F-2" })
+    expect desk.post_invoice(InvoiceBody { number: "F-1", replaces: stand_in }).status() == 201
   })
 }
 
@@ -85,9 +85,14 @@ test "when two brokers store or replace one invoice at once, only one does" {
   is_correction = each(false, true)
   with_server(() => {
     desk = open_desk("acme")
-    replaces = if is_correction { some(store(desk, "Forge", "B-1").text_at("id")) } else { none }
-    replies =
-      simulate(only: [], () => tasks.map_index(2, _ => store(desk, "Forge", "B-1", replaces)))
+    replaces = if is_correction {
+      some(desk.add_invoice(InvoiceBody { number: "B-1" }))
+    } else {
+      none
+    }
+
+    body = InvoiceBody { number: "B-1", replaces }
+    replies = simulate(only: [], () => tasks.map_index(2, _ => desk.post_invoice(body)))
     code = if is_correction { "already_replaced" } else { "duplicate_invoice" }
     expect replies.count(reply => reply.status() == 201) == 1
     expect replies.count(reply => is_refusal(reply, 409, code)) == 1
@@ -147,7 +152,7 @@ test "however invoices are typed and corrected, just the duplicates are refused"
       replaces: Text? = if rng.below(2) == 0 { rng.choice(unreplaced)?.id } else { none }
       supplier = typed(edit rng, ["fF", signs[meant.0]])
       number = typed(edit rng, [signs[meant.1], "1"])
-      reply = store(desk, supplier, number, replaces)
+      reply = desk.post_invoice(InvoiceBody { supplier, number, replaces })
 
       compared = if replaces is none { stored } else { unreplaced }
       matches = compared.filter(it => it.meant == meant)

@@ -1,7 +1,7 @@
 // Clients are outsiders, so none may take more than a share of the server, however it behaves.
 import tasks
 import server/scenarios { TestClient, wait }
-import ./scenes { add_user, admin, open_desk, with_server }
+import ./scenes { add_user, admin, open_desk, power_body, with_server }
 
 with scenarios
 
@@ -20,7 +20,7 @@ test "a client's users have 32 requests open between them at most, and keep nobo
     id = acme.path.trim_prefix("/clients/")
     people = List.filled_by(user_count, i => add_user("acme-{i}", :client, id))
     (statuses, others) = tasks.all(
-      () => crowd(people, count, "{acme.path}/invoices", () => acme.invoice_body()),
+      () => crowd(people, count, "{acme.path}/invoices", () => acme.sample_invoice().json()),
       () => {
         wait(1s)
         [bolt.client, acme.broker, acme.supervisor, admin()].map(
@@ -40,12 +40,12 @@ test "a client's users have 32 requests open between them at most, and keep nobo
 test "staff and the administrator have no such limit" {
   with_server(() => {
     desk = open_desk("acme")
-    statuses = crowd([desk.broker], 100, "{desk.path}/invoices", () => desk.invoice_body())
+    statuses = crowd([desk.broker], 100, "{desk.path}/invoices", () => desk.sample_invoice().json())
       + crowd(
         [desk.supervisor],
         100,
         "{desk.path}/powers",
-        () => scenes.power_body("2027-01-01", "2027-12-31"),
+        () => power_body("2027-01-01", "2027-12-31"),
       )
       + crowd([admin()], 100, "/clients", () => `{"name":"Bolt"}`)
     expect statuses.all(status => status == 201)

@@ -1,15 +1,15 @@
 import json
 import tasks
 import server/scenarios { kill, Reply, start }
+import ./bodies { GoodsBody, InvoiceBody, ten_bolts }
 import ./scenes { declaration_of, Desk, is_pending, is_refusal, take_step, with_invoice }
 
 with scenarios
 
-const bolts = `{"description":"Bolts","quantity":10,"value":100.00,"weight_kg":1}`
-
 // Replaces the invoice with one for 120.00, and returns the new id.
 fn correct(desk: Desk, invoice: Str) -> Text {
-  desk.post_invoice("{invoice}R", bolts.replace("100", "120"), copy invoice).text_at("id")
+  dearer = GoodsBody { ..ten_bolts, value: "120.00" }
+  desk.add_invoice(InvoiceBody { number: "{invoice}R", lines: [dearer], replaces: invoice })
 }
 
 // Asks for a statement with so many units of each invoice's only line.
@@ -41,7 +41,7 @@ fn amend(desk: Desk, declaration: Str, based_on: Int, statement: Str) -> Reply {
 }
 
 test "a replacement is held up until every declaration of its forerunner has moved over" {
-  with_invoice(bolts, (desk, wrong) => {
+  with_invoice([ten_bolts], (desk, wrong) => {
     (first, second) = (declare(desk, units_of([(wrong, 2)])), declare(desk, units_of([(wrong, 3)])))
     right = correct(desk, wrong)
     rest = approved(desk, desk.post_draft(units_of([(right, 5)])))
@@ -65,7 +65,7 @@ test "a replacement is held up until every declaration of its forerunner has mov
 }
 
 test "a forerunner holds up a correction of its correction, after every other refusal" {
-  with_invoice(bolts, (desk, first) => {
+  with_invoice([ten_bolts], (desk, first) => {
     _ = declare(desk, units_of([(first, 10)]))
     third = correct(desk, correct(desk, first))
     draft = desk.path_of(desk.post_draft(units_of([(third, 10)])))
@@ -76,16 +76,16 @@ test "a forerunner holds up a correction of its correction, after every other re
     expect is_refusal(take_step(desk.broker, draft, "lodge"), 409, "power_revoked")
 
     _ = desk.add_power()
-    undeclared = desk.post_invoice("2", bolts).text_at("id")
+    undeclared = desk.add_invoice(InvoiceBody { number: "2" })
     _ = declare(desk, units_of([(correct(desk, undeclared), 10)]))
   })
 }
 
 test "dropping a forerunner frees its replacement in another currency" {
-  with_invoice(bolts, (desk, kept) => {
-    wrong = desk.post_invoice("2", bolts).text_at("id")
+  with_invoice([ten_bolts], (desk, kept) => {
+    wrong = desk.add_invoice(InvoiceBody { number: "2" })
     declaration = declare(desk, units_of([(kept, 10), (wrong, 10)]))
-    in_euros = desk.post_invoice("2", bolts, wrong, "EUR").text_at("id")
+    in_euros = desk.add_invoice(InvoiceBody { number: "2", currency: "EUR", replaces: wrong })
     draft = desk.path_of(desk.post_draft(units_of([(in_euros, 10)]).replace(`"USD"`, `"EUR"`)))
     expect is_pending(desk.lodge(draft), in_euros)
     expect amend(desk, declaration, 0, units_of([(kept, 10)])).status() == 201
@@ -94,8 +94,8 @@ test "dropping a forerunner frees its replacement in another currency" {
 }
 
 test "moving over from one invoice's forerunner doesn't excuse another invoice" {
-  with_invoice(bolts, (desk, one) => {
-    other = desk.post_invoice("2", bolts).text_at("id")
+  with_invoice([ten_bolts], (desk, one) => {
+    other = desk.add_invoice(InvoiceBody { number: "2" })
     declaration = declare(desk, units_of([(one, 2)]))
     _ = declare(desk, units_of([(one, 2), (other, 2)]))
     (new_one, new_other) = (correct(desk, one), correct(desk, other))
@@ -109,7 +109,7 @@ test "moving over from one invoice's forerunner doesn't excuse another invoice" 
 }
 
 test "a new declaration that races with its forerunner's move takes none of its units" {
-  with_invoice(bolts, (desk, wrong) => {
+  with_invoice([ten_bolts], (desk, wrong) => {
     declaration = declare(desk, units_of([(wrong, 10)]))
     right = correct(desk, wrong)
     whole = units_of([(right, 10)])
@@ -124,7 +124,7 @@ test "a new declaration that races with its forerunner's move takes none of its 
 }
 
 test "when a forerunner's lodging races with its correction's, just one is declared" {
-  with_invoice(bolts, (desk, wrong) => {
+  with_invoice([ten_bolts], (desk, wrong) => {
     draft = approved(desk, desk.post_draft(units_of([(wrong, 10)])))
     replies = simulate(only: [], () => tasks.map_index(2, i => {
       if i == 0 { return take_step(desk.broker, draft, "lodge") }

@@ -3,6 +3,7 @@
 import json
 import random { Rng }
 import server/scenarios { kill, Reply, start }
+import ./bodies { GoodsBody, InvoiceBody }
 import ./scenes {
   declaration_of, Desk, is_about_line, is_pending, is_refusal, open_desk, take_step, with_server,
 }
@@ -19,8 +20,10 @@ data Approved { path: Text, revision: Int, declaration: Text, version: Int, part
 
 const lines = [Whole { units: 7, cents: 10, grams: 100 }, Whole { units: 3, cents: 100, grams: 2 }]
 
-const lines_json = `{"description":"Pins","quantity":7,"value":0.10,"weight_kg":0.1},`
-  + `{"description":"Nuts","quantity":3,"value":1,"weight_kg":0.002}`
+const goods = [
+  GoodsBody { description: "Pins", quantity: "7", value: "0.10", weight_kg: "0.1" },
+  GoodsBody { description: "Nuts", quantity: "3", value: "1", weight_kg: "0.002" },
+]
 
 type Model {
   desk: Desk,
@@ -215,7 +218,7 @@ fn Model.lodge(edit self) {
 fn Model.add_invoice(edit self) {
   replaces = if @rng.below(2) == 0 { @invoices.last().map(id => copy id) } else { none }
   if replaces is some(id) { @replaced.add(id) }
-  invoice = @desk.post_invoice("{@invoices.size}", lines_json, replaces).text_at("id")
+  invoice = @desk.add_invoice(InvoiceBody { number: "{@invoices.size}", lines: goods, replaces })
   @forerunners[invoice] = if replaces is some(id) { @forerunners[id] + [id] } else { [] }
   @invoices.push(invoice)
 }

@@ -1,16 +1,20 @@
 import tasks
 import server/scenarios { kill, start }
+import ./bodies { GoodsBody, InvoiceBody }
 import ./scenes {
-  declaration_of, Desk, figures, is_about_line, is_refusal, open_desk, parts_json, take_step,
-  with_invoice, with_server,
+  declaration_of, Desk, figures, is_about_line, is_refusal, parts_json, take_step, with_invoice,
 }
 
 with scenarios
 
-const a1_lines = `{"description":"Bolts","quantity":3,"value":100.00,"weight_kg":10.000},`
-  + `{"description":"Nuts","value":50.00,"weight_kg":5.000}`
+const a1_lines: List<GoodsBody> = [
+  GoodsBody { description: "Bolts", quantity: "3", value: "100.00", weight_kg: "10.000" },
+  GoodsBody { description: "Nuts", value: "50.00", weight_kg: "5.000" },
+]
 
-const b1_lines = `{"description":"Pins","quantity":10,"value":100.14,"weight_kg":1}`
+const b1_lines: List<GoodsBody> = [
+  GoodsBody { description: "Pins", quantity: "10", value: "100.14" },
+]
 
 // Returns the path of a new draft.
 fn draft_of(desk: Desk, invoice: Str, parts: [(Int, Int?)]) -> Text {
@@ -67,8 +71,8 @@ test "a draft's other refusals come before what's left" {
 }
 
 test "freight is spread by the parts' weights, and not by parts that weigh nothing" {
-  light = `{"description":"Down","quantity":2,"value":1,"weight_kg":0.001}`
-  with_invoice("{a1_lines},{light}", (desk, invoice) => {
+  light = GoodsBody { description: "Down", quantity: "2", value: "1", weight_kg: "0.001" }
+  with_invoice(a1_lines + [light], (desk, invoice) => {
     by_weight = parts_json(invoice, [(1, 2), (2, 1)]).replace("value", "weight")
     expect figures(desk.post_draft(by_weight)) == ["2 66.66 6.666 5.71", "1 50.00 5.000 4.29"]
     weightless = parts_json(invoice, [(3, 1)]).replace("value", "weight")
@@ -109,8 +113,10 @@ test "an amendment that keeps a line's quantity keeps its value" {
 }
 
 test "an amendment that gives no quantity keeps a line's, and takes the whole of a new line" {
-  lines = `{"description":"Bolts","quantity":10,"value":100.00,"weight_kg":1},`
-    + `{"description":"Nuts","quantity":4,"value":60.00,"weight_kg":1}`
+  lines = [
+    GoodsBody { description: "Bolts", quantity: "10", value: "100.00" },
+    GoodsBody { description: "Nuts", quantity: "4", value: "60.00" },
+  ]
   with_invoice(lines, (desk, invoice) => {
     original = draft_of(desk, invoice, [(1, 2)])
     _ = desk.lodge(original)
@@ -135,7 +141,7 @@ test "a replaced invoice has nothing left, but an amendment can keep what it has
   with_invoice(b1_lines, (desk, invoice) => {
     declarations = lodge_b1_parts(desk, invoice)
     second = declarations[1]
-    replacement = desk.post_invoice("1", b1_lines, copy invoice).text_at("id")
+    replacement = desk.add_invoice(InvoiceBody { number: "1", lines: b1_lines, replaces: invoice })
     expect desk.left(invoice) == ["0 for 0.00"] and desk.left(replacement) == ["10 for 100.14"]
     expect desk.declarations_with(invoice) == declarations
     expect desk.declarations_with(replacement).is_empty()
@@ -208,7 +214,7 @@ test "the last part takes the last cents, and an amendment frees what it drops" 
 
 test "a part can't be lodged for more value than is left, though it leaves some units" {
   with_invoice(
-    `{"description":"Pins","quantity":8,"value":0.01,"weight_kg":1}`,
+    [GoodsBody { description: "Pins", quantity: "8", value: "0.01" }],
     (desk, invoice) => {
       // While all else is declared, the last 2 units are worth the whole cent.
       first = desk.path_of(desk.post_draft(parts_json(invoice, [(1, 6)], "0")))
@@ -245,7 +251,7 @@ test "a draft that was approved before its invoice was replaced isn't lodged" {
     ])))
     drafts = [cut, draft_of(desk, invoice, [(1, 1)])]
     for draft in drafts { desk.get_approved(draft) }
-    _ = desk.post_invoice("1", b1_lines, copy invoice)
+    _ = desk.add_invoice(InvoiceBody { number: "1", lines: b1_lines, replaces: invoice })
     for draft in drafts {
       expect is_about_line(take_step(desk.broker, draft, "lodge"), "not_enough_left", invoice, 1)
     }
@@ -253,9 +259,14 @@ test "a draft that was approved before its invoice was replaced isn't lodged" {
 }
 
 test "the largest line is split exactly, and of two drafts that race for its rest, one is lodged" {
-  largest =
-    `{"description":"Rice","quantity":999999999,"value":9999999999.99,"weight_kg":999999999.999}`
-  with_invoice(largest, (desk, invoice) => {
+  largest = GoodsBody {
+    description: "Rice",
+    quantity: "999999999",
+    value: "9999999999.99",
+    weight_kg: "999999999.999",
+  }
+
+  with_invoice([largest], (desk, invoice) => {
     expect figures(desk.lodge(draft_of(desk, invoice, [(1, 500_000_000)])))
       == ["500000000 5000000004.99 500000000.499 10.00"]
 

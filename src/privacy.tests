@@ -9,7 +9,7 @@ with scenarios
 // Sends the writes whose bodies two_worlds can't make up by itself.
 fn try_writes(outsider: Desk, path: Str, id: Str, invoice: Str) {
   statement = statement_json(invoice, "1")
-  _ = outsider.client.post("{path}/invoices", outsider.invoice_body())
+  _ = outsider.client.post("{path}/invoices", outsider.sample_invoice().json())
   _ = outsider.client.post("{path}/drafts", "\{\"statement\":{statement}}")
   _ = outsider.client.post(
     "{path}/drafts/{id}/revise",

@@ -1,7 +1,8 @@
 // Checks that each kind of record is shown as it was sent. No two fields have the same value, so
 // none can stand in for another.
 import server/scenarios { Reply }
-import ./scenes { admin, Desk, open_desk, take_step, with_server }
+import ./bodies { GoodsBody, InvoiceBody }
+import ./scenes { admin, Desk, open_desk, statement_json, take_step, with_server }
 
 with scenarios
 
@@ -19,12 +20,12 @@ fn names(reply: Reply, paths: [Str]) -> List<Text> {
 }
 
 fn add_euro_invoice(desk: Desk) -> Text {
-  body = """
-    \{"number":"R-7","supplier":"Schmiede","currency":"EUR","lines":[
-      \{"description":"Bolts","quantity":40,"value":200.10,"weight_kg":12.5},
-      \{"description":"Nuts","quantity":60,"value":99.20,"weight_kg":37.5}]}
-    """
-  desk.broker.post("{desk.path}/invoices", body).text_at("id")
+  lines: List<GoodsBody> = [
+    GoodsBody { description: "Bolts", quantity: "40", value: "200.10", weight_kg: "12.5" },
+    GoodsBody { description: "Nuts", quantity: "60", value: "99.20", weight_kg: "37.5" },
+  ]
+
+  desk.add_invoice(InvoiceBody { supplier: "Schmiede", number: "R-7", currency: "EUR", lines })
 }
 
 test "an invoice is shown as it was sent" {
@@ -61,7 +62,7 @@ test "a draft and its version show the same statement, and who took each step" {
     (desk, other) = (open_desk("acme"), open_desk("bolt"))
     (power, invoice) = (desk.add_power(), add_euro_invoice(desk))
     declaration = desk.add_declaration()
-    statement = scenes.statement_json(invoice, "10", "weight", [1, 2]).replace("USD", "EUR")
+    statement = statement_json(invoice, "10", "weight", [1, 2]).replace("USD", "EUR")
     body = "\{\"based_on\":0,\"reason\":\"Wrong goods\",\"statement\":{statement}}"
     id = desk.broker.post("{declaration}/amendments", body).text_at("id")
     path = "{desk.path}/drafts/{id}"

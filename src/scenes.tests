@@ -1,6 +1,8 @@
 // Helpers for the tests that run the real server on a simulated network, disk and clock.
+import codec
 import json
 import server/scenarios { Reply, TestClient, as_user }
+import ./bodies { GoodsBody, InvoiceBody }
 import ./main
 import ./people { Role }
 
@@ -14,11 +16,11 @@ fn with_files(files: [(Str, [u8])], scene: fn()) {
 }
 
 // Runs the scene for a client who has a power in force, and one invoice with these lines.
-pub fn with_invoice(lines: Str, scene: fn(Desk, Str)) {
+pub fn with_invoice(lines: [GoodsBody], scene: fn(Desk, Str)) {
   with_server(() => {
     desk = open_desk("acme")
     _ = desk.add_power()
-    scene(desk, desk.post_invoice("1", lines).text_at("id"))
+    scene(desk, desk.add_invoice(InvoiceBody { number: "1", lines }))
   })
 }
 
@@ -83,20 +85,20 @@ pub fn desk_for(name: Str, id: Str) -> Desk {
   }
 }
 
-// A number that no other invoice has. It's in letters, since tests replace a body's digits.
-fn new_number() -> Text {
-  List.filled_by(12, _ => "{Char(u8('a' + Random.below(26)))}").join("")
-}
-
-// Three lines of equal value, which weigh 1, 2 and 7 kg.
-pub fn Desk.invoice_body(self, currency: Str = "USD") -> Text {
+// Three lines of equal value, which weigh 1, 2 and 7 kg, under a number that no other invoice has.
+pub fn Desk.sample_invoice(self, value: Str = "100", currency: Str = "USD") -> InvoiceBody {
   lines =
-    [1, 2, 7].map(kg => "\{\"description\":\"{@name} goods\",\"value\":100,\"weight_kg\":{kg}}")
-  "\{\"number\":\"{new_number()}\",\"supplier\":\"Forge\",\"currency\":\"{currency}\",\"lines\":[{lines.join(",")}]}"
+    ["1", "2", "7"].map(kg => GoodsBody { description: "{@name} goods", value, weight_kg: kg })
+  InvoiceBody { number: codec.hex(Random.bytes(8)), currency, lines }
 }
 
-pub fn Desk.add_invoice(self, currency: Str = "USD") -> Text {
-  @broker.post("{@path}/invoices", @invoice_body(currency)).text_at("id")
+pub fn Desk.post_invoice(self, invoice: InvoiceBody) -> Reply {
+  @broker.post("{@path}/invoices", invoice.json())
+}
+
+// Returns the id of a new invoice, which is a sample unless one is given.
+pub fn Desk.add_invoice(self, invoice: InvoiceBody? = none) -> Text {
+  @post_invoice(invoice else @sample_invoice()).text_at("id")
 }
 
 pub fn power_body(first: Str, last: Str) -> Text {
@@ -210,19 +212,6 @@ pub fn Desk.left(self, invoice: Str) -> List<Text> {
   List.filled_by(shown.int_at("lines.size"), i => {
     "{shown.int_at("lines.{i}.quantity_left")} for {shown.json_at("lines.{i}.value_left")}"
   })
-}
-
-// Stores an invoice from Forge with these lines, which are in JSON.
-pub fn Desk.post_invoice(
-  self,
-  number: Str,
-  lines: Str,
-  replaces: Text? = none,
-  currency: Str = "USD",
-) -> Reply {
-  var body = json.object().put("supplier", "Forge").put("number", number).put("currency", currency)
-  if replaces is some(id) { body = body.put("replaces", id) }
-  @broker.post("{@path}/invoices", "{body.finish().trim_suffix("}")},\"lines\":[{lines}]}")
 }
 
 // The path of the draft that this reply shows.

@@ -3,7 +3,11 @@ import tasks
 import server/access_test { Customer }
 import server/request_search
 import server/scenarios { Reply, set_disk_fault, wait }
-import ./scenes { admin, Desk, is_refusal, open_desk, take_step, with_server }
+import ./bodies { GoodsBody, InvoiceBody }
+import ./scenes {
+  add_user, admin, at_rate, declaration_of, Desk, is_refusal, open_desk, parts_json, take_step,
+  with_server,
+}
 
 with scenarios
 
@@ -25,15 +29,16 @@ fn set_up_customer(name: Str) -> Customer {
   _ = take_step(desk.broker, withdrawn, "withdraw")
   _ = take_step(desk.broker, waiting, "submit")
 
-  lines = `{"description":"Pins","quantity":4,"value":0.10,"weight_kg":1}`
-  corrected = desk.post_invoice("P", lines, desk.post_invoice("P", lines).text_at("id"))
-  part = scenes.at_rate(scenes.parts_json(corrected.text_at("id"), [(1, 1)]), "0.9")
+  pins = GoodsBody { description: "Pins", quantity: "4", value: "0.10" }
+  invoice = InvoiceBody { number: "P", lines: [pins] }
+  corrected = desk.add_invoice(InvoiceBody { ..invoice, replaces: desk.add_invoice(invoice) })
+  part = at_rate(parts_json(corrected, [(1, 1)]), "0.9")
   partial = desk.path_of(desk.post_draft(part))
   _ = desk.revise_to(partial, part)
   _ = desk.lodge(partial, 2)
-  _ = desk.amend_to(scenes.declaration_of(partial), 0, part)
+  _ = desk.amend_to(declaration_of(partial), 0, part)
 
-  spare = scenes.add_user("{name}-spare", :client, desk.path.trim_prefix("/clients/"))
+  spare = add_user("{name}-spare", :client, desk.path.trim_prefix("/clients/"))
   users = admin().get("/users")
   spare_id = users.text_at("items.{users.int_at("items.size") - 1}.id")
   Customer {

@@ -4,6 +4,7 @@
 // amended. The last two drafts are approved, and have the bolts of the first copy and of the
 // second.
 import server/scenarios { kill, start }
+import ./bodies { InvoiceBody }
 import ./scenes { figures, is_about_line, is_refusal, parts_json, take_step, with_old_data }
 
 with scenarios
@@ -84,8 +85,9 @@ test "a line that was lodged twice is only freed once both declarations drop it"
 test "either of two old duplicates can be replaced under the same number" {
   which = each(0, 1)
   with_old_data(old_files, stored => {
-    line = `{"description":"Bolts","value":90,"weight_kg":10}`
-    expect is_refusal(stored.desk.post_invoice("A-1", line), 409, "duplicate_invoice")
-    expect stored.desk.post_invoice("A-1", line, copy stored.invoices[which]).status() == 201
+    again = InvoiceBody { number: "A-1" }
+    expect is_refusal(stored.desk.post_invoice(again), 409, "duplicate_invoice")
+    correction = InvoiceBody { ..again, replaces: stored.invoices[which] }
+    expect stored.desk.post_invoice(correction).status() == 201
   })
 }

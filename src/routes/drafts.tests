@@ -50,17 +50,13 @@ test "a draft takes only its own client's lines, once each, in one currency" {
       422,
       "repeated_line",
     )
-    expect is_refusal(
-      acme.post_draft(statement_json(acme.add_invoice("EUR"), "1")),
-      422,
-      "wrong_currency",
-    )
+    in_euros = acme.add_invoice(acme.sample_invoice(currency: "EUR"))
+    expect is_refusal(acme.post_draft(statement_json(in_euros, "1")), 422, "wrong_currency")
     expect acme.post_draft(statement_json(invoice, "1", lines: [])).status() == 400
     expect acme.post_draft(statement_json(invoice, "1", lines: [0])).status() == 400
     expect acme.post_draft(statement_json(invoice, "-1")).status() == 400
 
-    samples = acme.broker.post("{acme.path}/invoices", acme.invoice_body().replace("100", "0"))
-      .text_at("id")
+    samples = acme.add_invoice(acme.sample_invoice(value: "0"))
     expect is_refusal(acme.post_draft(statement_json(samples, "1")), 422, "nothing_to_spread_by")
   })
 }

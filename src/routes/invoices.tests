@@ -1,4 +1,5 @@
 import server/scenarios
+import ../bodies { GoodsBody, InvoiceBody, ten_bolts }
 import ../scenes { admin, open_desk, with_server }
 
 with scenarios
@@ -24,31 +25,30 @@ test "only a broker records an invoice, and only for a client that exists" {
   with_server(() => {
     desk = open_desk("acme")
     for person in [desk.supervisor, desk.client, admin()] {
-      expect person.post("{desk.path}/invoices", desk.invoice_body()).status() == 403
+      expect person.post("{desk.path}/invoices", desk.sample_invoice().json()).status() == 403
     }
 
-    expect desk.broker.post("/clients/nobody/invoices", desk.invoice_body()).status() == 404
+    expect desk.broker.post("/clients/nobody/invoices", desk.sample_invoice().json()).status()
+      == 404
   })
 }
 
 test "an amount that's negative, too large or too fine is refused, and never rounded" {
   with_server(() => {
     desk = open_desk("acme")
-    path = "{desk.path}/invoices"
-    for value in ["-0.01", "10000000000", "1.005", "1e30", "null"] {
-      expect desk.broker.post(path, desk.invoice_body().replace("100", value)).status() == 400
+    bad_lines = ["-0.01", "10000000000", "1.005", "1e30", "null"].map(value => GoodsBody { value })
+      + ["0", "-1", "1.5", "1000000000", "null"].map(quantity => GoodsBody {
+        ..ten_bolts,
+        quantity,
+      })
+      + [GoodsBody { ..ten_bolts, weight_kg: "0.0005" }]
+    for bad in bad_lines {
+      expect desk.post_invoice(InvoiceBody { number: "A-1", lines: [ten_bolts, bad] }).status()
+        == 400
     }
 
-    expect desk.broker.post(path, desk.invoice_body().replace(":7", ":0.0005")).status() == 400
-    expect desk.broker.post(path, desk.invoice_body("usd")).status() == 400
-
-    for quantity in ["0", "-1", "1.5", "1000000000", "null"] {
-      body = desk.invoice_body().replace(":7", ":7,\"quantity\":{quantity}")
-      expect desk.broker.post(path, body).status() == 400
-    }
-
-    no_lines = `{"number":"A-1","supplier":"Forge","currency":"USD","lines":[]}`
-    expect desk.broker.post(path, no_lines).status() == 400
-    expect desk.broker.get(path).int_at("items.size") == 0
+    expect desk.post_invoice(InvoiceBody { number: "A-1", currency: "usd" }).status() == 400
+    expect desk.post_invoice(InvoiceBody { number: "A-1", lines: [] }).status() == 400
+    expect desk.broker.get("{desk.path}/invoices").int_at("items.size") == 0
   })
 }

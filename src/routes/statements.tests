@@ -1,5 +1,6 @@
 import tasks
 import server/scenarios { kill, start }
+import ../bodies { GoodsBody }
 import ../scenes {
   at_rate, converted_figures, declaration_of, figures, is_refusal, parts_json, statement_json,
   take_step, with_conversion, with_invoice,
@@ -7,10 +8,12 @@ import ../scenes {
 
 with scenarios
 
-const a1_lines = `{"description":"Bolts","value":200.00,"weight_kg":12.500},`
-  + `{"description":"Nuts","value":100.00,"weight_kg":37.500}`
+const a1_lines = [
+  GoodsBody { description: "Bolts", value: "200.00", weight_kg: "12.500" },
+  GoodsBody { description: "Nuts", value: "100.00", weight_kg: "37.500" },
+]
 
-const largest_line = `{"description":"Gold","value":9999999999.99,"weight_kg":1}`
+const largest_line = GoodsBody { description: "Gold", value: "9999999999.99" }
 
 const at_0_90: List<Text> = ["180.00 54.00 234.00", "90.00 27.00 117.00", "270.00 81.00 351.00"]
 const at_0_92: List<Text> = ["184.00 23.00 207.00", "92.00 69.00 161.00", "276.00 92.00 368.00"]
@@ -90,7 +93,7 @@ test "a new rate that races a lodging is never lodged" {
 }
 
 test "a half cent goes up, and a revision that gives no conversion has none" {
-  with_invoice(`{"description":"Pins","value":10.01,"weight_kg":1}`, (desk, invoice) => {
+  with_invoice([GoodsBody { description: "Pins", value: "10.01" }], (desk, invoice) => {
     statement = parts_json(invoice, [(1, none)], "0.03")
     made = desk.post_draft(at_rate(statement, "0.5"))
     expect converted_figures(made) == ["5.01 0.02 5.03", "5.01 0.02 5.03"]
@@ -104,13 +107,16 @@ test "a half cent goes up, and a revision that gives no conversion has none" {
 }
 
 test "a part's own value is converted, and what's left stays in the invoice's currency" {
-  with_invoice(`{"description":"Pins","quantity":3,"value":100,"weight_kg":3}`, (desk, invoice) => {
-    made = desk.post_draft(at_rate(parts_json(invoice, [(1, 1)], "0"), "150.25", "JPY"))
-    expect figures(made) == ["1 33.33 1.000 0.00"] and made.text_at("converted.currency") == "JPY"
-    expect converted_figures(made) == ["5007.83 0.00 5007.83", "5007.83 0.00 5007.83"]
-    _ = desk.lodge(desk.path_of(made))
-    expect desk.left(invoice) == ["2 for 66.67"]
-  })
+  with_invoice(
+    [GoodsBody { description: "Pins", quantity: "3", value: "100", weight_kg: "3" }],
+    (desk, invoice) => {
+      made = desk.post_draft(at_rate(parts_json(invoice, [(1, 1)], "0"), "150.25", "JPY"))
+      expect figures(made) == ["1 33.33 1.000 0.00"] and made.text_at("converted.currency") == "JPY"
+      expect converted_figures(made) == ["5007.83 0.00 5007.83", "5007.83 0.00 5007.83"]
+      _ = desk.lodge(desk.path_of(made))
+      expect desk.left(invoice) == ["2 for 66.67"]
+    },
+  )
 }
 
 test "a conversion needs another currency, and a rate within the limits" {
@@ -134,7 +140,7 @@ test "a conversion needs another currency, and a rate within the limits" {
 }
 
 test "a converted customs value can't pass 15 digits" {
-  with_invoice(List.filled(max_lines, largest_line).join(","), (desk, invoice) => {
+  with_invoice(List.filled(max_lines, largest_line), (desk, invoice) => {
     made = desk.post_draft(at_rate(statement_json(invoice, "0", lines: [1]), "1000"))
     expect made.json_at("converted.customs_value") == "9999999999990.00"
 
@@ -153,7 +159,7 @@ test "a converted customs value can't pass 15 digits" {
 }
 
 test "a part can be converted even if its whole line would be too large" {
-  with_invoice(largest_line.replace(`"value"`, `"quantity":9,"value"`), (desk, invoice) => {
+  with_invoice([GoodsBody { ..largest_line, quantity: "9" }], (desk, invoice) => {
     part = at_rate(parts_json(invoice, [(1, 1)], "0"), "2000")
     made = desk.post_draft(part)
     for shown in [made, desk.revise_to(desk.path_of(made), part)] {
@@ -164,14 +170,15 @@ test "a part can be converted even if its whole line would be too large" {
 
 test "every other refusal comes before a conversion's" {
   (currency, code) = each(("USD", "same_currency"), ("EUR", "too_large"))
-  speck = `{"description":"Dust","quantity":2,"value":0.01,"weight_kg":1}`
-  with_invoice("{largest_line},{speck}", (desk, invoice) => {
+  speck = GoodsBody { description: "Dust", quantity: "2", value: "0.01" }
+  with_invoice([largest_line, speck], (desk, invoice) => {
     (whole, charge) = (parts_json(invoice, [(1, none)]), "9999999999.99")
     draft = desk.path_of(desk.post_draft(whole))
+    in_francs = desk.add_invoice(desk.sample_invoice(currency: "CHF"))
     for (statement, status, expected) in [
       (parts_json(invoice, [(1, 1), (3, 1)]), 422, "no_such_line"),
       (parts_json(invoice, [(1, 1), (1, 1)]), 422, "repeated_line"),
-      (parts_json(desk.add_invoice("CHF"), [(1, 1)], charge), 422, "wrong_currency"),
+      (parts_json(in_francs, [(1, 1)], charge), 422, "wrong_currency"),
       (parts_json(invoice, [(2, 1)], charge), 422, "nothing_to_spread_by"),
       (parts_json(invoice, [(1, 1), (2, 3)]), 409, "not_enough_left"),
       (copy whole, 422, code),

@@ -47,7 +47,7 @@ test "a request that's under way when its user is deactivated saves nothing" {
     added = admin().post("/users", `{"name":"Bo","role":"broker"}`)
     bo = as_user("bo").with_login(added, token_at: "token").with_slow_body(4s)
     (late, _) = tasks.all(
-      () => bo.post("{desk.path}/invoices", desk.invoice_body()),
+      () => bo.post("{desk.path}/invoices", desk.sample_invoice().json()),
       () => {
         wait(1s)
         admin().post("/users/{added.text_at("id")}/deactivate", "")
