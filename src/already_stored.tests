@@ -5,8 +5,8 @@
 // - Two units of K-1 are on the third. The last draft is an approved amendment of that, which took
 //   all 10 by giving no quantity.
 import server/scenarios
-import ./bodies { InvoiceBody }
-import ./scenes { figures, is_refusal, parts_json, take_step, with_old_data, with_saved_desk }
+import ./bodies { InvoiceBody, parts_of }
+import ./scenes { figures, is_refusal, take_step, with_old_data, with_saved_desk }
 
 with scenarios
 
@@ -28,7 +28,7 @@ test "of two old invoices that differ in case and spacing, each can be declared 
   (declared, replaced, number) = each((0, 1, "h-1 "), (1, 0, "H-1"))
   with_old_data(old_files, stored => {
     desk = stored.desk
-    draft = desk.post_draft(parts_json(stored.invoices[declared], [(1, none)]))
+    draft = desk.post_draft(parts_of(stored.invoices[declared], [(1, none)]))
     expect desk.lodge(desk.path_of(draft)).status() == 201
     expect desk.post_invoice(InvoiceBody { number, replaces: stored.invoices[replaced] }).status()
       == 201
@@ -47,7 +47,7 @@ test "old declarations of an invoice and of its replacement can both have their 
   with_old_data(old_files, stored => {
     desk = stored.desk
     for i in 0..2 {
-      statement = parts_json(stored.invoices[2 + i], [(1, none)], "7")
+      statement = parts_of(stored.invoices[2 + i], [(1, none)], "7")
       amendment = desk.amend_to("{desk.path}/declarations/{stored.declarations[i]}", 0, statement)
       expect figures(desk.lodge(desk.path_of(amendment))) == ["10 100.00 1.000 7.00"]
     }

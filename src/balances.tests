@@ -1,5 +1,6 @@
 import server/scenarios { kill, set_disk_fault, start, wait }
-import ./scenes { declaration_of, open_desk, statement_json, take_step, with_server }
+import ./bodies { lines_of }
+import ./scenes { declaration_of, open_desk, take_step, with_server }
 
 with scenarios
 
@@ -35,7 +36,7 @@ test "a lodging that the disk refuses takes nothing, and the server starts on a 
     _ = desk.add_power()
     invoice = desk.add_invoice()
     drafts = [1, 2].map(line => {
-      "{desk.path}/drafts/{desk.post_draft(statement_json(invoice, "1", lines: [line])).text_at("id")}"
+      "{desk.path}/drafts/{desk.post_draft(lines_of(invoice, "1", lines: [line])).text_at("id")}"
     })
 
     _ = desk.lodge(drafts[0])

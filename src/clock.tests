@@ -1,7 +1,8 @@
 // Ties and "the newest power" go by the order of ids, which begin with a time. These tests set the
 // machine's clock back, and check that it's still the order of storing.
 import server/scenarios { day, kill, move_clock, power_loss, send_sigterm, start, wait }
-import ./scenes { is_refusal, open_desk, statement_json, take_step, with_server }
+import ./bodies { PartBody, StatementBody }
+import ./scenes { is_refusal, open_desk, take_step, with_server }
 
 with scenarios
 
@@ -36,9 +37,8 @@ test "a tie goes to the invoice that was stored first, though the clock was set 
     )
     expect stored_at[1] < stored_at[0]
 
-    joined = statement_json(later, "0.01", lines: [1, 2])
-      .replace("{later}\",\"line\":2", "{earlier}\",\"line\":2")
-    reply = desk.post_draft(joined)
+    lines = [PartBody { invoice: later, line: 1 }, PartBody { invoice: earlier, line: 2 }]
+    reply = desk.post_draft(StatementBody { freight: "0.01", lines })
     expect reply.text_at("lines.0.invoice") == earlier
       and reply.json_at("lines.0.freight") == "0.01"
   })

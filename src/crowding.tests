@@ -1,7 +1,8 @@
 // Clients are outsiders, so none may take more than a share of the server, however it behaves.
 import tasks
 import server/scenarios { TestClient, wait }
-import ./scenes { add_user, admin, open_desk, power_body, with_server }
+import ./bodies { power_body }
+import ./scenes { add_user, admin, open_desk, with_server }
 
 with scenarios
 

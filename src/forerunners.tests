@@ -1,7 +1,6 @@
-import json
 import tasks
 import server/scenarios { kill, Reply, start }
-import ./bodies { GoodsBody, InvoiceBody, ten_bolts }
+import ./bodies { GoodsBody, InvoiceBody, PartBody, StatementBody, ten_bolts }
 import ./scenes { declaration_of, Desk, is_pending, is_refusal, take_step, with_invoice }
 
 with scenarios
@@ -12,13 +11,10 @@ fn correct(desk: Desk, invoice: Str) -> Text {
   desk.add_invoice(InvoiceBody { number: "{invoice}R", lines: [dearer], replaces: invoice })
 }
 
-// Asks for a statement with so many units of each invoice's only line.
-fn units_of(parts: [(Str, Int)], freight: Str = "0") -> Text {
-  lines = parts.map(((invoice, units)) => {
-    json.object().put("invoice", invoice).put("line", 1).put("quantity", units).finish()
-  })
-
-  "\{\"currency\":\"USD\",\"freight\":{freight},\"basis\":\"value\",\"lines\":[{lines.join(",")}]}"
+// A statement with so many units of each invoice's only line.
+fn units_of(parts: [(Str, Int)], freight: Str = "0", currency: Str = "USD") -> StatementBody {
+  lines = parts.map(((invoice, units)) => PartBody { invoice, quantity: "{units}" })
+  StatementBody { currency, freight, lines }
 }
 
 // Returns the path of a new, approved draft.
@@ -29,14 +25,14 @@ fn approved(desk: Desk, reply: Reply) -> Text {
 }
 
 // Returns the path of a new declaration.
-fn declare(desk: Desk, statement: Str) -> Text {
+fn declare(desk: Desk, statement: StatementBody) -> Text {
   draft = desk.path_of(desk.post_draft(statement))
   expect desk.lodge(draft).status() == 201
   declaration_of(draft)
 }
 
 // Returns the reply to lodging the amendment.
-fn amend(desk: Desk, declaration: Str, based_on: Int, statement: Str) -> Reply {
+fn amend(desk: Desk, declaration: Str, based_on: Int, statement: StatementBody) -> Reply {
   desk.lodge(desk.path_of(desk.amend_to(declaration, based_on, statement)))
 }
 
@@ -86,7 +82,7 @@ test "dropping a forerunner frees its replacement in another currency" {
     wrong = desk.add_invoice(InvoiceBody { number: "2" })
     declaration = declare(desk, units_of([(kept, 10), (wrong, 10)]))
     in_euros = desk.add_invoice(InvoiceBody { number: "2", currency: "EUR", replaces: wrong })
-    draft = desk.path_of(desk.post_draft(units_of([(in_euros, 10)]).replace(`"USD"`, `"EUR"`)))
+    draft = desk.path_of(desk.post_draft(units_of([(in_euros, 10)], currency: "EUR")))
     expect is_pending(desk.lodge(draft), in_euros)
     expect amend(desk, declaration, 0, units_of([(kept, 10)])).status() == 201
     expect take_step(desk.broker, draft, "lodge").status() == 201

@@ -1,9 +1,8 @@
 // Compares the server with a plain model of parts, which adds up every declaration afresh. The
 // lines have few units and awkward values, so that drafts often compete for the last of them.
-import json
 import random { Rng }
 import server/scenarios { kill, Reply, start }
-import ./bodies { GoodsBody, InvoiceBody }
+import ./bodies { GoodsBody, InvoiceBody, PartBody, parts_of, StatementBody }
 import ./scenes {
   declaration_of, Desk, is_about_line, is_pending, is_refusal, open_desk, take_step, with_server,
 }
@@ -111,16 +110,16 @@ fn Model.pick_parts(edit self) -> List<Part> {
 }
 
 // It often leaves out a quantity that goes without saying.
-fn Model.statement_of(edit self, parts: [Part], own: Str) -> Text {
+fn Model.statement_of(edit self, parts: [Part], own: Str) -> StatementBody {
   wanted = parts.map(part => {
     implied =
       @parts_of(own).first_where(it => it.is_of(part))?.units else lines[part.line - 1].units
-    var line = json.object().put("invoice", part.invoice).put("line", part.line)
-    if part.units != implied or @rng.below(2) == 0 { line = line.put("quantity", part.units) }
-    line.finish()
+    is_given = part.units != implied or @rng.below(2) == 0
+    quantity: Text? = if is_given { "{part.units}" } else { none }
+    PartBody { invoice: part.invoice, line: part.line, quantity }
   })
 
-  "\{\"currency\":\"USD\",\"freight\":0,\"basis\":\"value\",\"lines\":[{wanted.join(",")}]}"
+  StatementBody { lines: wanted }
 }
 
 fn units_at(reply: Reply, path: Str) -> Int {

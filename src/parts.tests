@@ -1,8 +1,8 @@
 import tasks
 import server/scenarios { kill, start }
-import ./bodies { GoodsBody, InvoiceBody }
+import ./bodies { GoodsBody, InvoiceBody, PartBody, parts_of, StatementBody }
 import ./scenes {
-  declaration_of, Desk, figures, is_about_line, is_refusal, parts_json, take_step, with_invoice,
+  declaration_of, Desk, figures, is_about_line, is_refusal, take_step, with_invoice,
 }
 
 with scenarios
@@ -18,7 +18,7 @@ const b1_lines: List<GoodsBody> = [
 
 // Returns the path of a new draft.
 fn draft_of(desk: Desk, invoice: Str, parts: [(Int, Int?)]) -> Text {
-  desk.path_of(desk.post_draft(parts_json(invoice, parts)))
+  desk.path_of(desk.post_draft(parts_of(invoice, parts)))
 }
 
 test "a part has its share of its line, and takes nothing until it's lodged" {
@@ -36,7 +36,7 @@ test "a part has its share of its line, and takes nothing until it's lodged" {
 test "a draft can't be made or revised to have more than is left" {
   with_invoice(a1_lines, (desk, invoice) => {
     expect is_about_line(
-      desk.post_draft(parts_json(invoice, [(1, 4)])),
+      desk.post_draft(parts_of(invoice, [(1, 4)])),
       "not_enough_left",
       invoice,
       1,
@@ -44,13 +44,13 @@ test "a draft can't be made or revised to have more than is left" {
     _ = desk.lodge(draft_of(desk, invoice, [(1, 1), (2, none)]))
     spare = draft_of(desk, invoice, [(1, 2)])
     for line in [1, 2] {
-      statement = parts_json(invoice, [(line, none)])
+      statement = parts_of(invoice, [(line, none)])
       expect is_about_line(desk.post_draft(statement), "not_enough_left", invoice, line)
       expect is_about_line(desk.revise_to(spare, statement), "not_enough_left", invoice, line)
     }
 
     for quantity in ["0", "1.5", "1000000000", "null"] {
-      statement = parts_json(invoice, [(1, 7)]).replace(`"quantity":7`, "\"quantity\":{quantity}")
+      statement = StatementBody { lines: [PartBody { invoice, quantity }] }
       expect desk.post_draft(statement).status() == 400
     }
   })
@@ -60,10 +60,10 @@ test "a draft's other refusals come before what's left" {
   with_invoice(a1_lines, (desk, invoice) => {
     (lodged, spare) = (draft_of(desk, invoice, [(2, 1)]), draft_of(desk, invoice, [(1, 1)]))
     _ = desk.lodge(lodged)
-    short = parts_json(invoice, [(2, 1)])
-    expect is_refusal(desk.post_draft(parts_json(invoice, [(2, 1), (3, 1)])), 422, "no_such_line")
-    expect is_refusal(desk.post_draft(parts_json(invoice, [(2, 1), (2, 1)])), 422, "repeated_line")
-    expect is_refusal(desk.revise_to(lodged, parts_json(invoice, [(3, 1)])), 422, "no_such_line")
+    short = parts_of(invoice, [(2, 1)])
+    expect is_refusal(desk.post_draft(parts_of(invoice, [(2, 1), (3, 1)])), 422, "no_such_line")
+    expect is_refusal(desk.post_draft(parts_of(invoice, [(2, 1), (2, 1)])), 422, "repeated_line")
+    expect is_refusal(desk.revise_to(lodged, parts_of(invoice, [(3, 1)])), 422, "no_such_line")
     expect is_refusal(desk.revise_to(lodged, short), 409, "wrong_status")
     expect is_refusal(desk.revise_to(spare, short, 2), 409, "stale_revision")
     expect desk.revise_to("{desk.path}/drafts/missing", short).status() == 404
@@ -73,9 +73,9 @@ test "a draft's other refusals come before what's left" {
 test "freight is spread by the parts' weights, and not by parts that weigh nothing" {
   light = GoodsBody { description: "Down", quantity: "2", value: "1", weight_kg: "0.001" }
   with_invoice(a1_lines + [light], (desk, invoice) => {
-    by_weight = parts_json(invoice, [(1, 2), (2, 1)]).replace("value", "weight")
+    by_weight = parts_of(invoice, [(1, 2), (2, 1)], basis: "weight")
     expect figures(desk.post_draft(by_weight)) == ["2 66.66 6.666 5.71", "1 50.00 5.000 4.29"]
-    weightless = parts_json(invoice, [(3, 1)]).replace("value", "weight")
+    weightless = parts_of(invoice, [(3, 1)], basis: "weight")
     expect is_refusal(desk.post_draft(weightless), 422, "nothing_to_spread_by")
   })
 }
@@ -96,16 +96,16 @@ test "an amendment that keeps a line's quantity keeps its value" {
 
     // Its own 2 units aren't counted, so it may have 6.
     expect is_about_line(
-      desk.amend_to(first, 0, parts_json(invoice, [(1, 7)])),
+      desk.amend_to(first, 0, parts_of(invoice, [(1, 7)])),
       "not_enough_left",
       invoice,
       1,
     )
-    amendment = desk.amend_to(first, 0, parts_json(invoice, [(1, 6)]))
+    amendment = desk.amend_to(first, 0, parts_of(invoice, [(1, 6)]))
     expect amendment.json_at("lines.0.value") == "60.09"
 
     draft = desk.path_of(amendment)
-    expect figures(desk.revise_to(draft, parts_json(invoice, [(1, 2)], "7")))
+    expect figures(desk.revise_to(draft, parts_of(invoice, [(1, 2)], "7")))
       == ["2 20.02 0.200 7.00"]
     expect figures(desk.lodge(draft, 2)) == ["2 20.02 0.200 7.00"]
     expect desk.left(invoice) == ["4 for 40.07"]
@@ -120,19 +120,19 @@ test "an amendment that gives no quantity keeps a line's, and takes the whole of
   with_invoice(lines, (desk, invoice) => {
     original = draft_of(desk, invoice, [(1, 2)])
     _ = desk.lodge(original)
-    unstated = parts_json(invoice, [(1, none), (2, none)], "8")
+    unstated = parts_of(invoice, [(1, none), (2, none)], "8")
     expected: List<Text> = ["2 20.00 0.200 2.00", "4 60.00 1.000 6.00"]
     amendment = desk.amend_to(declaration_of(original), 0, unstated)
     expect figures(amendment) == expected
 
     draft = desk.path_of(amendment)
-    raised = desk.revise_to(draft, parts_json(invoice, [(1, 5), (2, none)], "8"))
+    raised = desk.revise_to(draft, parts_of(invoice, [(1, 5), (2, none)], "8"))
     expect raised.json_at("lines.0.value") == "50.00"
     expect figures(desk.revise_to(draft, unstated, 2)) == expected
     expect figures(desk.lodge(draft, 3)) == expected
 
     expect desk.left(invoice) == ["8 for 80.00", "0 for 0.00"]
-    whole = desk.post_draft(parts_json(invoice, [(1, none)]))
+    whole = desk.post_draft(parts_of(invoice, [(1, none)]))
     expect is_about_line(whole, "not_enough_left", invoice, 1)
   })
 }
@@ -147,22 +147,22 @@ test "a replaced invoice has nothing left, but an amendment can keep what it has
     expect desk.declarations_with(replacement).is_empty()
     expect desk.open_invoices() == [replacement]
     expect is_about_line(
-      desk.post_draft(parts_json(invoice, [(1, 1)])),
+      desk.post_draft(parts_of(invoice, [(1, 1)])),
       "not_enough_left",
       invoice,
       1,
     )
 
-    kept = desk.amend_to(second, 0, parts_json(invoice, [(1, 3)]))
+    kept = desk.amend_to(second, 0, parts_of(invoice, [(1, 3)]))
     expect desk.lodge(desk.path_of(kept)).json_at("lines.0.value") == "30.04"
     expect is_about_line(
-      desk.amend_to(second, 1, parts_json(invoice, [(1, 2)])),
+      desk.amend_to(second, 1, parts_of(invoice, [(1, 2)])),
       "not_enough_left",
       invoice,
       1,
     )
 
-    moved = desk.amend_to(second, 1, parts_json(replacement, [(1, 3)]))
+    moved = desk.amend_to(second, 1, parts_of(replacement, [(1, 3)]))
     expect desk.lodge(desk.path_of(moved)).status() == 201
     expect desk.left(invoice) == ["0 for 0.00"] and desk.left(replacement) == ["7 for 70.10"]
     expect desk.open_invoices() == [replacement]
@@ -186,7 +186,7 @@ test "the last part takes the last cents, and an amendment frees what it drops" 
     expect take_step(desk.broker, x, "lodge").status() == 201
     expect is_about_line(take_step(desk.broker, y, "lodge"), "balance_changed", invoice, 1)
     expect desk.broker.get(y).text_at("status") == "approved"
-    expect desk.revise_to(y, parts_json(invoice, [(1, 1)])).json_at("lines.0.value") == "33.34"
+    expect desk.revise_to(y, parts_of(invoice, [(1, 1)])).json_at("lines.0.value") == "33.34"
     expect is_refusal(take_step(desk.broker, y, "lodge", 2), 409, "wrong_status")
     expect desk.lodge(y, 2).json_at("lines.0.value") == "33.34"
     expect is_about_line(take_step(desk.broker, z, "lodge"), "not_enough_left", invoice, 1)
@@ -196,7 +196,7 @@ test "the last part takes the last cents, and an amendment frees what it drops" 
     }
 
     amendment =
-      desk.path_of(desk.amend_to(declaration_of(first), 0, parts_json(invoice, [(2, none)])))
+      desk.path_of(desk.amend_to(declaration_of(first), 0, parts_of(invoice, [(2, none)])))
     desk.get_approved(amendment)
     expect is_about_line(take_step(desk.broker, z, "lodge"), "not_enough_left", invoice, 1)
     expect take_step(desk.broker, amendment, "lodge").status() == 201
@@ -217,11 +217,11 @@ test "a part can't be lodged for more value than is left, though it leaves some 
     [GoodsBody { description: "Pins", quantity: "8", value: "0.01" }],
     (desk, invoice) => {
       // While all else is declared, the last 2 units are worth the whole cent.
-      first = desk.path_of(desk.post_draft(parts_json(invoice, [(1, 6)], "0")))
+      first = desk.path_of(desk.post_draft(parts_of(invoice, [(1, 6)], "0")))
       _ = desk.lodge(first)
       stale = approved_draft(desk, invoice, [(1, 2)])
       _ = desk.lodge(draft_of(desk, invoice, [(1, 2)]))
-      cut = desk.amend_to(declaration_of(first), 0, parts_json(invoice, [(1, 1)], "0"))
+      cut = desk.amend_to(declaration_of(first), 0, parts_of(invoice, [(1, 1)], "0"))
       _ = desk.lodge(desk.path_of(cut))
       expect desk.left(invoice) == ["5 for 0.00"]
       expect is_about_line(take_step(desk.broker, stale, "lodge"), "balance_changed", invoice, 1)
@@ -246,7 +246,7 @@ test "lodging's old refusals come first, then any line that's short, and then a 
 
 test "a draft that was approved before its invoice was replaced isn't lodged" {
   with_invoice(b1_lines, (desk, invoice) => {
-    cut = desk.path_of(desk.amend_to(lodge_b1_parts(desk, invoice)[1], 0, parts_json(invoice, [
+    cut = desk.path_of(desk.amend_to(lodge_b1_parts(desk, invoice)[1], 0, parts_of(invoice, [
       (1, 2),
     ])))
     drafts = [cut, draft_of(desk, invoice, [(1, 1)])]

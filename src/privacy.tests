@@ -2,23 +2,19 @@
 // every route, and has to be sent the same bytes both times.
 import server/scenarios
 import server/two_worlds
-import ./scenes { admin, Desk, open_desk, statement_json, take_step, with_server }
+import ./bodies { amendment_body, draft_body, lines_of, revision_body }
+import ./scenes { admin, Desk, open_desk, take_step, with_server }
 
 with scenarios
 
 // Sends the writes whose bodies two_worlds can't make up by itself.
 fn try_writes(outsider: Desk, path: Str, id: Str, invoice: Str) {
-  statement = statement_json(invoice, "1")
+  statement = lines_of(invoice, "1")
   _ = outsider.client.post("{path}/invoices", outsider.sample_invoice().json())
-  _ = outsider.client.post("{path}/drafts", "\{\"statement\":{statement}}")
-  _ = outsider.client.post(
-    "{path}/drafts/{id}/revise",
-    "\{\"revision\":1,\"statement\":{statement}}",
-  )
-  _ = outsider.client.post(
-    "{path}/declarations/{id}/amendments",
-    "\{\"based_on\":0,\"reason\":\"Why\",\"statement\":{statement}}",
-  )
+  _ = outsider.client.post("{path}/drafts", draft_body(statement))
+  _ = outsider.client.post("{path}/drafts/{id}/revise", revision_body(1, statement))
+  amendment = amendment_body(0, "Why", statement)
+  _ = outsider.client.post("{path}/declarations/{id}/amendments", amendment)
 }
 
 test "a client can't tell whether another has a power, an invoice, a draft or a declaration" {

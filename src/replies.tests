@@ -1,8 +1,8 @@
 // Checks that each kind of record is shown as it was sent. No two fields have the same value, so
 // none can stand in for another.
 import server/scenarios { Reply }
-import ./bodies { GoodsBody, InvoiceBody }
-import ./scenes { admin, Desk, open_desk, statement_json, take_step, with_server }
+import ./bodies { amendment_body, GoodsBody, InvoiceBody, lines_of, StatementBody }
+import ./scenes { admin, Desk, open_desk, take_step, with_server }
 
 with scenarios
 
@@ -62,8 +62,8 @@ test "a draft and its version show the same statement, and who took each step" {
     (desk, other) = (open_desk("acme"), open_desk("bolt"))
     (power, invoice) = (desk.add_power(), add_euro_invoice(desk))
     declaration = desk.add_declaration()
-    statement = statement_json(invoice, "10", "weight", [1, 2]).replace("USD", "EUR")
-    body = "\{\"based_on\":0,\"reason\":\"Wrong goods\",\"statement\":{statement}}"
+    statement = StatementBody { ..lines_of(invoice, "10", "weight", [1, 2]), currency: "EUR" }
+    body = amendment_body(0, "Wrong goods", statement)
     id = desk.broker.post("{declaration}/amendments", body).text_at("id")
     path = "{desk.path}/drafts/{id}"
     _ = take_step(desk.broker, path, "submit")

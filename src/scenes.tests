@@ -2,7 +2,10 @@
 import codec
 import json
 import server/scenarios { Reply, TestClient, as_user }
-import ./bodies { GoodsBody, InvoiceBody }
+import ./bodies {
+  amendment_body, draft_body, GoodsBody, InvoiceBody, lines_of, power_body, revision_body,
+  StatementBody,
+}
 import ./main
 import ./people { Role }
 
@@ -101,47 +104,12 @@ pub fn Desk.add_invoice(self, invoice: InvoiceBody? = none) -> Text {
   @post_invoice(invoice else @sample_invoice()).text_at("id")
 }
 
-pub fn power_body(first: Str, last: Str) -> Text {
-  json.object().put("signed_by", "Cy").put("valid_from", first).put("valid_through", last).finish()
-}
-
 pub fn Desk.add_power(self, first: Str = "2027-01-01", last: Str = "2027-12-31") -> Text {
   @supervisor.post("{@path}/powers", power_body(first, last)).text_at("id")
 }
 
-// Asks for a statement of these lines of the invoice.
-pub fn statement_json(
-  invoice: Str,
-  freight: Str,
-  basis: Str = "value",
-  lines: [Int] = [1, 2, 3],
-) -> Text {
-  sources = lines.map(line => json.object().put("invoice", invoice).put("line", line).finish())
-  "\{\"currency\":\"USD\",\"freight\":{freight},\"basis\":\"{basis}\",\"lines\":[{sources.join(",")}]}"
-}
-
-// Asks for a statement of these parts of the invoice's lines, each a line and maybe a quantity.
-pub fn parts_json(invoice: Str, parts: [(Int, Int?)], freight: Str = "10") -> Text {
-  lines = parts.map(((line, quantity)) => {
-    var wanted = json.object().put("invoice", invoice).put("line", line)
-    if quantity is some(units) { wanted = wanted.put("quantity", units) }
-    wanted.finish()
-  })
-
-  "\{\"currency\":\"USD\",\"freight\":{freight},\"basis\":\"value\",\"lines\":[{lines.join(",")}]}"
-}
-
-// Adds a conversion to a statement. Both are in JSON.
-pub fn with_conversion(statement: Str, conversion: Str) -> Text {
-  "{statement.trim_suffix("}")},\"conversion\":{conversion}}"
-}
-
-pub fn at_rate(statement: Str, rate: Str, currency: Str = "EUR") -> Text {
-  with_conversion(statement, "\{\"currency\":\"{currency}\",\"rate\":{rate}}")
-}
-
-pub fn Desk.post_draft(self, statement: Str) -> Reply {
-  @broker.post("{@path}/drafts", "\{\"statement\":{statement}}")
+pub fn Desk.post_draft(self, statement: StatementBody) -> Reply {
+  @broker.post("{@path}/drafts", draft_body(statement))
 }
 
 // The three lines' shares of the freight.
@@ -153,7 +121,7 @@ pub fn is_refusal(reply: Reply, status: Int, code: Str) -> Bool {
 
 // Returns the path of a new draft, of a new invoice's three lines.
 pub fn Desk.add_draft(self, freight: Str = "100") -> Text {
-  "{@path}/drafts/{@post_draft(statement_json(@add_invoice(), freight)).text_at("id")}"
+  "{@path}/drafts/{@post_draft(lines_of(@add_invoice(), freight)).text_at("id")}"
 }
 
 pub fn take_step(person: TestClient, draft: Str, step: Str, revision: Int = 1) -> Reply {
@@ -163,15 +131,11 @@ pub fn take_step(person: TestClient, draft: Str, step: Str, revision: Int = 1) -
 }
 
 pub fn Desk.revise(self, draft: Str, freight: Str, revision: Int = 1) -> Reply {
-  @revise_to(
-    draft,
-    statement_json(@broker.get(draft).text_at("lines.0.invoice"), freight),
-    revision,
-  )
+  @revise_to(draft, lines_of(@broker.get(draft).text_at("lines.0.invoice"), freight), revision)
 }
 
-pub fn Desk.revise_to(self, draft: Str, statement: Str, revision: Int = 1) -> Reply {
-  @broker.post("{draft}/revise", "\{\"revision\":{revision},\"statement\":{statement}}")
+pub fn Desk.revise_to(self, draft: Str, statement: StatementBody, revision: Int = 1) -> Reply {
+  @broker.post("{draft}/revise", revision_body(revision, statement))
 }
 
 pub fn Desk.get_approved(self, draft: Str, revision: Int = 1) {
@@ -187,11 +151,11 @@ pub fn Desk.add_declaration(self) -> Text {
 }
 
 pub fn Desk.post_amendment(self, declaration: Str, based_on: Int, freight: Str) -> Reply {
-  @amend_to(declaration, based_on, statement_json(@add_invoice(), freight))
+  @amend_to(declaration, based_on, lines_of(@add_invoice(), freight))
 }
 
-pub fn Desk.amend_to(self, declaration: Str, based_on: Int, statement: Str) -> Reply {
-  body = "\{\"based_on\":{based_on},\"reason\":\"{@name} was rebilled\",\"statement\":{statement}}"
+pub fn Desk.amend_to(self, declaration: Str, based_on: Int, statement: StatementBody) -> Reply {
+  body = amendment_body(based_on, "{@name} was rebilled", statement)
   @broker.post("{declaration}/amendments", body)
 }
 

@@ -3,10 +3,9 @@ import tasks
 import server/access_test { Customer }
 import server/request_search
 import server/scenarios { Reply, set_disk_fault, wait }
-import ./bodies { GoodsBody, InvoiceBody }
+import ./bodies { GoodsBody, InvoiceBody, parts_of }
 import ./scenes {
-  add_user, admin, at_rate, declaration_of, Desk, is_refusal, open_desk, parts_json, take_step,
-  with_server,
+  add_user, admin, declaration_of, Desk, is_refusal, open_desk, take_step, with_server,
 }
 
 with scenarios
@@ -32,7 +31,7 @@ fn set_up_customer(name: Str) -> Customer {
   pins = GoodsBody { description: "Pins", quantity: "4", value: "0.10" }
   invoice = InvoiceBody { number: "P", lines: [pins] }
   corrected = desk.add_invoice(InvoiceBody { ..invoice, replaces: desk.add_invoice(invoice) })
-  part = at_rate(parts_json(corrected, [(1, 1)]), "0.9")
+  part = parts_of(corrected, [(1, 1)]).at_rate("0.9")
   partial = desk.path_of(desk.post_draft(part))
   _ = desk.revise_to(partial, part)
   _ = desk.lodge(partial, 2)

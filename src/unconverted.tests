@@ -4,7 +4,8 @@
 // with freight of 10.00, and the other nuts are on an approved draft.
 import json
 import server/scenarios
-import ./scenes { at_rate, converted_figures, figures, parts_json, take_step, with_saved_desk }
+import ./bodies { parts_of }
+import ./scenes { converted_figures, figures, take_step, with_saved_desk }
 
 with scenarios
 
@@ -35,7 +36,7 @@ test "an amendment can add a conversion to an old declaration, and change nothin
     declaration = "{desk.path}/declarations/{text_in(old_declaration, "declaration")}"
     original = desk.client.get(declaration)
     invoice = original.text_at("lines.0.invoice")
-    statement = at_rate(parts_json(invoice, [(1, 1), (2, 1)]), "0.9")
+    statement = parts_of(invoice, [(1, 1), (2, 1)]).at_rate("0.9")
     lodged = desk.lodge(desk.path_of(desk.amend_to(declaration, 0, statement)))
     expect lodged.int_at("version") == 1 and figures(lodged) == figures(original)
     expect converted_figures(lodged)

@@ -4,8 +4,8 @@
 // amended. The last two drafts are approved, and have the bolts of the first copy and of the
 // second.
 import server/scenarios { kill, start }
-import ./bodies { InvoiceBody }
-import ./scenes { figures, is_about_line, is_refusal, parts_json, take_step, with_old_data }
+import ./bodies { InvoiceBody, parts_of }
+import ./scenes { figures, is_about_line, is_refusal, take_step, with_old_data }
 
 with scenarios
 
@@ -48,7 +48,7 @@ test "an old line that was lodged twice has nothing left, and one that was dropp
 test "a line that was lodged twice can be kept by both declarations, and taken by no other" {
   with_old_data(old_files, stored => {
     (desk, invoice) = (stored.desk, stored.invoices[0])
-    bolts = parts_json(invoice, [(1, none)], "7")
+    bolts = parts_of(invoice, [(1, none)], "7")
     for based_on, id in stored.declarations {
       amendment = desk.amend_to("{desk.path}/declarations/{id}", based_on, bolts)
       expect figures(desk.lodge(desk.path_of(amendment))) == ["1 100.00 10.000 7.00"]
@@ -63,7 +63,7 @@ test "a line that was lodged twice can be kept by both declarations, and taken b
     )
     expect take_step(desk.broker, stored.drafts[4], "lodge").status() == 201
 
-    nuts = desk.post_draft(parts_json(invoice, [(2, none)]))
+    nuts = desk.post_draft(parts_of(invoice, [(2, none)]))
     expect figures(desk.lodge(desk.path_of(nuts))) == ["1 50.00 5.000 10.00"]
     expect desk.open_invoices() == [stored.invoices[1]]
   })
@@ -74,7 +74,7 @@ test "a line that was lodged twice is only freed once both declarations drop it"
     desk = stored.desk
     for i, id in stored.declarations {
       expect desk.left(stored.invoices[0])[0] == "0 for 0.00"
-      other = parts_json(stored.invoices[1], [(i + 1, none)])
+      other = parts_of(stored.invoices[1], [(i + 1, none)])
       _ = desk.lodge(desk.path_of(desk.amend_to("{desk.path}/declarations/{id}", i, other)))
     }
 

@@ -1,6 +1,7 @@
 import tasks
 import server/scenarios
-import ../scenes { admin, is_refusal, open_desk, shares, statement_json, take_step, with_server }
+import ../bodies { lines_of, PartBody, StatementBody }
+import ../scenes { admin, is_refusal, open_desk, shares, take_step, with_server }
 
 with scenarios
 
@@ -8,13 +9,13 @@ test "a draft spreads its freight by value or by weight, however its lines are l
   with_server(() => {
     desk = open_desk("acme")
     invoice = desk.add_invoice()
-    by_value = desk.post_draft(statement_json(invoice, "100", lines: [3, 1, 2]))
+    by_value = desk.post_draft(lines_of(invoice, "100", lines: [3, 1, 2]))
     expect by_value.status() == 201 and shares(by_value) == ["33.34", "33.33", "33.33"]
     expect by_value.int_at("lines.0.line") == 1
       and by_value.json_at("lines.0.customs_value") == "133.34"
     expect ["goods_value", "freight", "customs_value"].map(name => by_value.json_at(name))
       == ["300.00", "100.00", "400.00"]
-    expect shares(desk.post_draft(statement_json(invoice, "100", "weight")))
+    expect shares(desk.post_draft(lines_of(invoice, "100", "weight")))
       == ["10.00", "20.00", "70.00"]
 
     expect desk.client.get("{desk.path}/drafts/{by_value.text_at("id")}").body == by_value.body
@@ -26,9 +27,8 @@ test "a draft can join two invoices, and the earlier one wins a tie" {
   with_server(() => {
     desk = open_desk("acme")
     (earlier, later) = (desk.add_invoice(), desk.add_invoice())
-    joined = statement_json(later, "0.01", lines: [1, 2])
-      .replace("{later}\",\"line\":2", "{earlier}\",\"line\":2")
-    reply = desk.post_draft(joined)
+    lines = [PartBody { invoice: later, line: 1 }, PartBody { invoice: earlier, line: 2 }]
+    reply = desk.post_draft(StatementBody { freight: "0.01", lines })
     expect reply.text_at("lines.0.invoice") == earlier
       and reply.json_at("lines.0.freight") == "0.01"
     expect reply.text_at("lines.1.invoice") == later and reply.json_at("lines.1.freight") == "0.00"
@@ -39,25 +39,21 @@ test "a draft takes only its own client's lines, once each, in one currency" {
   with_server(() => {
     (acme, bolt) = (open_desk("acme"), open_desk("bolt"))
     invoice = acme.add_invoice()
-    expect is_refusal(bolt.post_draft(statement_json(invoice, "1")), 422, "no_such_line")
+    expect is_refusal(bolt.post_draft(lines_of(invoice, "1")), 422, "no_such_line")
+    expect is_refusal(acme.post_draft(lines_of(invoice, "1", lines: [4])), 422, "no_such_line")
     expect is_refusal(
-      acme.post_draft(statement_json(invoice, "1", lines: [4])),
-      422,
-      "no_such_line",
-    )
-    expect is_refusal(
-      acme.post_draft(statement_json(invoice, "1", lines: [1, 2, 1])),
+      acme.post_draft(lines_of(invoice, "1", lines: [1, 2, 1])),
       422,
       "repeated_line",
     )
     in_euros = acme.add_invoice(acme.sample_invoice(currency: "EUR"))
-    expect is_refusal(acme.post_draft(statement_json(in_euros, "1")), 422, "wrong_currency")
-    expect acme.post_draft(statement_json(invoice, "1", lines: [])).status() == 400
-    expect acme.post_draft(statement_json(invoice, "1", lines: [0])).status() == 400
-    expect acme.post_draft(statement_json(invoice, "-1")).status() == 400
+    expect is_refusal(acme.post_draft(lines_of(in_euros, "1")), 422, "wrong_currency")
+    expect acme.post_draft(lines_of(invoice, "1", lines: [])).status() == 400
+    expect acme.post_draft(lines_of(invoice, "1", lines: [0])).status() == 400
+    expect acme.post_draft(lines_of(invoice, "-1")).status() == 400
 
     samples = acme.add_invoice(acme.sample_invoice(value: "0"))
-    expect is_refusal(acme.post_draft(statement_json(samples, "1")), 422, "nothing_to_spread_by")
+    expect is_refusal(acme.post_draft(lines_of(samples, "1")), 422, "nothing_to_spread_by")
   })
 }
 

@@ -1,5 +1,6 @@
 import server/scenarios { day, move_clock }
-import ../scenes { open_desk, power_body, with_server }
+import ../bodies { power_body }
+import ../scenes { open_desk, with_server }
 
 with scenarios
 

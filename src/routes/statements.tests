@@ -1,10 +1,7 @@
 import tasks
 import server/scenarios { kill, start }
-import ../bodies { GoodsBody }
-import ../scenes {
-  at_rate, converted_figures, declaration_of, figures, is_refusal, parts_json, statement_json,
-  take_step, with_conversion, with_invoice,
-}
+import ../bodies { GoodsBody, lines_of, parts_of, StatementBody }
+import ../scenes { converted_figures, declaration_of, figures, is_refusal, take_step, with_invoice }
 
 with scenarios
 
@@ -18,13 +15,13 @@ const largest_line = GoodsBody { description: "Gold", value: "9999999999.99" }
 const at_0_90: List<Text> = ["180.00 54.00 234.00", "90.00 27.00 117.00", "270.00 81.00 351.00"]
 const at_0_92: List<Text> = ["184.00 23.00 207.00", "92.00 69.00 161.00", "276.00 92.00 368.00"]
 
-fn both_lines(invoice: Str, freight: Str = "90", basis: Str = "value") -> Text {
-  statement_json(invoice, freight, basis, [1, 2])
+fn both_lines(invoice: Str, freight: Str = "90", basis: Str = "value") -> StatementBody {
+  lines_of(invoice, freight, basis, [1, 2])
 }
 
 test "a conversion is shown beside the figures, in lists and the review queue too" {
   with_invoice(a1_lines, (desk, invoice) => {
-    made = desk.post_draft(at_rate(both_lines(invoice), "0.9"))
+    made = desk.post_draft(both_lines(invoice).at_rate("0.9"))
     draft = desk.path_of(made)
     _ = take_step(desk.broker, draft, "submit")
     queue = desk.supervisor.get("/review-queue")
@@ -50,14 +47,14 @@ test "a conversion is shown beside the figures, in lists and the review queue to
 
 test "a new rate needs a new approval, and each version keeps its own conversion or none" {
   with_invoice(a1_lines, (desk, invoice) => {
-    original = desk.path_of(desk.post_draft(at_rate(both_lines(invoice), "0.9")))
+    original = desk.path_of(desk.post_draft(both_lines(invoice).at_rate("0.9")))
     _ = desk.lodge(original)
     declaration = declaration_of(original)
 
     by_weight = both_lines(invoice, "100", "weight")
-    amendment = desk.path_of(desk.amend_to(declaration, 0, at_rate(by_weight, "0.9")))
+    amendment = desk.path_of(desk.amend_to(declaration, 0, by_weight.at_rate("0.9")))
     desk.get_approved(amendment)
-    revised = desk.revise_to(amendment, at_rate(by_weight, "0.92"))
+    revised = desk.revise_to(amendment, by_weight.at_rate("0.92"))
     expect revised.text_at("status") == "preparing" and revised.int_at("revision") == 2
     expect is_refusal(take_step(desk.broker, amendment, "lodge", 2), 409, "wrong_status")
     expect converted_figures(desk.lodge(amendment, 2)) == at_0_92
@@ -74,12 +71,12 @@ test "a new rate needs a new approval, and each version keeps its own conversion
 
 test "a new rate that races a lodging is never lodged" {
   with_invoice(a1_lines, (desk, invoice) => {
-    draft = desk.path_of(desk.post_draft(at_rate(both_lines(invoice), "0.9")))
+    draft = desk.path_of(desk.post_draft(both_lines(invoice).at_rate("0.9")))
     desk.get_approved(draft)
     (lodged, revised) = simulate(only: [], () => {
       tasks.all(
         () => take_step(desk.broker, draft, "lodge"),
-        () => desk.revise_to(draft, at_rate(both_lines(invoice), "0.92")),
+        () => desk.revise_to(draft, both_lines(invoice).at_rate("0.92")),
       )
     })
 
@@ -94,14 +91,14 @@ test "a new rate that races a lodging is never lodged" {
 
 test "a half cent goes up, and a revision that gives no conversion has none" {
   with_invoice([GoodsBody { description: "Pins", value: "10.01" }], (desk, invoice) => {
-    statement = parts_json(invoice, [(1, none)], "0.03")
-    made = desk.post_draft(at_rate(statement, "0.5"))
+    statement = parts_of(invoice, [(1, none)], "0.03")
+    made = desk.post_draft(statement.at_rate("0.5"))
     expect converted_figures(made) == ["5.01 0.02 5.03", "5.01 0.02 5.03"]
-    expect converted_figures(desk.revise_to(desk.path_of(made), at_rate(statement, "0.499999")))
+    expect converted_figures(desk.revise_to(desk.path_of(made), statement.at_rate("0.499999")))
       == ["5.00 0.01 5.01", "5.00 0.01 5.01"]
 
-    revised =
-      desk.revise_to(desk.path_of(made), each(statement, with_conversion(statement, "null")), 2)
+    unconverted = StatementBody { ..statement, conversion: each(none, some("null")) }
+    revised = desk.revise_to(desk.path_of(made), unconverted, 2)
     expect revised.int_at("revision") == 3 and not revised.contains("converted")
   })
 }
@@ -110,7 +107,7 @@ test "a part's own value is converted, and what's left stays in the invoice's cu
   with_invoice(
     [GoodsBody { description: "Pins", quantity: "3", value: "100", weight_kg: "3" }],
     (desk, invoice) => {
-      made = desk.post_draft(at_rate(parts_json(invoice, [(1, 1)], "0"), "150.25", "JPY"))
+      made = desk.post_draft(parts_of(invoice, [(1, 1)], "0").at_rate("150.25", "JPY"))
       expect figures(made) == ["1 33.33 1.000 0.00"] and made.text_at("converted.currency") == "JPY"
       expect converted_figures(made) == ["5007.83 0.00 5007.83", "5007.83 0.00 5007.83"]
       _ = desk.lodge(desk.path_of(made))
@@ -123,30 +120,30 @@ test "a conversion needs another currency, and a rate within the limits" {
   with_invoice(a1_lines, (desk, invoice) => {
     statement = both_lines(invoice)
     for rate in ["0", "-1", "0.0000001", "0.9000001", "1000000", "null"] {
-      expect desk.post_draft(at_rate(statement, rate)).status() == 400
+      expect desk.post_draft(statement.at_rate(rate)).status() == 400
     }
 
     for bad in [`{"currency":"eur","rate":1}`, `{"currency":"EUR"}`, `{"rate":1}`] {
-      expect desk.post_draft(with_conversion(statement, bad)).status() == 400
+      expect desk.post_draft(StatementBody { ..statement, conversion: bad }).status() == 400
     }
 
-    expect is_refusal(desk.post_draft(at_rate(statement, "1", "USD")), 422, "same_currency")
+    expect is_refusal(desk.post_draft(statement.at_rate("1", "USD")), 422, "same_currency")
 
     // Many JSON writers give the smallest rate an exponent.
     rates = ["0.000001", "1e-06", "999999.999999"]
-    expect rates.map(rate => desk.post_draft(at_rate(statement, rate)).json_at("converted.rate"))
+    expect rates.map(rate => desk.post_draft(statement.at_rate(rate)).json_at("converted.rate"))
       == ["0.000001", "0.000001", "999999.999999"]
   })
 }
 
 test "a converted customs value can't pass 15 digits" {
   with_invoice(List.filled(max_lines, largest_line), (desk, invoice) => {
-    made = desk.post_draft(at_rate(statement_json(invoice, "0", lines: [1]), "1000"))
+    made = desk.post_draft(lines_of(invoice, "0", lines: [1]).at_rate("1000"))
     expect made.json_at("converted.customs_value") == "9999999999990.00"
 
-    with_freight = at_rate(statement_json(invoice, "0.01", lines: [1]), "1000")
-    every_line = statement_json(invoice, "0", lines: List.filled_by(max_lines, i => i + 1))
-    for statement in [with_freight, at_rate(every_line, "999999.999999")] {
+    with_freight = lines_of(invoice, "0.01", lines: [1]).at_rate("1000")
+    every_line = lines_of(invoice, "0", lines: List.filled_by(max_lines, i => i + 1))
+    for statement in [with_freight, every_line.at_rate("999999.999999")] {
       expect is_refusal(desk.post_draft(statement), 422, "too_large")
       expect is_refusal(desk.revise_to(desk.path_of(made), statement), 422, "too_large")
     }
@@ -160,7 +157,7 @@ test "a converted customs value can't pass 15 digits" {
 
 test "a part can be converted even if its whole line would be too large" {
   with_invoice([GoodsBody { ..largest_line, quantity: "9" }], (desk, invoice) => {
-    part = at_rate(parts_json(invoice, [(1, 1)], "0"), "2000")
+    part = parts_of(invoice, [(1, 1)], "0").at_rate("2000")
     made = desk.post_draft(part)
     for shown in [made, desk.revise_to(desk.path_of(made), part)] {
       expect shown.json_at("converted.customs_value") == "2222222222220.00"
@@ -172,23 +169,23 @@ test "every other refusal comes before a conversion's" {
   (currency, code) = each(("USD", "same_currency"), ("EUR", "too_large"))
   speck = GoodsBody { description: "Dust", quantity: "2", value: "0.01" }
   with_invoice([largest_line, speck], (desk, invoice) => {
-    (whole, charge) = (parts_json(invoice, [(1, none)]), "9999999999.99")
+    (whole, charge) = (parts_of(invoice, [(1, none)]), "9999999999.99")
     draft = desk.path_of(desk.post_draft(whole))
     in_francs = desk.add_invoice(desk.sample_invoice(currency: "CHF"))
     for (statement, status, expected) in [
-      (parts_json(invoice, [(1, 1), (3, 1)]), 422, "no_such_line"),
-      (parts_json(invoice, [(1, 1), (1, 1)]), 422, "repeated_line"),
-      (parts_json(in_francs, [(1, 1)], charge), 422, "wrong_currency"),
-      (parts_json(invoice, [(2, 1)], charge), 422, "nothing_to_spread_by"),
-      (parts_json(invoice, [(1, 1), (2, 3)]), 409, "not_enough_left"),
+      (parts_of(invoice, [(1, 1), (3, 1)]), 422, "no_such_line"),
+      (parts_of(invoice, [(1, 1), (1, 1)]), 422, "repeated_line"),
+      (parts_of(in_francs, [(1, 1)], charge), 422, "wrong_currency"),
+      (parts_of(invoice, [(2, 1)], charge), 422, "nothing_to_spread_by"),
+      (parts_of(invoice, [(1, 1), (2, 3)]), 409, "not_enough_left"),
       (copy whole, 422, code),
     ] {
-      refused = at_rate(statement, "2000", currency)
+      refused = statement.at_rate("2000", currency)
       expect is_refusal(desk.post_draft(refused), status, expected)
       expect is_refusal(desk.revise_to(draft, refused), status, expected)
     }
 
-    bad = at_rate(whole, "2000", currency)
+    bad = whole.at_rate("2000", currency)
     expect is_refusal(desk.revise_to(draft, bad, 2), 409, "stale_revision")
     _ = desk.lodge(draft)
     expect is_refusal(desk.revise_to(draft, bad), 409, "wrong_status")
@@ -201,6 +198,6 @@ test "a declaration can't be amended down to no lines" {
   with_invoice(a1_lines, (desk, invoice) => {
     draft = desk.path_of(desk.post_draft(both_lines(invoice)))
     _ = desk.lodge(draft)
-    expect desk.amend_to(declaration_of(draft), 0, parts_json(invoice, [], "0")).status() == 400
+    expect desk.amend_to(declaration_of(draft), 0, parts_of(invoice, [], "0")).status() == 400
   })
 }
