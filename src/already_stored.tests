@@ -48,7 +48,8 @@ test "old declarations of an invoice and of its replacement can both have their 
     desk = stored.desk
     for i in 0..2 {
       statement = parts_of(stored.invoices[2 + i], [(1, none)], "7")
-      amendment = desk.amend_to("{desk.path}/declarations/{stored.declarations[i]}", 0, statement)
+      amendment =
+        desk.post_amendment("{desk.path}/declarations/{stored.declarations[i]}", 0, statement)
       expect figures(desk.lodge(desk.path_of(amendment))) == ["10 100.00 1.000 7.00"]
     }
   })

@@ -18,8 +18,8 @@ test "only a declaration's current version counts against what's left, before an
     declaration = declaration_of(draft)
     expect desk.left(first) == all_declared and desk.declarations_with(first) == [declaration]
 
-    amendment = desk.add_amendment(declaration, 0, "1")
-    second = desk.lodge(amendment).text_at("lines.0.invoice")
+    amended = desk.lodge_amendment(declaration, 0, desk.sample_statement("1"))
+    second = amended.text_at("lines.0.invoice")
     expect desk.left(first) == untouched and desk.left(second) == all_declared
 
     kill()
@@ -35,10 +35,7 @@ test "a lodging that the disk refuses takes nothing, and the server starts on a 
     desk = open_desk("acme")
     _ = desk.add_power()
     invoice = desk.add_invoice()
-    drafts = [1, 2].map(line => {
-      "{desk.path}/drafts/{desk.post_draft(lines_of(invoice, "1", lines: [line])).text_at("id")}"
-    })
-
+    drafts = [1, 2].map(line => desk.add_draft(lines_of(invoice, "1", lines: [line])))
     _ = desk.lodge(drafts[0])
     desk.get_approved(drafts[1])
     left = desk.left(invoice)

@@ -54,9 +54,7 @@ test "the newest power is the last to be recorded, though the clock was set back
     expect desk.broker.get(desk.add_declaration()).text_at("power") == newer
 
     // With none in force, the refusal is about the newest.
-    for power in [older, newer] {
-      _ = desk.broker.post("{desk.path}/powers/{power}/revoke", "")
-    }
+    for power in [older, newer] { _ = desk.post_revocation(power) }
 
     set_clock_back(stop)
     _ = desk.add_power("2026-01-01", "2026-12-31")

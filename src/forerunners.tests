@@ -1,7 +1,7 @@
 import tasks
 import server/scenarios { kill, Reply, start }
 import ./bodies { GoodsBody, InvoiceBody, PartBody, StatementBody, ten_bolts }
-import ./scenes { declaration_of, Desk, is_pending, is_refusal, take_step, with_invoice }
+import ./scenes { Desk, is_pending, is_refusal, take_step, with_invoice }
 
 with scenarios
 
@@ -17,44 +17,26 @@ fn units_of(parts: [(Str, Int)], freight: Str = "0", currency: Str = "USD") -> S
   StatementBody { currency, freight, lines }
 }
 
-// Returns the path of a new, approved draft.
-fn approved(desk: Desk, reply: Reply) -> Text {
-  draft = desk.path_of(reply)
-  desk.get_approved(draft)
-  draft
-}
-
-// Returns the path of a new declaration.
-fn declare(desk: Desk, statement: StatementBody) -> Text {
-  draft = desk.path_of(desk.post_draft(statement))
-  expect desk.lodge(draft).status() == 201
-  declaration_of(draft)
-}
-
-// Returns the reply to lodging the amendment.
-fn amend(desk: Desk, declaration: Str, based_on: Int, statement: StatementBody) -> Reply {
-  desk.lodge(desk.path_of(desk.amend_to(declaration, based_on, statement)))
-}
-
 test "a replacement is held up until every declaration of its forerunner has moved over" {
   with_invoice([ten_bolts], (desk, wrong) => {
-    (first, second) = (declare(desk, units_of([(wrong, 2)])), declare(desk, units_of([(wrong, 3)])))
+    first = desk.add_declaration(units_of([(wrong, 2)]))
+    second = desk.add_declaration(units_of([(wrong, 3)]))
     right = correct(desk, wrong)
-    rest = approved(desk, desk.post_draft(units_of([(right, 5)])))
+    rest = desk.approved(desk.post_draft(units_of([(right, 5)])))
     expect desk.broker.get(rest).json_at("goods_value") == "60.00"
     expect is_pending(take_step(desk.broker, rest, "lodge"), right)
     expect desk.broker.get(rest).text_at("status") == "approved"
-    expect is_pending(amend(desk, first, 0, units_of([(wrong, 2), (right, 2)])), right)
+    expect is_pending(desk.lodge_amendment(first, 0, units_of([(wrong, 2), (right, 2)])), right)
 
-    expect amend(desk, first, 0, units_of([(right, 2)])).json_at("goods_value") == "24.00"
+    expect desk.lodge_amendment(first, 0, units_of([(right, 2)])).json_at("goods_value") == "24.00"
     expect is_pending(take_step(desk.broker, rest, "lodge"), right)
     kill()
     start([])
     expect is_pending(take_step(desk.broker, rest, "lodge"), right)
-    expect is_pending(amend(desk, first, 1, units_of([(right, 3)])), right)
-    expect amend(desk, first, 1, units_of([(right, 2)], "7")).json_at("freight") == "7.00"
+    expect is_pending(desk.lodge_amendment(first, 1, units_of([(right, 3)])), right)
+    expect desk.lodge_amendment(first, 1, units_of([(right, 2)], "7")).json_at("freight") == "7.00"
 
-    expect amend(desk, second, 0, units_of([(right, 3)])).json_at("goods_value") == "36.00"
+    expect desk.lodge_amendment(second, 0, units_of([(right, 3)])).json_at("goods_value") == "36.00"
     expect take_step(desk.broker, rest, "lodge").json_at("goods_value") == "60.00"
     expect desk.left(right) == ["0 for 0.00"]
   })
@@ -62,29 +44,29 @@ test "a replacement is held up until every declaration of its forerunner has mov
 
 test "a forerunner holds up a correction of its correction, after every other refusal" {
   with_invoice([ten_bolts], (desk, first) => {
-    _ = declare(desk, units_of([(first, 10)]))
+    _ = desk.add_declaration(units_of([(first, 10)]))
     third = correct(desk, correct(desk, first))
-    draft = desk.path_of(desk.post_draft(units_of([(third, 10)])))
+    draft = desk.add_draft(units_of([(third, 10)]))
     expect is_pending(desk.lodge(draft), third)
 
     power = desk.broker.get("{desk.path}/powers").text_at("items.0.id")
-    _ = desk.broker.post("{desk.path}/powers/{power}/revoke", "")
+    _ = desk.post_revocation(power)
     expect is_refusal(take_step(desk.broker, draft, "lodge"), 409, "power_revoked")
 
     _ = desk.add_power()
     undeclared = desk.add_invoice(InvoiceBody { number: "2" })
-    _ = declare(desk, units_of([(correct(desk, undeclared), 10)]))
+    _ = desk.add_declaration(units_of([(correct(desk, undeclared), 10)]))
   })
 }
 
 test "dropping a forerunner frees its replacement in another currency" {
   with_invoice([ten_bolts], (desk, kept) => {
     wrong = desk.add_invoice(InvoiceBody { number: "2" })
-    declaration = declare(desk, units_of([(kept, 10), (wrong, 10)]))
+    declaration = desk.add_declaration(units_of([(kept, 10), (wrong, 10)]))
     in_euros = desk.add_invoice(InvoiceBody { number: "2", currency: "EUR", replaces: wrong })
-    draft = desk.path_of(desk.post_draft(units_of([(in_euros, 10)], currency: "EUR")))
+    draft = desk.add_draft(units_of([(in_euros, 10)], currency: "EUR"))
     expect is_pending(desk.lodge(draft), in_euros)
-    expect amend(desk, declaration, 0, units_of([(kept, 10)])).status() == 201
+    expect desk.lodge_amendment(declaration, 0, units_of([(kept, 10)])).status() == 201
     expect take_step(desk.broker, draft, "lodge").status() == 201
   })
 }
@@ -92,25 +74,25 @@ test "dropping a forerunner frees its replacement in another currency" {
 test "moving over from one invoice's forerunner doesn't excuse another invoice" {
   with_invoice([ten_bolts], (desk, one) => {
     other = desk.add_invoice(InvoiceBody { number: "2" })
-    declaration = declare(desk, units_of([(one, 2)]))
-    _ = declare(desk, units_of([(one, 2), (other, 2)]))
+    declaration = desk.add_declaration(units_of([(one, 2)]))
+    _ = desk.add_declaration(units_of([(one, 2), (other, 2)]))
     (new_one, new_other) = (correct(desk, one), correct(desk, other))
     both = units_of([(new_one, 2), (new_other, 2)])
-    expect is_pending(amend(desk, declaration, 0, both), new_other)
+    expect is_pending(desk.lodge_amendment(declaration, 0, both), new_other)
 
     // The broker chooses a move's quantity, and may then cut it.
-    expect amend(desk, declaration, 0, units_of([(new_one, 7)])).status() == 201
-    expect amend(desk, declaration, 1, units_of([(new_one, 1)])).status() == 201
+    expect desk.lodge_amendment(declaration, 0, units_of([(new_one, 7)])).status() == 201
+    expect desk.lodge_amendment(declaration, 1, units_of([(new_one, 1)])).status() == 201
   })
 }
 
 test "a new declaration that races with its forerunner's move takes none of its units" {
   with_invoice([ten_bolts], (desk, wrong) => {
-    declaration = declare(desk, units_of([(wrong, 10)]))
+    declaration = desk.add_declaration(units_of([(wrong, 10)]))
     right = correct(desk, wrong)
     whole = units_of([(right, 10)])
-    drafts = [desk.post_draft(whole), desk.amend_to(declaration, 0, whole)].map(
-      reply => approved(desk, reply)
+    drafts = [desk.post_draft(whole), desk.post_amendment(declaration, 0, whole)].map(
+      reply => desk.approved(reply)
     )
     replies =
       simulate(only: [], () => tasks.map_index(2, i => take_step(desk.broker, drafts[i], "lodge")))
@@ -121,10 +103,10 @@ test "a new declaration that races with its forerunner's move takes none of its 
 
 test "when a forerunner's lodging races with its correction's, just one is declared" {
   with_invoice([ten_bolts], (desk, wrong) => {
-    draft = approved(desk, desk.post_draft(units_of([(wrong, 10)])))
+    draft = desk.approved(desk.post_draft(units_of([(wrong, 10)])))
     replies = simulate(only: [], () => tasks.map_index(2, i => {
       if i == 0 { return take_step(desk.broker, draft, "lodge") }
-      desk.lodge(desk.path_of(desk.post_draft(units_of([(correct(desk, wrong), 10)]))))
+      desk.lodge(desk.add_draft(units_of([(correct(desk, wrong), 10)])))
     }))
 
     expect replies.map(reply => reply.status()).sorted() == [201, 409]

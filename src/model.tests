@@ -175,14 +175,14 @@ fn Model.amend(edit self) {
   var parts = if @rng.below(3) == 0 { @pick_parts() } else { copy current.parts }
   parts[0].units = 1 + @rng.below(3)
   statement = @statement_of(parts, path)
-  reply = @desk.amend_to(path, current.version, statement)
+  reply = @desk.post_amendment(path, current.version, statement)
   @expect_drafted(reply, parts, path, current.version + 1)
 }
 
 fn Model.revise(edit self) {
   draft = copy (@rng.choice(@drafts) else return)
   statement = @statement_of(draft.parts, draft.declaration)
-  reply = @desk.revise_to(draft.path, statement, draft.revision)
+  reply = @desk.post_revision(draft.path, statement, draft.revision)
   if @is_outdated(draft) {
     expect is_refusal(reply, 409, "outdated_amendment")
   } else {

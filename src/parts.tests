@@ -16,14 +16,9 @@ const b1_lines: List<GoodsBody> = [
   GoodsBody { description: "Pins", quantity: "10", value: "100.14" },
 ]
 
-// Returns the path of a new draft.
-fn draft_of(desk: Desk, invoice: Str, parts: [(Int, Int?)]) -> Text {
-  desk.path_of(desk.post_draft(parts_of(invoice, parts)))
-}
-
 test "a part has its share of its line, and takes nothing until it's lodged" {
   with_invoice(a1_lines, (desk, invoice) => {
-    draft = draft_of(desk, invoice, [(1, 1), (2, none)])
+    draft = desk.add_draft(parts_of(invoice, [(1, 1), (2, none)]))
     expected: List<Text> = ["1 33.33 3.333 4.00", "1 50.00 5.000 6.00"]
     expect figures(desk.client.get(draft)) == expected
     expect desk.left(invoice) == ["3 for 100.00", "1 for 50.00"]
@@ -41,12 +36,12 @@ test "a draft can't be made or revised to have more than is left" {
       invoice,
       1,
     )
-    _ = desk.lodge(draft_of(desk, invoice, [(1, 1), (2, none)]))
-    spare = draft_of(desk, invoice, [(1, 2)])
+    _ = desk.lodge(desk.add_draft(parts_of(invoice, [(1, 1), (2, none)])))
+    spare = desk.add_draft(parts_of(invoice, [(1, 2)]))
     for line in [1, 2] {
       statement = parts_of(invoice, [(line, none)])
       expect is_about_line(desk.post_draft(statement), "not_enough_left", invoice, line)
-      expect is_about_line(desk.revise_to(spare, statement), "not_enough_left", invoice, line)
+      expect is_about_line(desk.post_revision(spare, statement), "not_enough_left", invoice, line)
     }
 
     for quantity in ["0", "1.5", "1000000000", "null"] {
@@ -58,15 +53,16 @@ test "a draft can't be made or revised to have more than is left" {
 
 test "a draft's other refusals come before what's left" {
   with_invoice(a1_lines, (desk, invoice) => {
-    (lodged, spare) = (draft_of(desk, invoice, [(2, 1)]), draft_of(desk, invoice, [(1, 1)]))
+    (lodged, spare) =
+      (desk.add_draft(parts_of(invoice, [(2, 1)])), desk.add_draft(parts_of(invoice, [(1, 1)])))
     _ = desk.lodge(lodged)
     short = parts_of(invoice, [(2, 1)])
     expect is_refusal(desk.post_draft(parts_of(invoice, [(2, 1), (3, 1)])), 422, "no_such_line")
     expect is_refusal(desk.post_draft(parts_of(invoice, [(2, 1), (2, 1)])), 422, "repeated_line")
-    expect is_refusal(desk.revise_to(lodged, parts_of(invoice, [(3, 1)])), 422, "no_such_line")
-    expect is_refusal(desk.revise_to(lodged, short), 409, "wrong_status")
-    expect is_refusal(desk.revise_to(spare, short, 2), 409, "stale_revision")
-    expect desk.revise_to("{desk.path}/drafts/missing", short).status() == 404
+    expect is_refusal(desk.post_revision(lodged, parts_of(invoice, [(3, 1)])), 422, "no_such_line")
+    expect is_refusal(desk.post_revision(lodged, short), 409, "wrong_status")
+    expect is_refusal(desk.post_revision(spare, short, 2), 409, "stale_revision")
+    expect desk.post_revision("{desk.path}/drafts/missing", short).status() == 404
   })
 }
 
@@ -83,7 +79,7 @@ test "freight is spread by the parts' weights, and not by parts that weigh nothi
 // Lodges parts of 2, 3 and 1 units in turn, and returns their declarations' paths.
 fn lodge_b1_parts(desk: Desk, invoice: Str) -> List<Text> {
   [(2, "20.02"), (3, "30.04"), (1, "10.01")].map(((quantity, value)) => {
-    draft = draft_of(desk, invoice, [(1, quantity)])
+    draft = desk.add_draft(parts_of(invoice, [(1, quantity)]))
     expect desk.lodge(draft).json_at("lines.0.value") == value
     declaration_of(draft)
   })
@@ -96,16 +92,16 @@ test "an amendment that keeps a line's quantity keeps its value" {
 
     // Its own 2 units aren't counted, so it may have 6.
     expect is_about_line(
-      desk.amend_to(first, 0, parts_of(invoice, [(1, 7)])),
+      desk.post_amendment(first, 0, parts_of(invoice, [(1, 7)])),
       "not_enough_left",
       invoice,
       1,
     )
-    amendment = desk.amend_to(first, 0, parts_of(invoice, [(1, 6)]))
+    amendment = desk.post_amendment(first, 0, parts_of(invoice, [(1, 6)]))
     expect amendment.json_at("lines.0.value") == "60.09"
 
     draft = desk.path_of(amendment)
-    expect figures(desk.revise_to(draft, parts_of(invoice, [(1, 2)], "7")))
+    expect figures(desk.post_revision(draft, parts_of(invoice, [(1, 2)], "7")))
       == ["2 20.02 0.200 7.00"]
     expect figures(desk.lodge(draft, 2)) == ["2 20.02 0.200 7.00"]
     expect desk.left(invoice) == ["4 for 40.07"]
@@ -118,17 +114,17 @@ test "an amendment that gives no quantity keeps a line's, and takes the whole of
     GoodsBody { description: "Nuts", quantity: "4", value: "60.00" },
   ]
   with_invoice(lines, (desk, invoice) => {
-    original = draft_of(desk, invoice, [(1, 2)])
+    original = desk.add_draft(parts_of(invoice, [(1, 2)]))
     _ = desk.lodge(original)
     unstated = parts_of(invoice, [(1, none), (2, none)], "8")
     expected: List<Text> = ["2 20.00 0.200 2.00", "4 60.00 1.000 6.00"]
-    amendment = desk.amend_to(declaration_of(original), 0, unstated)
+    amendment = desk.post_amendment(declaration_of(original), 0, unstated)
     expect figures(amendment) == expected
 
     draft = desk.path_of(amendment)
-    raised = desk.revise_to(draft, parts_of(invoice, [(1, 5), (2, none)], "8"))
+    raised = desk.post_revision(draft, parts_of(invoice, [(1, 5), (2, none)], "8"))
     expect raised.json_at("lines.0.value") == "50.00"
-    expect figures(desk.revise_to(draft, unstated, 2)) == expected
+    expect figures(desk.post_revision(draft, unstated, 2)) == expected
     expect figures(desk.lodge(draft, 3)) == expected
 
     expect desk.left(invoice) == ["8 for 80.00", "0 for 0.00"]
@@ -153,40 +149,35 @@ test "a replaced invoice has nothing left, but an amendment can keep what it has
       1,
     )
 
-    kept = desk.amend_to(second, 0, parts_of(invoice, [(1, 3)]))
+    kept = desk.post_amendment(second, 0, parts_of(invoice, [(1, 3)]))
     expect desk.lodge(desk.path_of(kept)).json_at("lines.0.value") == "30.04"
     expect is_about_line(
-      desk.amend_to(second, 1, parts_of(invoice, [(1, 2)])),
+      desk.post_amendment(second, 1, parts_of(invoice, [(1, 2)])),
       "not_enough_left",
       invoice,
       1,
     )
 
-    moved = desk.amend_to(second, 1, parts_of(replacement, [(1, 3)]))
+    moved = desk.post_amendment(second, 1, parts_of(replacement, [(1, 3)]))
     expect desk.lodge(desk.path_of(moved)).status() == 201
     expect desk.left(invoice) == ["0 for 0.00"] and desk.left(replacement) == ["7 for 70.10"]
     expect desk.open_invoices() == [replacement]
   })
 }
 
-fn approved_draft(desk: Desk, invoice: Str, parts: [(Int, Int?)]) -> Text {
-  draft = draft_of(desk, invoice, parts)
-  desk.get_approved(draft)
-  draft
-}
-
 test "the last part takes the last cents, and an amendment frees what it drops" {
   with_invoice(a1_lines, (desk, invoice) => {
-    first = draft_of(desk, invoice, [(1, 1), (2, none)])
+    first = desk.add_draft(parts_of(invoice, [(1, 1), (2, none)]))
     _ = desk.lodge(first)
+    one_bolt = parts_of(invoice, [(1, 1)])
     [x, y, z] =
-      [0, 1, 2].map(_ => approved_draft(desk, invoice, [(1, 1)])) else panic("there are three")
+      [0, 1, 2].map(_ => desk.approved(desk.post_draft(one_bolt))) else panic("there are three")
     expect [x, y, z].all(draft => desk.broker.get(draft).json_at("lines.0.value") == "33.33")
 
     expect take_step(desk.broker, x, "lodge").status() == 201
     expect is_about_line(take_step(desk.broker, y, "lodge"), "balance_changed", invoice, 1)
     expect desk.broker.get(y).text_at("status") == "approved"
-    expect desk.revise_to(y, parts_of(invoice, [(1, 1)])).json_at("lines.0.value") == "33.34"
+    expect desk.post_revision(y, parts_of(invoice, [(1, 1)])).json_at("lines.0.value") == "33.34"
     expect is_refusal(take_step(desk.broker, y, "lodge", 2), 409, "wrong_status")
     expect desk.lodge(y, 2).json_at("lines.0.value") == "33.34"
     expect is_about_line(take_step(desk.broker, z, "lodge"), "not_enough_left", invoice, 1)
@@ -196,8 +187,7 @@ test "the last part takes the last cents, and an amendment frees what it drops" 
     }
 
     amendment =
-      desk.path_of(desk.amend_to(declaration_of(first), 0, parts_of(invoice, [(2, none)])))
-    desk.get_approved(amendment)
+      desk.approved(desk.post_amendment(declaration_of(first), 0, parts_of(invoice, [(2, none)])))
     expect is_about_line(take_step(desk.broker, z, "lodge"), "not_enough_left", invoice, 1)
     expect take_step(desk.broker, amendment, "lodge").status() == 201
     expect desk.left(invoice) == ["1 for 33.33", "0 for 0.00"]
@@ -217,11 +207,11 @@ test "a part can't be lodged for more value than is left, though it leaves some 
     [GoodsBody { description: "Pins", quantity: "8", value: "0.01" }],
     (desk, invoice) => {
       // While all else is declared, the last 2 units are worth the whole cent.
-      first = desk.path_of(desk.post_draft(parts_of(invoice, [(1, 6)], "0")))
+      first = desk.add_draft(parts_of(invoice, [(1, 6)], "0"))
       _ = desk.lodge(first)
-      stale = approved_draft(desk, invoice, [(1, 2)])
-      _ = desk.lodge(draft_of(desk, invoice, [(1, 2)]))
-      cut = desk.amend_to(declaration_of(first), 0, parts_of(invoice, [(1, 1)], "0"))
+      stale = desk.approved(desk.post_draft(parts_of(invoice, [(1, 2)])))
+      _ = desk.lodge(desk.add_draft(parts_of(invoice, [(1, 2)])))
+      cut = desk.post_amendment(declaration_of(first), 0, parts_of(invoice, [(1, 1)], "0"))
       _ = desk.lodge(desk.path_of(cut))
       expect desk.left(invoice) == ["5 for 0.00"]
       expect is_about_line(take_step(desk.broker, stale, "lodge"), "balance_changed", invoice, 1)
@@ -231,26 +221,24 @@ test "a part can't be lodged for more value than is left, though it leaves some 
 
 test "lodging's old refusals come first, then any line that's short, and then a changed value" {
   with_invoice(a1_lines, (desk, invoice) => {
-    late = draft_of(desk, invoice, [(1, 1), (2, 1)])
-    _ = desk.lodge(draft_of(desk, invoice, [(1, 2), (2, 1)]))
+    late = desk.add_draft(parts_of(invoice, [(1, 1), (2, 1)]))
+    _ = desk.lodge(desk.add_draft(parts_of(invoice, [(1, 2), (2, 1)])))
     expect is_refusal(take_step(desk.broker, late, "lodge"), 409, "wrong_status")
 
     // Submitting and approving don't look at what's left.
     expect is_about_line(desk.lodge(late), "not_enough_left", invoice, 2)
 
     power = desk.broker.get("{desk.path}/powers").text_at("items.0.id")
-    _ = desk.broker.post("{desk.path}/powers/{power}/revoke", "")
+    _ = desk.post_revocation(power)
     expect is_refusal(take_step(desk.broker, late, "lodge"), 409, "power_revoked")
   })
 }
 
 test "a draft that was approved before its invoice was replaced isn't lodged" {
   with_invoice(b1_lines, (desk, invoice) => {
-    cut = desk.path_of(desk.amend_to(lodge_b1_parts(desk, invoice)[1], 0, parts_of(invoice, [
-      (1, 2),
-    ])))
-    drafts = [cut, draft_of(desk, invoice, [(1, 1)])]
-    for draft in drafts { desk.get_approved(draft) }
+    second = lodge_b1_parts(desk, invoice)[1]
+    cut = desk.approved(desk.post_amendment(second, 0, parts_of(invoice, [(1, 2)])))
+    drafts = [cut, desk.approved(desk.post_draft(parts_of(invoice, [(1, 1)])))]
     _ = desk.add_invoice(InvoiceBody { number: "1", lines: b1_lines, replaces: invoice })
     for draft in drafts {
       expect is_about_line(take_step(desk.broker, draft, "lodge"), "not_enough_left", invoice, 1)
@@ -267,10 +255,10 @@ test "the largest line is split exactly, and of two drafts that race for its res
   }
 
   with_invoice([largest], (desk, invoice) => {
-    expect figures(desk.lodge(draft_of(desk, invoice, [(1, 500_000_000)])))
+    expect figures(desk.lodge(desk.add_draft(parts_of(invoice, [(1, 500_000_000)]))))
       == ["500000000 5000000004.99 500000000.499 10.00"]
 
-    rivals = [0, 1].map(_ => approved_draft(desk, invoice, [(1, 499_999_999)]))
+    rivals = [0, 1].map(_ => desk.approved(desk.post_draft(parts_of(invoice, [(1, 499_999_999)]))))
     replies =
       simulate(only: [], () => tasks.map_index(2, i => take_step(desk.broker, rivals[i], "lodge")))
     expect replies.filter(reply => reply.status() == 201).flat_map(reply => figures(reply))

@@ -45,7 +45,7 @@ test "a power is shown as it was sent" {
     desk = open_desk("acme")
     body = `{"signed_by":"Di","valid_from":"2027-02-03","valid_through":"2027-04-05"}`
     id = desk.supervisor.post("{desk.path}/powers", body).text_at("id")
-    _ = desk.broker.post("{desk.path}/powers/{id}/revoke", "")
+    _ = desk.post_revocation(id)
 
     shown = desk.client.get("{desk.path}/powers")
     expect texts(shown, ["items.0.id", "items.0.signed_by"]) == [id, "Di"]

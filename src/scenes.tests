@@ -1,4 +1,7 @@
 // Helpers for the tests that run the real server on a simulated network, disk and clock.
+//
+// A desk's `post_…` methods send one request and return its reply, which may be a refusal. Its
+// `add_…` methods have to succeed, and return the new record's id or path.
 import codec
 import json
 import server/scenarios { Reply, TestClient, as_user }
@@ -78,7 +81,7 @@ pub fn open_desk(name: Str) -> Desk {
   desk_for(name, id)
 }
 
-pub fn desk_for(name: Str, id: Str) -> Desk {
+fn desk_for(name: Str, id: Str) -> Desk {
   Desk {
     name,
     path: "/clients/{id}",
@@ -86,6 +89,14 @@ pub fn desk_for(name: Str, id: Str) -> Desk {
     supervisor: add_user("{name}-supervisor", :supervisor),
     client: add_user("{name}-client", :client, id),
   }
+}
+
+pub fn Desk.add_power(self, first: Str = "2027-01-01", last: Str = "2027-12-31") -> Text {
+  @supervisor.post("{@path}/powers", power_body(first, last)).text_at("id")
+}
+
+pub fn Desk.post_revocation(self, power: Str) -> Reply {
+  @broker.post("{@path}/powers/{power}/revoke", "")
 }
 
 // Three lines of equal value, which weigh 1, 2 and 7 kg, under a number that no other invoice has.
@@ -104,25 +115,43 @@ pub fn Desk.add_invoice(self, invoice: InvoiceBody? = none) -> Text {
   @post_invoice(invoice else @sample_invoice()).text_at("id")
 }
 
-pub fn Desk.add_power(self, first: Str = "2027-01-01", last: Str = "2027-12-31") -> Text {
-  @supervisor.post("{@path}/powers", power_body(first, last)).text_at("id")
+// Stores a sample invoice, and returns a statement of its three lines.
+pub fn Desk.sample_statement(self, freight: Str = "100") -> StatementBody {
+  lines_of(@add_invoice(), freight)
 }
 
 pub fn Desk.post_draft(self, statement: StatementBody) -> Reply {
   @broker.post("{@path}/drafts", draft_body(statement))
 }
 
-// The three lines' shares of the freight.
-pub fn shares(reply: Reply) -> List<Text> { [0, 1, 2].map(i => reply.json_at("lines.{i}.freight")) }
-
-pub fn is_refusal(reply: Reply, status: Int, code: Str) -> Bool {
-  reply.status() == status and reply.text_at("error") == code
+// Returns the path of a new draft, whose statement is a sample unless one is given.
+pub fn Desk.add_draft(self, statement: StatementBody? = none) -> Text {
+  @path_of(@post_draft(statement else @sample_statement()))
 }
 
-// Returns the path of a new draft, of a new invoice's three lines.
-pub fn Desk.add_draft(self, freight: Str = "100") -> Text {
-  "{@path}/drafts/{@post_draft(lines_of(@add_invoice(), freight)).text_at("id")}"
+pub fn Desk.post_amendment(
+  self,
+  declaration: Str,
+  based_on: Int,
+  statement: StatementBody,
+) -> Reply {
+  body = amendment_body(based_on, "{@name} was rebilled", statement)
+  @broker.post("{declaration}/amendments", body)
 }
+
+pub fn Desk.post_revision(self, draft: Str, statement: StatementBody, revision: Int = 1) -> Reply {
+  @broker.post("{draft}/revise", revision_body(revision, statement))
+}
+
+// Revises a draft of a sample statement to have this freight.
+pub fn Desk.revise_freight(self, draft: Str, freight: Str, revision: Int = 1) -> Reply {
+  @post_revision(draft, lines_of(@broker.get(draft).text_at("lines.0.invoice"), freight), revision)
+}
+
+// The path of the draft that this reply shows.
+pub fn Desk.path_of(self, draft: Reply) -> Text { "{@path}/drafts/{draft.text_at("id")}" }
+
+pub fn declaration_of(draft: Str) -> Text { draft.replace("drafts", "declarations") }
 
 pub fn take_step(person: TestClient, draft: Str, step: Str, revision: Int = 1) -> Reply {
   var body = json.object().put("revision", revision)
@@ -130,44 +159,39 @@ pub fn take_step(person: TestClient, draft: Str, step: Str, revision: Int = 1) -
   person.post("{draft}/{step}", body.finish())
 }
 
-pub fn Desk.revise(self, draft: Str, freight: Str, revision: Int = 1) -> Reply {
-  @revise_to(draft, lines_of(@broker.get(draft).text_at("lines.0.invoice"), freight), revision)
-}
-
-pub fn Desk.revise_to(self, draft: Str, statement: StatementBody, revision: Int = 1) -> Reply {
-  @broker.post("{draft}/revise", revision_body(revision, statement))
-}
-
 pub fn Desk.get_approved(self, draft: Str, revision: Int = 1) {
   expect take_step(@broker, draft, "submit", revision).text_at("status") == "submitted"
   expect take_step(@supervisor, draft, "approve", revision).text_at("status") == "approved"
 }
 
-// Returns the path of a new declaration. The client needs a power of attorney.
-pub fn Desk.add_declaration(self) -> Text {
-  draft = @add_draft()
+// Has the draft that this reply shows approved, and returns its path.
+pub fn Desk.approved(self, made: Reply) -> Text {
+  draft = @path_of(made)
   @get_approved(draft)
-  "{@path}/declarations/{take_step(@broker, draft, "lodge").text_at("declaration")}"
-}
-
-pub fn Desk.post_amendment(self, declaration: Str, based_on: Int, freight: Str) -> Reply {
-  @amend_to(declaration, based_on, lines_of(@add_invoice(), freight))
-}
-
-pub fn Desk.amend_to(self, declaration: Str, based_on: Int, statement: StatementBody) -> Reply {
-  body = amendment_body(based_on, "{@name} was rebilled", statement)
-  @broker.post("{declaration}/amendments", body)
-}
-
-// Returns the path of the amendment's draft.
-pub fn Desk.add_amendment(self, declaration: Str, based_on: Int, freight: Str) -> Text {
-  "{@path}/drafts/{@post_amendment(declaration, based_on, freight).text_at("id")}"
+  draft
 }
 
 // Has the draft approved, and asks for it to be lodged.
 pub fn Desk.lodge(self, draft: Str, revision: Int = 1) -> Reply {
   @get_approved(draft, revision)
   take_step(@broker, draft, "lodge", revision)
+}
+
+// Returns the path of a new declaration. The client needs a power of attorney.
+pub fn Desk.add_declaration(self, statement: StatementBody? = none) -> Text {
+  lodged = @lodge(@add_draft(statement))
+  expect lodged.status() == 201
+  "{@path}/declarations/{lodged.text_at("declaration")}"
+}
+
+// Makes an amendment, has it approved, and returns the reply to lodging it.
+pub fn Desk.lodge_amendment(
+  self,
+  declaration: Str,
+  based_on: Int,
+  statement: StatementBody,
+) -> Reply {
+  @lodge(@path_of(@post_amendment(declaration, based_on, statement)))
 }
 
 // What's left of each of the invoice's lines, as in "2 for 66.67".
@@ -178,10 +202,22 @@ pub fn Desk.left(self, invoice: Str) -> List<Text> {
   })
 }
 
-// The path of the draft that this reply shows.
-pub fn Desk.path_of(self, draft: Reply) -> Text { "{@path}/drafts/{draft.text_at("id")}" }
+// The paths of the declarations that the invoice lists.
+pub fn Desk.declarations_with(self, invoice: Str) -> List<Text> {
+  shown = @client.get("{@path}/invoices/{invoice}")
+  List.filled_by(shown.int_at("declarations.size"), i => {
+    "{@path}/declarations/{shown.text_at("declarations.{i}")}"
+  })
+}
 
-pub fn declaration_of(draft: Str) -> Text { draft.replace("drafts", "declarations") }
+// The ids of the invoices that are listed as open.
+pub fn Desk.open_invoices(self) -> List<Text> {
+  listed = @client.get("{@path}/invoices?open=true")
+  List.filled_by(listed.int_at("items.size"), i => listed.text_at("items.{i}.id"))
+}
+
+// The three lines' shares of the freight.
+pub fn shares(reply: Reply) -> List<Text> { [0, 1, 2].map(i => reply.json_at("lines.{i}.freight")) }
 
 // Each line's quantity, value, weight and freight, in a draft or a version.
 pub fn figures(reply: Reply) -> List<Text> {
@@ -205,6 +241,10 @@ pub fn converted_figures(reply: Reply) -> List<Text> {
   lines + [totals.join(" ")]
 }
 
+pub fn is_refusal(reply: Reply, status: Int, code: Str) -> Bool {
+  reply.status() == status and reply.text_at("error") == code
+}
+
 // Says that the reply is a 409 with this code, whose message names the invoice and the line.
 pub fn is_about_line(reply: Reply, code: Str, invoice: Str, line: Int) -> Bool {
   is_refusal(reply, 409, code) and reply.text_at("message").contains("{invoice}, line {line}")
@@ -213,18 +253,4 @@ pub fn is_about_line(reply: Reply, code: Str, invoice: Str, line: Int) -> Bool {
 // Says that the reply is a `correction_pending`, whose message names the invoice.
 pub fn is_pending(reply: Reply, invoice: Str) -> Bool {
   is_refusal(reply, 409, "correction_pending") and reply.text_at("message").contains(invoice)
-}
-
-// The paths of the declarations that the invoice lists.
-pub fn Desk.declarations_with(self, invoice: Str) -> List<Text> {
-  shown = @client.get("{@path}/invoices/{invoice}")
-  List.filled_by(shown.int_at("declarations.size"), i => {
-    "{@path}/declarations/{shown.text_at("declarations.{i}")}"
-  })
-}
-
-// The ids of the invoices that are listed as open.
-pub fn Desk.open_invoices(self) -> List<Text> {
-  listed = @client.get("{@path}/invoices?open=true")
-  List.filled_by(listed.int_at("items.size"), i => listed.text_at("items.{i}.id"))
 }

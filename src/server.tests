@@ -13,16 +13,15 @@ with scenarios
 // Sends each route a request that works, and leaves a draft in each status.
 fn set_up_customer(name: Str) -> Customer {
   desk = open_desk(name)
-  _ = desk.broker.post("{desk.path}/powers/{desk.add_power()}/revoke", "")
+  _ = desk.post_revocation(desk.add_power())
   _ = desk.add_power()
   declaration = desk.add_declaration()
-  (amendment, rival) =
-    (desk.add_amendment(declaration, 0, "1"), desk.add_amendment(declaration, 0, "2"))
-  for draft in [amendment, rival] { desk.get_approved(draft) }
+  amendment = desk.approved(desk.post_amendment(declaration, 0, desk.sample_statement("1")))
+  _rival = desk.approved(desk.post_amendment(declaration, 0, desk.sample_statement("2")))
   _ = take_step(desk.broker, amendment, "lodge")
 
   (returned, withdrawn, waiting) = (desk.add_draft(), desk.add_draft(), desk.add_draft())
-  _ = desk.revise(returned, "5")
+  _ = desk.revise_freight(returned, "5")
   _ = take_step(desk.broker, returned, "submit", 2)
   _ = take_step(desk.supervisor, returned, "return", 2)
   _ = take_step(desk.broker, withdrawn, "withdraw")
@@ -32,10 +31,10 @@ fn set_up_customer(name: Str) -> Customer {
   invoice = InvoiceBody { number: "P", lines: [pins] }
   corrected = desk.add_invoice(InvoiceBody { ..invoice, replaces: desk.add_invoice(invoice) })
   part = parts_of(corrected, [(1, 1)]).at_rate("0.9")
-  partial = desk.path_of(desk.post_draft(part))
-  _ = desk.revise_to(partial, part)
+  partial = desk.add_draft(part)
+  _ = desk.post_revision(partial, part)
   _ = desk.lodge(partial, 2)
-  _ = desk.amend_to(declaration_of(partial), 0, part)
+  _ = desk.post_amendment(declaration_of(partial), 0, part)
 
   spare = add_user("{name}-spare", :client, desk.path.trim_prefix("/clients/"))
   users = admin().get("/users")
@@ -69,7 +68,8 @@ test "whatever fails, an acknowledged lodging is kept, and a retry doesn't lodge
     desk = open_desk("acme")
     _ = desk.add_power()
     declaration = desk.add_declaration()
-    drafts = [desk.add_amendment(declaration, 0, "1"), desk.add_draft()]
+    amendment = desk.path_of(desk.post_amendment(declaration, 0, desk.sample_statement("1")))
+    drafts = [amendment, desk.add_draft()]
     for draft in drafts { desk.get_approved(draft) }
     replies = simulate(() => tasks.map_index(2, i => lodge_once(desk, drafts[i])))
 
@@ -95,7 +95,7 @@ test "whatever fails, an acknowledged revocation stops every later lodging" {
     desk = open_desk("acme")
     (power, draft) = (desk.add_power(), desk.add_draft())
     desk.get_approved(draft)
-    revoked = simulate(() => desk.broker.post("{desk.path}/powers/{power}/revoke", ""))
+    revoked = simulate(() => desk.post_revocation(power))
 
     standing = desk.broker.get("{desk.path}/powers").text_at("items.0.standing")
     if revoked.end is :status(200) { expect standing == "revoked" }
@@ -114,13 +114,13 @@ test "while the disk takes no writes, a revocation is refused, and so is a lodgi
     (power, draft) = (desk.add_power(), desk.add_draft())
     desk.get_approved(draft)
     set_disk_fault(:full)
-    expect desk.broker.post("{desk.path}/powers/{power}/revoke", "").status() == 507
+    expect desk.post_revocation(power).status() == 507
     expect take_step(desk.broker, draft, "lodge").status() == 507
     expect desk.client.get("{desk.path}/powers").text_at("items.0.standing") == "in_force"
 
     set_disk_fault(:ok)
     wait(1m)
-    expect desk.broker.post("{desk.path}/powers/{power}/revoke", "").status() == 200
+    expect desk.post_revocation(power).status() == 200
     expect is_refusal(take_step(desk.broker, draft, "lodge"), 409, "power_revoked")
   })
 }

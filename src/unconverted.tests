@@ -37,7 +37,7 @@ test "an amendment can add a conversion to an old declaration, and change nothin
     original = desk.client.get(declaration)
     invoice = original.text_at("lines.0.invoice")
     statement = parts_of(invoice, [(1, 1), (2, 1)]).at_rate("0.9")
-    lodged = desk.lodge(desk.path_of(desk.amend_to(declaration, 0, statement)))
+    lodged = desk.lodge_amendment(declaration, 0, statement)
     expect lodged.int_at("version") == 1 and figures(lodged) == figures(original)
     expect converted_figures(lodged)
       == ["180.00 7.71 187.71", "30.00 1.29 31.29", "210.00 9.00 219.00"]

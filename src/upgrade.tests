@@ -50,7 +50,7 @@ test "a line that was lodged twice can be kept by both declarations, and taken b
     (desk, invoice) = (stored.desk, stored.invoices[0])
     bolts = parts_of(invoice, [(1, none)], "7")
     for based_on, id in stored.declarations {
-      amendment = desk.amend_to("{desk.path}/declarations/{id}", based_on, bolts)
+      amendment = desk.post_amendment("{desk.path}/declarations/{id}", based_on, bolts)
       expect figures(desk.lodge(desk.path_of(amendment))) == ["1 100.00 10.000 7.00"]
     }
 
@@ -75,7 +75,7 @@ test "a line that was lodged twice is only freed once both declarations drop it"
     for i, id in stored.declarations {
       expect desk.left(stored.invoices[0])[0] == "0 for 0.00"
       other = parts_of(stored.invoices[1], [(i + 1, none)])
-      _ = desk.lodge(desk.path_of(desk.amend_to("{desk.path}/declarations/{id}", i, other)))
+      _ = desk.lodge_amendment("{desk.path}/declarations/{id}", i, other)
     }
 
     expect desk.left(stored.invoices[0])[0] == "1 for 100.00"

@@ -1,6 +1,6 @@
 import tasks
 import server/scenarios { day, kill, move_clock, start }
-import ../scenes { Desk, is_refusal, open_desk, shares, take_step, with_server }
+import ../scenes { declaration_of, is_refusal, open_desk, shares, take_step, with_server }
 
 with scenarios
 
@@ -25,7 +25,7 @@ test "an approved draft is lodged once, by a broker, and then can't be touched" 
     }
 
     expect is_refusal(take_step(desk.supervisor, draft, "return"), 409, "wrong_status")
-    expect is_refusal(desk.revise(draft, "1"), 409, "wrong_status")
+    expect is_refusal(desk.revise_freight(draft, "1"), 409, "wrong_status")
     expect desk.client.get("{desk.path}/declarations/{lodged.text_at("declaration")}").body
       == lodged.body
     expect desk.client.get("{desk.path}/declarations").int_at("items.size") == 1
@@ -60,7 +60,7 @@ test "a power that was good at approval is no use once it has expired or been re
     move_clock(15h)
     expect is_refusal(take_step(desk.broker, draft, "lodge"), 409, "power_expired")
 
-    _ = desk.broker.post("{desk.path}/powers/{desk.add_power()}/revoke", "")
+    _ = desk.post_revocation(desk.add_power())
     expect is_refusal(take_step(desk.broker, draft, "lodge"), 409, "power_revoked")
     expect desk.broker.get("{desk.path}/declarations").int_at("items.size") == 0
   })
@@ -88,12 +88,6 @@ test "a lodging that races a revocation comes first, or is refused" {
   })
 }
 
-fn approved_amendment(desk: Desk, declaration: Str, based_on: Int, freight: Str) -> Text {
-  draft = desk.add_amendment(declaration, based_on, freight)
-  desk.get_approved(draft)
-  draft
-}
-
 test "amendments are numbered without gaps, and every version stays readable" {
   with_server(() => {
     desk = open_desk("acme")
@@ -101,11 +95,14 @@ test "amendments are numbered without gaps, and every version stays readable" {
     declaration = desk.add_declaration()
     var history: List<Text> = [desk.client.get(declaration).body]
     for number in 1..=11 {
-      abandoned = desk.add_amendment(declaration, number - 1, "999")
+      abandoned =
+        desk.path_of(desk.post_amendment(declaration, number - 1, desk.sample_statement("999")))
       expect is_refusal(take_step(desk.broker, abandoned, "lodge"), 409, "wrong_status")
       _ = take_step(desk.broker, abandoned, "withdraw")
 
-      draft = approved_amendment(desk, declaration, number - 1, "{number}")
+      draft = desk.approved(
+        desk.post_amendment(declaration, number - 1, desk.sample_statement("{number}"))
+      )
       expect some(desk.client.get(declaration).body) == history.last()
       lodged = take_step(desk.broker, draft, "lodge")
       expect lodged.int_at("version") == number and lodged.json_at("freight") == "{number}.00"
@@ -131,25 +128,26 @@ test "an amendment starts from the current version of a lodged declaration" {
   with_server(() => {
     desk = open_desk("acme")
     _ = desk.add_power()
-    unlodged = desk.add_draft().replace("drafts", "declarations")
-    expect desk.post_amendment(unlodged, 0, "1").status() == 404
+    unlodged = declaration_of(desk.add_draft())
+    statement = desk.sample_statement("1")
+    expect desk.post_amendment(unlodged, 0, statement).status() == 404
     expect desk.broker.get("{unlodged}/versions").status() == 404
 
     declaration = desk.add_declaration()
-    expect is_refusal(desk.post_amendment(declaration, 1, "1"), 409, "outdated_amendment")
-    expect desk.post_amendment(declaration, -1, "1").status() == 400
+    expect is_refusal(desk.post_amendment(declaration, 1, statement), 409, "outdated_amendment")
+    expect desk.post_amendment(declaration, -1, statement).status() == 400
 
     // Once one is lodged, its rivals can only be returned or withdrawn.
-    (unsubmitted, submitted) =
-      (desk.add_amendment(declaration, 0, "1"), desk.add_amendment(declaration, 0, "2"))
+    unsubmitted = desk.path_of(desk.post_amendment(declaration, 0, desk.sample_statement("1")))
+    submitted = desk.path_of(desk.post_amendment(declaration, 0, desk.sample_statement("2")))
     _ = take_step(desk.broker, submitted, "submit")
-    winner = approved_amendment(desk, declaration, 0, "3")
+    winner = desk.approved(desk.post_amendment(declaration, 0, desk.sample_statement("3")))
     _ = take_step(desk.broker, winner, "lodge")
     expect [winner, submitted].map(draft => desk.broker.get(draft).json_at("is_outdated"))
       == ["false", "true"]
-    expect is_refusal(desk.post_amendment(declaration, 0, "4"), 409, "outdated_amendment")
+    expect is_refusal(desk.post_amendment(declaration, 0, statement), 409, "outdated_amendment")
     expect is_refusal(take_step(desk.broker, unsubmitted, "submit"), 409, "outdated_amendment")
-    expect is_refusal(desk.revise(unsubmitted, "5"), 409, "outdated_amendment")
+    expect is_refusal(desk.revise_freight(unsubmitted, "5"), 409, "outdated_amendment")
     expect is_refusal(take_step(desk.supervisor, submitted, "approve"), 409, "outdated_amendment")
     expect take_step(desk.supervisor, submitted, "return").status() == 200
     expect take_step(desk.broker, unsubmitted, "withdraw").status() == 200
@@ -160,8 +158,9 @@ test "an amendment needs a power of attorney too" {
   with_server(() => {
     desk = open_desk("acme")
     power = desk.add_power()
-    draft = approved_amendment(desk, desk.add_declaration(), 0, "1")
-    _ = desk.broker.post("{desk.path}/powers/{power}/revoke", "")
+    draft =
+      desk.approved(desk.post_amendment(desk.add_declaration(), 0, desk.sample_statement("1")))
+    _ = desk.post_revocation(power)
     expect is_refusal(take_step(desk.broker, draft, "lodge"), 409, "power_revoked")
 
     _ = desk.add_power()
@@ -174,7 +173,9 @@ test "when approved amendments race to be lodged, exactly one is" {
     desk = open_desk("acme")
     _ = desk.add_power()
     declaration = desk.add_declaration()
-    rivals = ["1", "2", "3"].map(freight => approved_amendment(desk, declaration, 0, freight))
+    rivals = ["1", "2", "3"].map(
+      freight => desk.approved(desk.post_amendment(declaration, 0, desk.sample_statement(freight)))
+    )
     replies =
       simulate(only: [], () => tasks.map_index(3, i => take_step(desk.broker, rivals[i], "lodge")))
 

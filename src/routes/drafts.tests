@@ -67,12 +67,12 @@ test "a draft is returned with a note, revised and then approved" {
     _ = take_step(desk.broker, draft, "submit")
     expect take_step(desk.supervisor, draft, "return").text_at("status") == "returned"
     expect desk.broker.get(draft).text_at("returned.note") == "Check the freight"
-    expect shares(desk.revise(draft, "0.05")) == ["0.02", "0.02", "0.01"]
+    expect shares(desk.revise_freight(draft, "0.05")) == ["0.02", "0.02", "0.01"]
     expect is_refusal(take_step(desk.broker, draft, "submit", 1), 409, "stale_revision")
 
     desk.get_approved(draft, 2)
     expect take_step(desk.broker, draft, "withdraw", 2).text_at("status") == "withdrawn"
-    expect is_refusal(desk.revise(draft, "1", 2), 409, "wrong_status")
+    expect is_refusal(desk.revise_freight(draft, "1", 2), 409, "wrong_status")
   })
 }
 
@@ -81,11 +81,11 @@ test "no step is taken by someone who saw another revision" {
     desk = open_desk("acme")
     _ = desk.add_power()
     draft = desk.add_draft()
-    _ = desk.revise(draft, "5")
+    _ = desk.revise_freight(draft, "5")
 
     // Each step would succeed here, if it named revision 2.
     for stale in [1, 3] {
-      expect is_refusal(desk.revise(draft, "6", stale), 409, "stale_revision")
+      expect is_refusal(desk.revise_freight(draft, "6", stale), 409, "stale_revision")
       expect is_refusal(take_step(desk.broker, draft, "withdraw", stale), 409, "stale_revision")
     }
 
@@ -133,7 +133,7 @@ test "a revision that races an approval is never approved" {
       _ = tasks.all(
         () => take_step(desk.supervisor, draft, "approve"),
         () => {
-          _ = desk.revise(draft, "5")
+          _ = desk.revise_freight(draft, "5")
           take_step(desk.broker, draft, "submit", 2)
         },
       )

@@ -32,9 +32,7 @@ test "paging through any list gives each item once, in order" {
     _ = desk.add_power()
     declarations = [desk.add_declaration(), desk.add_declaration()]
     for based_on in 0..2 {
-      draft = desk.add_amendment(declarations[0], based_on, "1")
-      desk.get_approved(draft)
-      _ = take_step(desk.broker, draft, "lodge")
+      _ = desk.lodge_amendment(declarations[0], based_on, desk.sample_statement("1"))
     }
 
     check_pages(admin(), "/clients", 3)

@@ -47,19 +47,18 @@ test "a conversion is shown beside the figures, in lists and the review queue to
 
 test "a new rate needs a new approval, and each version keeps its own conversion or none" {
   with_invoice(a1_lines, (desk, invoice) => {
-    original = desk.path_of(desk.post_draft(both_lines(invoice).at_rate("0.9")))
+    original = desk.add_draft(both_lines(invoice).at_rate("0.9"))
     _ = desk.lodge(original)
     declaration = declaration_of(original)
 
     by_weight = both_lines(invoice, "100", "weight")
-    amendment = desk.path_of(desk.amend_to(declaration, 0, by_weight.at_rate("0.9")))
-    desk.get_approved(amendment)
-    revised = desk.revise_to(amendment, by_weight.at_rate("0.92"))
+    amendment = desk.approved(desk.post_amendment(declaration, 0, by_weight.at_rate("0.9")))
+    revised = desk.post_revision(amendment, by_weight.at_rate("0.92"))
     expect revised.text_at("status") == "preparing" and revised.int_at("revision") == 2
     expect is_refusal(take_step(desk.broker, amendment, "lodge", 2), 409, "wrong_status")
     expect converted_figures(desk.lodge(amendment, 2)) == at_0_92
 
-    expect desk.lodge(desk.path_of(desk.amend_to(declaration, 1, by_weight))).status() == 201
+    expect desk.lodge_amendment(declaration, 1, by_weight).status() == 201
     kill()
     start([])
     versions = [0, 1, 2].map(number => desk.client.get("{declaration}/versions/{number}"))
@@ -71,12 +70,11 @@ test "a new rate needs a new approval, and each version keeps its own conversion
 
 test "a new rate that races a lodging is never lodged" {
   with_invoice(a1_lines, (desk, invoice) => {
-    draft = desk.path_of(desk.post_draft(both_lines(invoice).at_rate("0.9")))
-    desk.get_approved(draft)
+    draft = desk.approved(desk.post_draft(both_lines(invoice).at_rate("0.9")))
     (lodged, revised) = simulate(only: [], () => {
       tasks.all(
         () => take_step(desk.broker, draft, "lodge"),
-        () => desk.revise_to(draft, both_lines(invoice).at_rate("0.92")),
+        () => desk.post_revision(draft, both_lines(invoice).at_rate("0.92")),
       )
     })
 
@@ -94,11 +92,11 @@ test "a half cent goes up, and a revision that gives no conversion has none" {
     statement = parts_of(invoice, [(1, none)], "0.03")
     made = desk.post_draft(statement.at_rate("0.5"))
     expect converted_figures(made) == ["5.01 0.02 5.03", "5.01 0.02 5.03"]
-    expect converted_figures(desk.revise_to(desk.path_of(made), statement.at_rate("0.499999")))
+    expect converted_figures(desk.post_revision(desk.path_of(made), statement.at_rate("0.499999")))
       == ["5.00 0.01 5.01", "5.00 0.01 5.01"]
 
     unconverted = StatementBody { ..statement, conversion: each(none, some("null")) }
-    revised = desk.revise_to(desk.path_of(made), unconverted, 2)
+    revised = desk.post_revision(desk.path_of(made), unconverted, 2)
     expect revised.int_at("revision") == 3 and not revised.contains("converted")
   })
 }
@@ -145,7 +143,7 @@ test "a converted customs value can't pass 15 digits" {
     every_line = lines_of(invoice, "0", lines: List.filled_by(max_lines, i => i + 1))
     for statement in [with_freight, every_line.at_rate("999999.999999")] {
       expect is_refusal(desk.post_draft(statement), 422, "too_large")
-      expect is_refusal(desk.revise_to(desk.path_of(made), statement), 422, "too_large")
+      expect is_refusal(desk.post_revision(desk.path_of(made), statement), 422, "too_large")
     }
 
     // A start checks each saved statement's figures, and this one's products don't fit in an Int.
@@ -159,7 +157,7 @@ test "a part can be converted even if its whole line would be too large" {
   with_invoice([GoodsBody { ..largest_line, quantity: "9" }], (desk, invoice) => {
     part = parts_of(invoice, [(1, 1)], "0").at_rate("2000")
     made = desk.post_draft(part)
-    for shown in [made, desk.revise_to(desk.path_of(made), part)] {
+    for shown in [made, desk.post_revision(desk.path_of(made), part)] {
       expect shown.json_at("converted.customs_value") == "2222222222220.00"
     }
   })
@@ -170,7 +168,7 @@ test "every other refusal comes before a conversion's" {
   speck = GoodsBody { description: "Dust", quantity: "2", value: "0.01" }
   with_invoice([largest_line, speck], (desk, invoice) => {
     (whole, charge) = (parts_of(invoice, [(1, none)]), "9999999999.99")
-    draft = desk.path_of(desk.post_draft(whole))
+    draft = desk.add_draft(whole)
     in_francs = desk.add_invoice(desk.sample_invoice(currency: "CHF"))
     for (statement, status, expected) in [
       (parts_of(invoice, [(1, 1), (3, 1)]), 422, "no_such_line"),
@@ -182,22 +180,22 @@ test "every other refusal comes before a conversion's" {
     ] {
       refused = statement.at_rate("2000", currency)
       expect is_refusal(desk.post_draft(refused), status, expected)
-      expect is_refusal(desk.revise_to(draft, refused), status, expected)
+      expect is_refusal(desk.post_revision(draft, refused), status, expected)
     }
 
     bad = whole.at_rate("2000", currency)
-    expect is_refusal(desk.revise_to(draft, bad, 2), 409, "stale_revision")
+    expect is_refusal(desk.post_revision(draft, bad, 2), 409, "stale_revision")
     _ = desk.lodge(draft)
-    expect is_refusal(desk.revise_to(draft, bad), 409, "wrong_status")
-    expect is_refusal(desk.amend_to(declaration_of(draft), 1, bad), 409, "outdated_amendment")
-    expect is_refusal(desk.amend_to(declaration_of(draft), 0, bad), 422, code)
+    expect is_refusal(desk.post_revision(draft, bad), 409, "wrong_status")
+    expect is_refusal(desk.post_amendment(declaration_of(draft), 1, bad), 409, "outdated_amendment")
+    expect is_refusal(desk.post_amendment(declaration_of(draft), 0, bad), 422, code)
   })
 }
 
 test "a declaration can't be amended down to no lines" {
   with_invoice(a1_lines, (desk, invoice) => {
-    draft = desk.path_of(desk.post_draft(both_lines(invoice)))
+    draft = desk.add_draft(both_lines(invoice))
     _ = desk.lodge(draft)
-    expect desk.amend_to(declaration_of(draft), 0, parts_of(invoice, [], "0")).status() == 400
+    expect desk.post_amendment(declaration_of(draft), 0, parts_of(invoice, [], "0")).status() == 400
   })
 }
