@@ -1,7 +1,7 @@
 import tasks
 import server/scenarios { kill, Reply, start }
 import ./bodies { GoodsBody, InvoiceBody, PartBody, StatementBody, ten_bolts }
-import ./scenes { Desk, is_pending, is_refusal, take_step, with_invoice }
+import ./scenes { Desk, figures, is_pending, is_refusal, take_step, with_invoice }
 
 with scenarios
 
@@ -38,6 +38,17 @@ test "a replacement is held up until every declaration of its forerunner has mov
 
     expect desk.lodge_amendment(second, 0, units_of([(right, 3)])).json_at("goods_value") == "36.00"
     expect take_step(desk.broker, rest, "lodge").json_at("goods_value") == "60.00"
+    expect desk.left(right) == ["0 for 0.00"]
+  })
+}
+
+test "moving over with no quantity takes the replacement's whole line" {
+  with_invoice([ten_bolts], (desk, wrong) => {
+    declaration = desk.add_declaration(units_of([(wrong, 2)]))
+    right = correct(desk, wrong)
+    unstated = StatementBody { lines: [PartBody { invoice: right }] }
+    moved = desk.lodge_amendment(declaration, 0, unstated)
+    expect moved.int_at("version") == 1 and figures(moved) == ["10 120.00 1.000 0.00"]
     expect desk.left(right) == ["0 for 0.00"]
   })
 }

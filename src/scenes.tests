@@ -67,6 +67,17 @@ pub fn add_user(name: Str, role: Role, client: Text? = none) -> TestClient {
   as_user(name).with_login(admin().post("/users", body.finish()), token_at: "token")
 }
 
+pub fn id_of_user(name: Str) -> Text {
+  users = admin().get("/users")
+  for i in 0..users.int_at("items.size") {
+    if users.text_at("items.{i}.name") == name { return users.text_at("items.{i}.id") }
+  }
+
+  panic("no user has that name")
+}
+
+pub fn post_deactivation(user: Str) -> Reply { admin().post("/users/{user}/deactivate", "") }
+
 // A client, and someone in each role. `path` is where the client's records are.
 pub data Desk {
   name: Text,

@@ -2,10 +2,11 @@
 import tasks
 import server/access_test { Customer }
 import server/request_search
-import server/scenarios { Reply, set_disk_fault, wait }
+import server/scenarios { anonymous, Reply, set_disk_fault, wait }
 import ./bodies { GoodsBody, InvoiceBody, parts_of }
 import ./scenes {
-  add_user, admin, declaration_of, Desk, is_refusal, open_desk, take_step, with_server,
+  add_user, admin, declaration_of, Desk, id_of_user, is_refusal, open_desk, post_deactivation,
+  take_step, with_server,
 }
 
 with scenarios
@@ -37,8 +38,7 @@ fn set_up_customer(name: Str) -> Customer {
   _ = desk.post_amendment(declaration_of(partial), 0, part)
 
   spare = add_user("{name}-spare", :client, desk.path.trim_prefix("/clients/"))
-  users = admin().get("/users")
-  spare_id = users.text_at("items.{users.int_at("items.size") - 1}.id")
+  spare_id = id_of_user("{name}-spare")
   Customer {
     people: [desk.client],
     staff: [desk.broker, desk.supervisor, admin()],
@@ -122,5 +122,17 @@ test "while the disk takes no writes, a revocation is refused, and so is a lodgi
     wait(1m)
     expect desk.post_revocation(power).status() == 200
     expect is_refusal(take_step(desk.broker, draft, "lodge"), 409, "power_revoked")
+  })
+}
+
+test "while the disk takes no writes, a deactivation is refused, and the health check passes" {
+  with_server(() => {
+    desk = open_desk("acme")
+    _ = desk.add_power()
+    broker = id_of_user("acme-broker")
+    set_disk_fault(:full)
+    expect post_deactivation(broker).status() == 507
+    expect desk.broker.get("{desk.path}/powers").int_at("items.size") == 1
+    expect anonymous().get("/healthz").status() == 200
   })
 }

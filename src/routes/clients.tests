@@ -1,5 +1,5 @@
 import server/scenarios { anonymous }
-import ../scenes { admin, open_desk, with_server }
+import ../scenes { admin, is_refusal, open_desk, with_server }
 
 with scenarios
 
@@ -25,5 +25,15 @@ test "staff list every client a page at a time, and a client lists only itself" 
 
     own = bolt.client.get("/clients")
     expect own.int_at("items.size") == 1 and own.text_at("items.0.name") == "bolt"
+  })
+}
+
+test "a retry gets the first reply, and its key can't be used for another client" {
+  with_server(() => {
+    keyed = admin().with_header("idempotency-key", "first")
+    replies = [0, 1].map(_ => keyed.post("/clients", `{"name":"Bolt"}`))
+    expect replies.all(reply => reply.status() == 201 and reply.body == replies[0].body)
+    expect is_refusal(keyed.post("/clients", `{"name":"Core"}`), 409, "key_reused")
+    expect admin().get("/clients").int_at("items.size") == 1
   })
 }

@@ -1,6 +1,9 @@
 import tasks
 import server/scenarios { day, kill, move_clock, start }
-import ../scenes { declaration_of, is_refusal, open_desk, shares, take_step, with_server }
+import ../scenes {
+  add_user, declaration_of, id_of_user, is_refusal, open_desk, post_deactivation, shares, take_step,
+  with_server,
+}
 
 with scenarios
 
@@ -63,6 +66,34 @@ test "a power that was good at approval is no use once it has expired or been re
     _ = desk.post_revocation(desk.add_power())
     expect is_refusal(take_step(desk.broker, draft, "lodge"), 409, "power_revoked")
     expect desk.broker.get("{desk.path}/declarations").int_at("items.size") == 0
+  })
+}
+
+test "revoking the newer of two powers leaves the older in force" {
+  with_server(() => {
+    desk = open_desk("acme")
+    (older, newer) = (desk.add_power(), desk.add_power())
+    _ = desk.post_revocation(newer)
+    expect desk.lodge(desk.add_draft()).text_at("power") == older
+    _ = desk.post_revocation(older)
+    expect is_refusal(desk.lodge(desk.add_draft()), 409, "power_revoked")
+  })
+}
+
+test "an approval outlasts its supervisor's deactivation, until another returns the draft" {
+  with_server(() => {
+    desk = open_desk("acme")
+    _ = desk.add_power()
+    (first, second) = (desk.add_draft(), desk.add_draft())
+    for draft in [first, second] { desk.get_approved(draft) }
+    approver = id_of_user("acme-supervisor")
+    expect post_deactivation(approver).status() == 200
+    expect take_step(desk.broker, first, "lodge").text_at("approved.by") == approver
+
+    returned = take_step(add_user("successor", :supervisor), second, "return")
+    expect returned.text_at("status") == "returned"
+    expect not desk.broker.get(second).contains("approved")
+    expect is_refusal(take_step(desk.broker, second, "lodge"), 409, "wrong_status")
   })
 }
 

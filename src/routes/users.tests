@@ -1,6 +1,6 @@
 import tasks
 import server/scenarios { as_user, kill, start, wait }
-import ../scenes { admin, open_desk, with_server }
+import ../scenes { admin, is_refusal, open_desk, post_deactivation, with_server }
 
 with scenarios
 
@@ -13,7 +13,7 @@ test "a token works until its user is deactivated, even across restarts" {
     expect bo.get("/clients").status() == 200
     expect not admin().get("/users").contains(added.text_at("token"))
 
-    expect admin().post("/users/{added.text_at("id")}/deactivate", "").status() == 200
+    expect post_deactivation(added.text_at("id")).status() == 200
     expect bo.get("/clients").status() == 401
     kill()
     start([])
@@ -50,11 +50,22 @@ test "a request that's under way when its user is deactivated saves nothing" {
       () => bo.post("{desk.path}/invoices", desk.sample_invoice().json()),
       () => {
         wait(1s)
-        admin().post("/users/{added.text_at("id")}/deactivate", "")
+        post_deactivation(added.text_at("id"))
       },
     )
 
     expect late.status() == 401
       and desk.broker.get("{desk.path}/invoices").int_at("items.size") == 0
+  })
+}
+
+test "a retry adds no second user, and doesn't show the token again" {
+  with_server(() => {
+    (keyed, body) = (admin().with_header("idempotency-key", "k"), `{"name":"Bo","role":"broker"}`)
+    added = keyed.post("/users", body)
+    retried = keyed.post("/users", body)
+    expect added.status() == 201 and is_refusal(retried, 409, "already_done")
+    expect not retried.contains(added.text_at("token"))
+    expect admin().get("/users").int_at("items.size") == 1
   })
 }
