@@ -15,7 +15,7 @@ import ./people { Client }
 import ./routes/declarations
 import ./routes/drafts
 import ./routes/invoices
-import ./routes/statements { WithLines }
+import ./routes/statement_views { WithLines }
 import ./state { State, VersionKey }
 import ./statement { Source }
 

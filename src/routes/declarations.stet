@@ -11,7 +11,7 @@ import ../people { Stamp }
 import ../state { database, State, VersionKey }
 import ./drafts { Seen }
 import ./paging { Listing, listing, Wanted }
-import ./statements { Totals, totals_of, with_lines, WithLines }
+import ./statement_views { Totals, totals_of, with_lines, WithLines }
 
 pub fn add_routes(edit router: http.Router<Text>) {
   router.write("POST /clients/:client/drafts/:id/lodge", lodge)

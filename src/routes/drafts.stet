@@ -10,8 +10,9 @@ import ../draft { Amends, Draft, Return, Status }
 import ../filing
 import ../people { Note, Stamp }
 import ../state { database, State }
+import ./new_statements { NewStatement }
 import ./paging { Listing, listing, Wanted }
-import ./statements { NewStatement, Totals, totals_of, with_lines, WithLines }
+import ./statement_views { Totals, totals_of, with_lines, WithLines }
 
 pub fn add_routes(edit router: http.Router<Text>) {
   router.write("POST /clients/:client/drafts", add)
