@@ -47,7 +47,7 @@ pub spec fn Draft.is_lodged_from(self, earlier: Draft) -> Bool {
 pub type Step = revise(Statement) | submit | approve | send_back(Note) | lodge | withdraw
 
 // The status that a step leads to, or none if the step can't be taken.
-table after_step(status: Status, step: Step) -> Status? {
+table next_status(status: Status, step: Step) -> Status? {
   :lodged or :withdrawn   | _             => none
   _                       | :revise(_)    => :preparing
   :preparing or :returned | :submit       => :submitted
@@ -60,11 +60,19 @@ table after_step(status: Status, step: Step) -> Status? {
 
 pub type Refusal = stale_revision | wrong_status(Status)
 
-// `seen` is the revision that the user was looking at when they decided on the step.
+// Fails unless `seen`, the revision that the user was looking at, is the current one, and the draft
+// isn't final. Every step needs that, and a revision needs no more.
+pub fn Draft.check_open(self, seen: Int) {
+  claim succeeds == (seen == @revision and next_status(@status, :revise(@statement)) is not none)
+
+  if seen != @revision { fail Refusal.stale_revision }
+  if @status is :lodged | :withdrawn { fail Refusal.wrong_status(@status) }
+}
+
 pub fn Draft.advance(edit self, step: Step, seen: Int, stamp: Stamp) {
   claim @amends == old @amends
   claim if fails { self == old self }
-  claim succeeds == (seen == old @revision and after_step(old @status, step) is not none)
+  claim succeeds == (seen == old @revision and next_status(old @status, step) is not none)
 
   // A supervisor only ever approves the statement that they saw.
   claim if succeeds and @status is :approved {
@@ -83,8 +91,8 @@ pub fn Draft.advance(edit self, step: Step, seen: Int, stamp: Stamp) {
   claim @revision >= old @revision
   claim if @statement != old @statement { @revision > old @revision and @approved is none }
 
-  if seen != @revision { fail Refusal.stale_revision }
-  status = after_step(@status, step) else fail Refusal.wrong_status(@status)
+  @check_open(seen)
+  status = next_status(@status, step) else fail Refusal.wrong_status(@status)
   match step {
     :revise(statement) => {
       @revision += 1

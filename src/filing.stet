@@ -102,34 +102,24 @@ pub fn advance(edit state: State, tx: Tx, viewer: Viewer, id: Str, step: Step, s
   // A step is only taken on the revision that it names.
   claim if succeeds { stored_draft(old state, viewer, id)?.revision == seen }
 
-  draft = after_step(state, tx, viewer, find_draft(state, viewer, id), step, seen)
+  var draft = find_draft(state, viewer, id)
+  was_outdated = is_outdated(state, viewer, draft)
+  draft.advance(step, seen, access.stamp(tx)) catch refusal { fail conflict_for(refusal) }
+  if was_outdated and step is not (:send_back(_) | :withdraw) { fail outdated() }
   state.drafts.put(viewer.key(id), Private(viewer.client(), draft))
   draft
 }
 
-// Fails unless the draft can be revised. Returns the statement that it amends, if it does.
-pub fn base_for_revising(state: State, tx: Tx, viewer: Viewer, id: Str, seen: Int) -> Statement? {
+// Returns the draft, or fails if no statement could revise it.
+pub fn find_revisable(state: State, viewer: Viewer, id: Str, seen: Int) -> Draft {
   draft = find_draft(state, viewer, id)
-  unchanged = after_step(state, tx, viewer, draft, :revise(draft.statement), seen)
-  base_of(state, viewer, unchanged.amends)
+  draft.check_open(seen) catch refusal { fail conflict_for(refusal) }
+  if is_outdated(state, viewer, draft) { fail outdated() }
+  draft
 }
 
 fn find_draft(state: State, viewer: Viewer, id: Str) -> Draft {
   error.found(state.drafts.read(viewer.key(id), row => copy viewer.open(row)))
-}
-
-fn after_step(
-  state: State,
-  tx: Tx,
-  viewer: Viewer,
-  take draft: Draft,
-  step: Step,
-  seen: Int,
-) -> Draft {
-  was_outdated = is_outdated(state, viewer, draft)
-  draft.advance(step, seen, access.stamp(tx)) catch refusal { fail conflict_for(refusal) }
-  if was_outdated and step is not (:send_back(_) | :withdraw) { fail outdated() }
-  draft
 }
 
 fn conflict_for(refusal: Refusal) -> error.Error {

@@ -56,14 +56,41 @@ pub Statement is store.Row
 
 pub type Refusal = repeated_line | nothing_to_spread_by
 
+// A statement is refused only for a repeated line, or a charge with nothing to spread it by.
+spec fn can_assemble(freight: Amount, basis: Basis, picks: [Pick]) -> Bool {
+  picks.all_distinct(pick => pick.source)
+    and (freight == 0 or picks.sum(pick => portion(pick.goods, basis)) > 0)
+}
+
+// Fails unless the picks would make a statement.
+pub fn check_picks(freight: Amount, basis: Basis, picks: [Pick]) {
+  claim succeeds == can_assemble(freight, basis, picks)
+
+  var seen = Set<Source>()
+  for done, pick in picks {
+    invariant every source: Source {
+      seen.has(source) == any i in 0..done { picks[i].source == source }
+    }
+
+    invariant every i in 0..done {
+      every j in 0..i { picks[i].source != picks[j].source }
+    }
+
+    if seen.has(pick.source) { fail Refusal.repeated_line }
+    seen.add(pick.source)
+  }
+
+  if freight > 0 and picks.all(pick => basis.measure(pick.goods) == 0) {
+    fail Refusal.nothing_to_spread_by
+  }
+}
+
 // The lines are put in the order of their sources, so that the order in which they were picked
 // doesn't decide which of them gets a leftover cent.
 pub fn assemble(currency: Currency, freight: Amount, basis: Basis, picks: [Pick]) -> Statement {
   require 1 <= picks.size <= max_lines
 
-  // It's refused only for a repeated line, or a charge with nothing to spread it by.
-  spec can_spread = freight == 0 or picks.sum(pick => portion(pick.goods, basis)) > 0
-  claim succeeds == (picks.all_distinct(pick => pick.source) and can_spread)
+  claim succeeds == can_assemble(freight, basis, picks)
   claim if succeeds {
     result.currency == currency and result.freight == freight and result.basis == basis
   }
@@ -85,18 +112,18 @@ pub fn assemble(currency: Currency, freight: Amount, basis: Basis, picks: [Pick]
     }
   }
 
+  check_picks(freight, basis, picks)
   sorted = in_order(picks)
   proof permutation_distinct(sorted, picks, pick => pick.source)
-  for i in 1..sorted.size {
-    if sorted[i - 1].source == sorted[i].source { fail Refusal.repeated_line }
-  }
 
   // This step keeps the search for a proof short.
   prove sorted.strictly_sorted((x, y) => x.source < y.source)
 
-  lines = apportion(freight, basis, sorted) else fail Refusal.nothing_to_spread_by
+  // The panic can't happen.
+  prove apportion(freight, basis, sorted) is not none
+  lines = apportion(freight, basis, sorted) else panic("the picks were checked")
 
-  // So does this one.
+  // This step keeps the search short too.
   prove lines.sum(line => portion(line.goods, basis))
     == sorted.sum(pick => portion(pick.goods, basis))
   Statement { currency, freight, basis, lines }

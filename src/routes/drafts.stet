@@ -62,7 +62,8 @@ data NewDraft is Json { statement: NewStatement }
 fn add(caller: SignedIn<Text>, request: Request, client: Str, new: NewDraft) -> Response {
   database.write(request, caller, (state, tx) => {
     viewer = access.writer_for(state, tx, client, :prepare)
-    draft = Draft(new.statement.assemble(state, viewer, none), access.stamp(tx))
+    wholes = new.statement.whole_lines(state, viewer)
+    draft = Draft(new.statement.assemble(state, viewer, wholes, none), access.stamp(tx))
     insert(edit state, viewer, tx.new_id(), draft)
   })
 }
@@ -80,8 +81,9 @@ fn add_amendment(
     viewer = access.writer_for(state, tx, client, :prepare)
     amends = Amends { declaration: id, based_on: new.based_on, reason: new.reason }
     filing.check_base(state, viewer, amends)
+    wholes = new.statement.whole_lines(state, viewer)
     base = filing.base_of(state, viewer, amends)
-    draft = Draft(new.statement.assemble(state, viewer, base), access.stamp(tx), amends)
+    draft = Draft(new.statement.assemble(state, viewer, wholes, base), access.stamp(tx), amends)
     insert(edit state, viewer, tx.new_id(), draft)
   })
 }
@@ -146,11 +148,17 @@ fn revise(
   database.write(request, caller, (state, tx) => {
     viewer = access.writer_for(state, tx, client, :prepare)
 
-    // The other refusals come before what's left, or a lodged draft would be short of its own
-    // units.
-    _ = new.statement.find_lines(state, viewer)
-    base = filing.base_for_revising(state, tx, viewer, id, new.revision)
-    statement = new.statement.assemble(state, viewer, base)
+    // The refusals come in this order. First are those of the whole lines: no_such_line or
+    // wrong_currency, repeated_line, and nothing_to_spread_by.
+    wholes = new.statement.whole_lines(state, viewer)
+
+    // Next are the draft's: 404, stale_revision, wrong_status and outdated_amendment. They come
+    // before what's left, or a lodged draft would be short of its own units.
+    earlier = filing.find_revisable(state, viewer, id, new.revision)
+
+    // Last are the parts': not_enough_left, nothing_to_spread_by, same_currency and too_large.
+    base = filing.base_of(state, viewer, earlier.amends)
+    statement = new.statement.assemble(state, viewer, wholes, base)
     draft = filing.advance(edit state, tx, viewer, id, :revise(statement), new.revision)
     http.json_of(200, view_of(state, viewer, id, draft))
   })

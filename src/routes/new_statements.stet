@@ -34,9 +34,46 @@ pub data NewStatement is Json {
   conversion: Conversion?,
 }
 
-// Builds the statement from what's left of the client's stored invoices. `base` is the statement
-// that it amends, if it does.
-pub fn NewStatement.assemble(self, state: State, viewer: Viewer, base: Statement?) -> Statement {
+// Says that `wholes` are the client's whole invoice lines, in the order that they were asked for.
+spec fn NewStatement.asks_for(self, state: State, viewer: Viewer, wholes: [Pick]) -> Bool {
+  wholes.size == @lines.size and every i in 0..wholes.size {
+    wholes[i].source == @lines[i].source()
+      and whole_goods(state, viewer, @currency, wholes[i].source) == wholes[i].goods
+  }
+}
+
+// Building a statement takes two stages, and this is the first. It fails if the lines wouldn't make
+// a statement, however much was left of them.
+pub fn NewStatement.whole_lines(self, state: State, viewer: Viewer) -> List<Pick> {
+  claim if succeeds { @asks_for(state, viewer, result) }
+
+  var wholes = List<Pick>()
+  for index, wanted in @lines {
+    source = wanted.source()
+    (currency, goods) = find_line(state, viewer, source)
+      else fail refusal("this client has no such invoice line", "no_such_line", "lines[{index}]")
+    if currency != @currency {
+      fail refusal("its invoice is in another currency", "wrong_currency", "lines[{index}]")
+    }
+
+    wholes.push(Pick { source, goods })
+  }
+
+  statement.check_picks(@freight, @basis, wholes) catch e { fail refusal_for(e) }
+  wholes
+}
+
+// The second stage takes a part of each whole line from what's left, spreads the freight over the
+// parts, and converts the figures. `base` is the statement that's amended, if one is.
+pub fn NewStatement.assemble(
+  self,
+  state: State,
+  viewer: Viewer,
+  wholes: [Pick],
+  base: Statement?,
+) -> Statement {
+  proved require @asks_for(state, viewer, wholes)
+
   // It's the statement that was asked for.
   claim if succeeds {
     result.currency == @currency and result.freight == @freight and result.basis == @basis
@@ -78,7 +115,6 @@ pub fn NewStatement.assemble(self, state: State, viewer: Viewer, base: Statement
     }
   }
 
-  wholes = @find_lines(state, viewer)
   var picks = List<Pick>()
   for index, whole in wholes {
     invariant picks.size == index and every i in 0..index {
@@ -97,44 +133,14 @@ pub fn NewStatement.assemble(self, state: State, viewer: Viewer, base: Statement
     picks.push(Pick { source: whole.source, goods })
   }
 
-  // This comes last, since every other refusal comes before a conversion's.
-  @convert(@spread_over(picks))
+  stated = statement.assemble(@currency, @freight, @basis, picks) catch e { fail refusal_for(e) }
+  @convert(stated)
 }
 
-// Returns the whole invoice lines, in the order that they were asked for. It fails if they wouldn't
-// make a statement, however much was left of them.
-pub fn NewStatement.find_lines(self, state: State, viewer: Viewer) -> List<Pick> {
-  claim if succeeds {
-    result.size == @lines.size and every i in 0..result.size {
-      result[i].source == @lines[i].source()
-        and whole_goods(state, viewer, @currency, result[i].source) == result[i].goods
-    }
-  }
-
-  var picks = List<Pick>()
-  for index, wanted in @lines {
-    source = wanted.source()
-    (currency, goods) = find_line(state, viewer, source)
-      else fail refusal("this client has no such invoice line", "no_such_line", "lines[{index}]")
-    if currency != @currency {
-      fail refusal("its invoice is in another currency", "wrong_currency", "lines[{index}]")
-    }
-
-    picks.push(Pick { source, goods })
-  }
-
-  _ = @spread_over(picks)
-  picks
-}
-
-fn NewStatement.spread_over(self, picks: [Pick]) -> Statement {
-  require 1 <= picks.size <= max_lines
-
-  statement.assemble(@currency, @freight, @basis, picks) catch e {
-    fail match e {
-      :repeated_line => refusal("an invoice line is listed twice", "repeated_line", "lines")
-      :nothing_to_spread_by => refusal("it's zero for every line", "nothing_to_spread_by", "basis")
-    }
+fn refusal_for(reason: statement.Refusal) -> error.Error {
+  match reason {
+    :repeated_line => refusal("an invoice line is listed twice", "repeated_line", "lines")
+    :nothing_to_spread_by => refusal("it's zero for every line", "nothing_to_spread_by", "basis")
   }
 }
 
