@@ -1,7 +1,7 @@
-import ./filing { Version }
 import ./invoice { Invoice }
 import ./parts { Lot }
 import ./samples { bolts, stamp_of, statement_of }
+import ./version { Version }
 
 test "old data gets the same balances, however its count is split into batches" {
   (batch_lines, batches) = each((1, 3), (2, 2), (3, 1), (4, 1))

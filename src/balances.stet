@@ -7,12 +7,11 @@ import error
 import server/private_rows { Private }
 import ./access { Viewer }
 import ./corrections
-import ./filing
+import ./history
 import ./invoice { Invoice }
 import ./parts { Allowance, Lot, lot_in, lot_of, no_units }
 import ./parts_spec { has_moved, only_moves }
 import ./state { LineKey, State }
-import ./parts_spec { has_moved, only_moves }
 import ./statement { Source, Statement }
 
 fn key_of(viewer: Viewer, source: Source) -> LineKey {
@@ -145,7 +144,7 @@ pub fn count(edit state: State, viewer: Viewer, id: Str) -> Size {
     row => viewer.open(row).lines.map(goods => lot_of(goods)),
   ) else panic("the invoice is stored")
   var declared = Set<Int>()
-  for key in filing.versions_with(state, viewer.key(id)) {
+  for key in history.current_with(state, viewer.key(id)) {
     lines = state.versions.read(
       key,
       row => viewer.open(row).statement.lines.filter(line => line.source.invoice == id),

@@ -2,8 +2,8 @@
 // have the same goods, so while one of them is declared, the invoice is held up.
 import error
 import ./access { Viewer }
-import ./filing
 import ./forerunners_spec { corrects, earlier, is_held_up }
+import ./history
 import ./parts { lot_in }
 import ./state { State, VersionKey }
 import ./statement { Statement }
@@ -83,10 +83,10 @@ fn has_any(stated: Statement, invoices: Set<Text>) -> Bool {
 fn is_any_declared(state: State, viewer: Viewer, invoices: Set<Text>) -> Bool {
   claim result == any key: VersionKey {
     key.0 == viewer.client()
-      and filing.is_newest(state, key)
+      and not history.is_superseded(state, key)
       and forerunners_spec.statement_at(state, key) is some(stated)
       and any line in stated.lines { invoices.has(line.source.invoice) }
   }
 
-  invoices.any(id => not filing.versions_with(state, viewer.key(id)).is_empty())
+  invoices.any(id => not history.current_with(state, viewer.key(id)).is_empty())
 }

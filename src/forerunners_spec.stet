@@ -1,6 +1,6 @@
 // What the stored rows say about an invoice's forerunners, which are the invoices that it replaces,
 // directly or through other corrections. None of it ever runs.
-import ./filing { is_newest }
+import ./history { is_superseded }
 import ./ledger { contents }
 import ./parts { lot_in }
 import ./state { Invoices, State, VersionKey }
@@ -47,7 +47,7 @@ pub spec fn statement_at(state: State, key: VersionKey) -> Statement? {
 pub spec fn is_pending(state: State, client: Str, id: Str) -> Bool {
   any key: VersionKey {
     key.0 == client
-      and is_newest(state, key)
+      and not is_superseded(state, key)
       and has_forerunner(state, client, statement_at(state, key), id)
   }
 }

@@ -7,7 +7,7 @@ import server/private_rows { Private }
 import ./attorney { Power }
 import ./corrections
 import ./draft { Draft }
-import ./filing { Version }
+import ./history
 import ./invoice { Invoice }
 import ./parts { Lot }
 import ./parts_spec
@@ -18,6 +18,7 @@ import ./routes/invoices
 import ./routes/statement_views { WithLines }
 import ./state { State, VersionKey }
 import ./statement { Source }
+import ./version { Version }
 
 // Adds or replaces anything of a client's. Removing it is the same two states the other way round.
 pub type Secret =
@@ -78,11 +79,11 @@ pub fn reads_tell_nothing(
   if not is_outsider { return proof_only(true) }
 
   before = replies(state, caller, client, id, number)
-  versions_before = filing.versions_with(state, (client, id))
+  versions_before = history.current_with(state, (client, id))
   spec earlier = state
   store_secret(edit state, owner, secret)
   after = replies(state, caller, client, id, number)
-  versions_after = filing.versions_with(state, (client, id))
+  versions_after = history.current_with(state, (client, id))
 
   if client != owner {
     prove every key: VersionKey { versions_before.has(key) == versions_after.has(key) }

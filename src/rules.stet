@@ -4,12 +4,12 @@ import server/private_rows { Private }
 import server/saved_state { Tx }
 import ./attorney { Power }
 import ./corrections
-import ./filing { Version }
 import ./parts { Allowance, Lot, lot_in, lot_of }
 import ./parts_spec { has_currency, is_moved, is_part }
 import ./people { admin_rank, Role, Stamp, User }
 import ./state { Key, State, VersionKey }
 import ./statement { Line, LineNumber, Source, Statement }
+import ./version { Version }
 
 // The rules may read any client's rows. Keep this private, or a handler could too.
 fn opened<T>(row: Private<T>) -> read T {

@@ -5,13 +5,13 @@ import server/saved_state { Tx }
 import server/store
 import ./attorney { Power }
 import ./draft { Draft }
-import ./filing { Version }
 import ./forerunners_spec
 import ./invoice { Invoice, Reference }
 import ./ledger
 import ./parts { Lot }
 import ./people { admin_rank, Client, User }
 import ./rules
+import ./version { Version }
 
 // The key of one of a client's records, which is the client's id and then its own.
 pub type Key = (Text, Text)

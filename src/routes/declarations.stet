@@ -6,9 +6,11 @@ import server/http { Created, Reply, Request, Response, SignedIn }
 import server/verbs { Verbs }
 import ../access { Viewer }
 import ../draft { Draft }
-import ../filing { Version }
+import ../history
+import ../lodging
 import ../people { Stamp }
 import ../state { database, State, VersionKey }
+import ../version { Version }
 import ./drafts { Seen }
 import ./paging { Listing, listing, Wanted }
 import ./statement_views { Totals, totals_of, with_lines, WithLines }
@@ -50,13 +52,9 @@ fn lodge(caller: SignedIn<Text>, request: Request, client: Str, id: Str, seen: S
 
   database.write(request, caller, (state, tx) => {
     viewer = access.writer_for(state, tx, client, :lodge)
-    (key, version) = filing.lodge(edit state, tx, viewer, id, seen.revision)
+    (key, version) = lodging.lodge(edit state, tx, viewer, id, seen.revision)
     Created(view_of(key, version)).respond()
   })
-}
-
-fn current_key(state: State, viewer: Viewer, id: Str) -> VersionKey {
-  (viewer.client(), id, error.found(filing.current_number(state, viewer, id)))
 }
 
 // Lists each declaration's current version.
@@ -65,7 +63,7 @@ fn list(caller: SignedIn<Text>, request: Request, client: Str, wanted: Wanted) -
     viewer = access.viewer_for(state, caller, client)
     rows = state.versions.all_with_key(it => it.originals, client)
     listing(rows.page(wanted.from, wanted.limit, ((_, id, _), _) => {
-      key = current_key(state, viewer, id)
+      key = error.found(history.current_key(state, viewer.key(id)))
       state.versions.read(key, row => summary_of(key, viewer.open(row)))
     }))
   })
@@ -74,7 +72,7 @@ fn list(caller: SignedIn<Text>, request: Request, client: Str, wanted: Wanted) -
 fn show(caller: SignedIn<Text>, request: Request, client: Str, id: Str) -> WithLines<Summary> {
   database.read(request, state => {
     viewer = access.viewer_for(state, caller, client)
-    view_at(state, viewer, current_key(state, viewer, id))
+    view_at(state, viewer, error.found(history.current_key(state, viewer.key(id))))
   })
 }
 

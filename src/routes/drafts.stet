@@ -7,7 +7,8 @@ import server/private_rows { Private }
 import server/verbs { Verbs }
 import ../access { Viewer }
 import ../draft { Amends, Draft, Return, Status }
-import ../filing
+import ../drafting
+import ../history
 import ../people { Note, Stamp }
 import ../state { database, State }
 import ./new_statements { NewStatement }
@@ -45,7 +46,7 @@ fn summary_of(state: State, viewer: Viewer, id: Str, draft: Draft) -> Summary {
     status: draft.status,
     revision: draft.revision,
     amends: draft.amends,
-    is_outdated: filing.is_outdated(state, viewer, draft),
+    is_outdated: drafting.is_outdated(state, viewer, draft),
     prepared: draft.prepared,
     approved: draft.approved,
     returned: draft.returned,
@@ -80,9 +81,9 @@ fn add_amendment(
   database.write(request, caller, (state, tx) => {
     viewer = access.writer_for(state, tx, client, :prepare)
     amends = Amends { declaration: id, based_on: new.based_on, reason: new.reason }
-    filing.check_base(state, viewer, amends)
+    drafting.check_base(state, viewer, amends)
     wholes = new.statement.whole_lines(state, viewer)
-    base = filing.base_of(state, viewer, amends)
+    base = history.base_of(state, viewer, amends)
     draft = Draft(new.statement.assemble(state, viewer, wholes, base), access.stamp(tx), amends)
     insert(edit state, viewer, tx.new_id(), draft)
   })
@@ -154,12 +155,12 @@ fn revise(
 
     // Next are the draft's: 404, stale_revision, wrong_status and outdated_amendment. They come
     // before what's left, or a lodged draft would be short of its own units.
-    earlier = filing.find_revisable(state, viewer, id, new.revision)
+    earlier = drafting.find_revisable(state, viewer, id, new.revision)
 
     // Last are the parts': not_enough_left, nothing_to_spread_by, same_currency and too_large.
-    base = filing.base_of(state, viewer, earlier.amends)
+    base = history.base_of(state, viewer, earlier.amends)
     statement = new.statement.assemble(state, viewer, wholes, base)
-    draft = filing.advance(edit state, tx, viewer, id, :revise(statement), new.revision)
+    draft = drafting.advance(edit state, tx, viewer, id, :revise(statement), new.revision)
     http.json_of(200, view_of(state, viewer, id, draft))
   })
 }
@@ -169,7 +170,7 @@ fn submit(caller: SignedIn<Text>, request: Request, client: Str, id: Str, seen: 
 
   database.write(request, caller, (state, tx) => {
     viewer = access.writer_for(state, tx, client, :prepare)
-    draft = filing.advance(edit state, tx, viewer, id, :submit, seen.revision)
+    draft = drafting.advance(edit state, tx, viewer, id, :submit, seen.revision)
     http.json_of(200, view_of(state, viewer, id, draft))
   })
 }
@@ -185,7 +186,7 @@ fn withdraw(
 
   database.write(request, caller, (state, tx) => {
     viewer = access.writer_for(state, tx, client, :prepare)
-    draft = filing.advance(edit state, tx, viewer, id, :withdraw, seen.revision)
+    draft = drafting.advance(edit state, tx, viewer, id, :withdraw, seen.revision)
     http.json_of(200, view_of(state, viewer, id, draft))
   })
 }
@@ -195,7 +196,7 @@ fn approve(caller: SignedIn<Text>, request: Request, client: Str, id: Str, seen:
 
   database.write(request, caller, (state, tx) => {
     viewer = access.writer_for(state, tx, client, :review)
-    draft = filing.advance(edit state, tx, viewer, id, :approve, seen.revision)
+    draft = drafting.advance(edit state, tx, viewer, id, :approve, seen.revision)
     http.json_of(200, view_of(state, viewer, id, draft))
   })
 }
@@ -211,7 +212,7 @@ fn send_back(
 
   database.write(request, caller, (state, tx) => {
     viewer = access.writer_for(state, tx, client, :review)
-    draft = filing.advance(edit state, tx, viewer, id, :send_back(sent.note), sent.revision)
+    draft = drafting.advance(edit state, tx, viewer, id, :send_back(sent.note), sent.revision)
     http.json_of(200, view_of(state, viewer, id, draft))
   })
 }

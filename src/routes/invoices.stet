@@ -9,7 +9,7 @@ import ../access { Viewer }
 import ../amounts { Amount, Currency, Money, Quantity, Weight }
 import ../balances
 import ../corrections
-import ../filing
+import ../history
 import ../invoice { Goods, Invoice, Lines }
 import ../parts { Lot }
 import ../people { Name, Stamp }
@@ -91,7 +91,7 @@ fn view_of(state: State, viewer: Viewer, id: Str, invoice: Invoice) -> InvoiceVi
   InvoiceView {
     summary: format.Flat(summary_of(state, viewer, id, invoice)),
     lines: lines_of(invoice, balances.left_of(state, viewer, id, invoice)),
-    declarations: filing.versions_with(state, viewer.key(id)).map(key => copy key.1),
+    declarations: history.current_with(state, viewer.key(id)).map(key => copy key.1),
   }
 }
 
