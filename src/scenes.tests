@@ -17,7 +17,7 @@ const admin_token = "a-token-for-the-administrator"
 // The clock starts on 2027-03-01, just after 09:00 UTC.
 pub fn with_server(scene: fn()) { with_files([], scene) }
 
-fn with_files(files: [(Str, [u8])], scene: fn()) {
+pub fn with_files(files: [(Str, [u8])], scene: fn()) {
   scenarios.run(main.main, settings: ["ADMIN_TOKEN={admin_token}"], files: files, scene)
 }
 
@@ -27,33 +27,6 @@ pub fn with_invoice(lines: [GoodsBody], scene: fn(Desk, Str)) {
     desk = open_desk("acme")
     _ = desk.add_power()
     scene(desk, desk.add_invoice(InvoiceBody { number: "1", lines }))
-  })
-}
-
-// Starts the server on a data folder that has these files, and one client.
-pub fn with_saved_desk(files: [(Str, [u8])], scene: fn(Desk)) {
-  paths = files.map(((name, _)) => "data/{name}")
-  with_files(List.filled_by(paths.size, i => (paths[i][..], files[i].1)), () => {
-    scene(desk_for("acme", admin().get("/clients").text_at("items.0.id")))
-  })
-}
-
-// The ids of a saved client's invoices and declarations, and the paths of its drafts.
-pub data OldData { desk: Desk, invoices: List<Text>, declarations: List<Text>, drafts: List<Text> }
-
-fn Desk.listed(self, list: Str, field: Str) -> List<Text> {
-  reply = @client.get("{@path}/{list}")
-  List.filled_by(reply.int_at("items.size"), i => reply.text_at("items.{i}.{field}"))
-}
-
-pub fn with_old_data(files: [(Str, [u8])], scene: fn(OldData)) {
-  with_saved_desk(files, desk => {
-    scene(OldData {
-      desk,
-      invoices: desk.listed("invoices", "id"),
-      declarations: desk.listed("declarations", "declaration"),
-      drafts: desk.listed("drafts", "id").map(id => "{desk.path}/drafts/{id}"),
-    })
   })
 }
 
@@ -92,7 +65,7 @@ pub fn open_desk(name: Str) -> Desk {
   desk_for(name, id)
 }
 
-fn desk_for(name: Str, id: Str) -> Desk {
+pub fn desk_for(name: Str, id: Str) -> Desk {
   Desk {
     name,
     path: "/clients/{id}",

@@ -4,28 +4,24 @@
 // amended. The last two drafts are approved, and have the bolts of the first copy and of the
 // second.
 import server/scenarios { kill, start }
-import ./bodies { InvoiceBody, parts_of }
-import ./scenes { figures, is_about_line, is_refusal, take_step, with_old_data }
+import ../bodies { InvoiceBody, parts_of }
+import ../scenes { figures, is_about_line, is_refusal, take_step }
+import ./folders { with_old_data }
 
 with scenarios
 
-const old_files: [(Str, [u8])] = embed "before_quantities/"
+const old_files: [(Str, [u8])] = embed "before_quantities/data/"
 
 test "old versions keep their figures, with a quantity of 1" {
   with_old_data(old_files, stored => {
-    versions = [(0, 0, 0), (1, 0, 0), (1, 0, 1), (1, 1, 0)].map(((declaration, number, line)) => {
-      path = "{stored.desk.path}/declarations/{stored.declarations[declaration]}/versions/{number}"
-      shown = stored.desk.client.get(path)
-      ["quantity", "value", "weight_kg", "freight"]
-        .map(name => shown.json_at("lines.{line}.{name}"))
-        .join(" ")
+    versions = [(0, 0), (1, 0), (1, 1)].map(((declaration, number)) => {
+      figures(stored.desk.client.get("{stored.declarations[declaration]}/versions/{number}"))
     })
 
     expect versions == [
-      "1 100.00 10.000 10.00",
-      "1 100.00 10.000 20.00",
-      "1 50.00 5.000 10.00",
-      "1 100.00 10.000 20.00",
+      ["1 100.00 10.000 10.00"],
+      ["1 100.00 10.000 20.00", "1 50.00 5.000 10.00"],
+      ["1 100.00 10.000 20.00"],
     ]
   })
 }
@@ -36,8 +32,7 @@ test "an old line that was lodged twice has nothing left, and one that was dropp
     for _ in 0..2 {
       expect stored.desk.left(stored.invoices[0]) == ["0 for 0.00", "1 for 50.00"]
       expect stored.desk.left(stored.invoices[1]) == ["1 for 100.00", "1 for 50.00"]
-      expect stored.desk.declarations_with(stored.invoices[0])
-        == stored.declarations.map(id => "{stored.desk.path}/declarations/{id}")
+      expect stored.desk.declarations_with(stored.invoices[0]) == stored.declarations
       expect stored.desk.open_invoices() == stored.invoices
       kill()
       start([])
@@ -49,8 +44,8 @@ test "a line that was lodged twice can be kept by both declarations, and taken b
   with_old_data(old_files, stored => {
     (desk, invoice) = (stored.desk, stored.invoices[0])
     bolts = parts_of(invoice, [(1, none)], "7")
-    for based_on, id in stored.declarations {
-      amendment = desk.post_amendment("{desk.path}/declarations/{id}", based_on, bolts)
+    for based_on, declaration in stored.declarations {
+      amendment = desk.post_amendment(declaration, based_on, bolts)
       expect figures(desk.lodge(desk.path_of(amendment))) == ["1 100.00 10.000 7.00"]
     }
 
@@ -72,10 +67,10 @@ test "a line that was lodged twice can be kept by both declarations, and taken b
 test "a line that was lodged twice is only freed once both declarations drop it" {
   with_old_data(old_files, stored => {
     desk = stored.desk
-    for i, id in stored.declarations {
+    for i, declaration in stored.declarations {
       expect desk.left(stored.invoices[0])[0] == "0 for 0.00"
       other = parts_of(stored.invoices[1], [(i + 1, none)])
-      _ = desk.lodge_amendment("{desk.path}/declarations/{id}", i, other)
+      _ = desk.lodge_amendment(declaration, i, other)
     }
 
     expect desk.left(stored.invoices[0])[0] == "1 for 100.00"

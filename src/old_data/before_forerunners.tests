@@ -5,23 +5,17 @@
 // - Two units of K-1 are on the third. The last draft is an approved amendment of that, which took
 //   all 10 by giving no quantity.
 import server/scenarios
-import ./bodies { InvoiceBody, parts_of }
-import ./scenes { figures, is_refusal, take_step, with_old_data, with_saved_desk }
+import ../bodies { InvoiceBody, parts_of }
+import ../scenes { figures, is_refusal, take_step }
+import ./folders { with_old_data }
 
 with scenarios
 
 const old_files: [(Str, [u8])] = embed "before_forerunners/data/"
-
-// Each line has a path, a space and the reply that the program sent then.
 const old_replies: Str = embed "before_forerunners/replies.txt"
 
 test "what was stored before forerunners reads exactly as it did" {
-  with_saved_desk(old_files, desk => {
-    for line in old_replies.lines() {
-      (path, reply) = line.cut(' ')
-      expect reply == desk.client.get("{desk.path}/{path}").body
-    }
-  })
+  with_old_data(old_files, stored => stored.expect_replies(old_replies))
 }
 
 test "of two old invoices that differ in case and spacing, each can be declared or replaced" {
@@ -36,9 +30,9 @@ test "of two old invoices that differ in case and spacing, each can be declared 
 }
 
 test "an old invoice that's retyped is a duplicate" {
-  with_saved_desk(old_files, desk => {
+  with_old_data(old_files, stored => {
     for number in ["h-1", "j-1", "k - 1"] {
-      expect is_refusal(desk.post_invoice(InvoiceBody { number }), 409, "duplicate_invoice")
+      expect is_refusal(stored.desk.post_invoice(InvoiceBody { number }), 409, "duplicate_invoice")
     }
   })
 }
@@ -48,8 +42,7 @@ test "old declarations of an invoice and of its replacement can both have their 
     desk = stored.desk
     for i in 0..2 {
       statement = parts_of(stored.invoices[2 + i], [(1, none)], "7")
-      amendment =
-        desk.post_amendment("{desk.path}/declarations/{stored.declarations[i]}", 0, statement)
+      amendment = desk.post_amendment(stored.declarations[i], 0, statement)
       expect figures(desk.lodge(desk.path_of(amendment))) == ["10 100.00 1.000 7.00"]
     }
   })
