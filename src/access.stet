@@ -7,7 +7,6 @@ import server/config
 import server/http
 import server/private_rows { Private, Reader }
 import server/saved_state { Tx }
-import ./balances
 import ./people { admin_rank, Role, Stamp }
 import ./state { database, Key, State }
 
@@ -104,23 +103,6 @@ pub fn writer_for(state: State, tx: Tx, client: Str, action: Action) -> Viewer {
 
   if not may(admit(state, tx.user_id, client), action) { fail not_allowed() }
   Viewer { reader: private_rows.read_as(client) }
-}
-
-// Counts the next batch of invoices that were saved before there were balances. It reads every
-// client's records, but shows them to nobody.
-pub fn count_balances(edit state: State, batch_lines: Size = 10_000) {
-  :from(first) = state.count else return
-  var lines = 0
-  for (client, id) in state.invoices.all().from(first).limit(batch_lines + 1).keys() {
-    if lines >= batch_lines {
-      state.count = :from((client, id))
-      return
-    }
-
-    lines += balances.count(edit state, Viewer { reader: private_rows.read_as(client) }, id)
-  }
-
-  state.count = :done
 }
 
 // Fails unless the change is the administrator's. An `Admin` route has checked that already, but

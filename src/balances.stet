@@ -7,11 +7,10 @@ import error
 import server/private_rows { Private }
 import ./access { Viewer }
 import ./corrections
-import ./history
 import ./invoice { Invoice }
 import ./parts { Allowance, Lot, lot_in, lot_of, no_units }
 import ./parts_spec { has_moved, only_moves }
-import ./state { LineKey, State }
+import ./state { Key, LineKey, State }
 import ./statement { Source, Statement }
 
 fn key_of(viewer: Viewer, source: Source) -> LineKey {
@@ -129,37 +128,15 @@ pub fn update_open(edit state: State, viewer: Viewer, id: Str) {
   key = viewer.key(id)
   lines =
     state.invoices.read(key, row => viewer.open(row).lines.size) else panic("the invoice is stored")
+  list_if_open(edit state, key, lines)
+}
+
+// Does the same for a caller that already knows how many lines the invoice has.
+pub fn list_if_open(edit state: State, key: Key, lines: Size) {
   if corrections.is_replaced(state, key)
       or state.balances.count_by(it => it.used_up, key) == lines {
     state.open_invoices.remove(key)
   } else if not state.open_invoices.has(key) {
     state.open_invoices.put(key, ())
   }
-}
-
-// Works out an invoice's balances from the versions alone. Returns how many lines it has.
-pub fn count(edit state: State, viewer: Viewer, id: Str) -> Size {
-  var left = state.invoices.read(
-    viewer.key(id),
-    row => viewer.open(row).lines.map(goods => lot_of(goods)),
-  ) else panic("the invoice is stored")
-  var declared = Set<Int>()
-  for key in history.current_with(state, viewer.key(id)) {
-    lines = state.versions.read(
-      key,
-      row => viewer.open(row).statement.lines.filter(line => line.source.invoice == id),
-    ) else panic("the version was just found")
-    for line in lines {
-      number = line.source.line
-      left[number - 1] = left[number - 1].minus(lot_of(line.goods))
-      declared.add(number)
-    }
-  }
-
-  for number in declared {
-    state.balances.put((viewer.client(), id, number), Private(viewer.client(), left[number - 1]))
-  }
-
-  update_open(edit state, viewer, id)
-  left.size
 }

@@ -7,9 +7,9 @@ import system
 import server/config
 import server/http
 import server/private_rows
-import server/rules
 import server/saved_state
 import ./access
+import ./old_data/counting
 import ./people { admin_rank }
 import ./privacy
 import ./routes/clients
@@ -26,7 +26,7 @@ import ./state { database }
 claim never uses private_rows.read_as except [
   access.viewer_for,
   access.writer_for,
-  access.count_balances,
+  counting.count_balances,
   state.State.rules,
 ]
 
@@ -78,11 +78,7 @@ fn main() {
   // Check the settings first, since opening the data may upgrade it, and that can't be undone.
   http_config.validate(host)
   with saved_state.Store = database.open() {
-    // Only the first start has anything to count, so later ones work on a full disk.
-    while database.state().count is not :done {
-      database.change(rules.no_caller(), (state, _) => access.count_balances(edit state))
-    }
-
+    counting.count_balances()
     cores.each(config.core_count(port), _ => {
       http.serve(
         host,

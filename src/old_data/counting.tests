@@ -1,7 +1,7 @@
-import ./invoice { Invoice }
-import ./parts { Lot }
-import ./samples { bolts, stamp_of, statement_of }
-import ./version { Version }
+import ../invoice { Invoice }
+import ../parts { Lot }
+import ../samples { bolts, stamp_of, statement_of }
+import ../version { Version }
 
 test "old data gets the same balances, however its count is split into batches" {
   (batch_lines, batches) = each((1, 3), (2, 2), (3, 1), (4, 1))
@@ -36,7 +36,7 @@ test "old data gets the same balances, however its count is split into batches" 
 
   for _ in 0..batches {
     expect state.count is not :done
-    count_balances(edit state, batch_lines)
+    count_batch(edit state, batch_lines)
   }
 
   expect state.count is :done
