@@ -1,5 +1,6 @@
-// The rules that every change to the stored data has to pass, which `State.rules` lists. Routes
-// refuse bad requests with their own errors, so these are for the day that a route has a bug.
+// The rules that every change to the stored data has to pass, in the order that `State.rules`
+// lists them. Routes refuse bad requests with their own errors, so these are for the day that a
+// route has a bug.
 import server/private_rows { Private }
 import server/saved_state { Tx }
 import ./attorney { Power }
@@ -141,6 +142,15 @@ pub fn supervisors_approve(before: State, after: State, tx: Tx) -> Bool {
   })
 }
 
+pub fn steps_fit_roles(before: State, after: State, tx: Tx) -> Bool {
+  after.drafts.all_changes(before.drafts, (_, _, now) => {
+    match opened(now else return true).status {
+      :preparing | :submitted | :lodged | :withdrawn => is_by(:broker, before, tx)
+      :returned | :approved => is_by(:supervisor, before, tx)
+    }
+  })
+}
+
 pub fn supervisors_return(before: State, after: State, tx: Tx) -> Bool {
   after.drafts.all_changes(before.drafts, (_, was, now) => {
     draft = opened(now else return true)
@@ -149,15 +159,6 @@ pub fn supervisors_return(before: State, after: State, tx: Tx) -> Bool {
     if draft.returned == earlier.returned and not is_sent_back { return true }
     returned = draft.returned else return false
     is_stamped_by(:supervisor, Stamp { by: returned.by, at: returned.at }, before, tx)
-  })
-}
-
-pub fn steps_fit_roles(before: State, after: State, tx: Tx) -> Bool {
-  after.drafts.all_changes(before.drafts, (_, _, now) => {
-    match opened(now else return true).status {
-      :preparing | :submitted | :lodged | :withdrawn => is_by(:broker, before, tx)
-      :returned | :approved => is_by(:supervisor, before, tx)
-    }
   })
 }
 

@@ -126,7 +126,8 @@ pub State is saved_state.Stored {
   }
 
   // This runs after every change, whichever route made it. If a rule is broken, nothing is saved.
-  // Each that has a `proved require` is also proved for every route.
+  // The functions below list the rules table by table, under the names of their checks in
+  // rules.stet. Each that has a `proved require` is also proved for every route.
   fn rules(before: State, after: State, edit tx: Tx) {
     // A new table won't compile until it's listed here.
     State {
@@ -141,141 +142,169 @@ pub State is saved_state.Stored {
       count: _,
     } = after
 
-    kept_clients = tx.keeps_rule(
-      "only the administrator adds clients, and they stay",
-      rules.admin_adds_clients(before, after, tx),
-    )
-    proved require kept_clients
+    keep_rules_on_people(before, after, edit tx)
+    keep_rules_on_invoices(before, after, edit tx)
+    keep_rules_on_powers(before, after, edit tx)
+    keep_rules_on_drafts(before, after, edit tx)
+    keep_rules_on_versions(before, after, edit tx)
+    keep_rules_on_balances(before, after, edit tx)
 
-    kept_users = tx.keeps_rule(
-      "only the administrator adds users, who can then only be deactivated",
-      rules.admin_manages_users(before, after, tx),
-    )
-    proved require kept_users
-
-    kept_invoices = tx.keeps_rule(
-      "a broker records an invoice, and it never changes",
-      rules.invoices_are_fixed(before, after, tx),
-    )
-    proved require kept_invoices
-
-    kept_corrections = tx.keeps_rule(
-      "an invoice only replaces one of its client's, which no other has replaced",
-      rules.invoices_are_replaced_once(before, after),
-    )
-    proved require kept_corrections
-
-    kept_powers = tx.keeps_rule(
-      "a supervisor records a power, and staff can then only revoke it",
-      rules.powers_are_only_revoked(before, after, tx),
-    )
-    proved require kept_powers
-
-    kept_drafts = tx.keeps_rule("a draft stays with its client", rules.drafts_stay(before, after))
-    proved require kept_drafts
-
-    kept_endings = tx.keeps_rule(
-      "a lodged or withdrawn draft is final",
-      rules.finished_drafts_are_final(before, after),
-    )
-    proved require kept_endings
-
-    kept_statements = tx.keeps_rule(
-      "only a broker writes a statement, and then it's unapproved",
-      rules.brokers_write_statements(before, after, tx),
-    )
-    proved require kept_statements
-
-    kept_lines = tx.keeps_rule(
-      "a statement's lines are parts of its client's invoice lines, in its currency",
-      rules.lines_are_invoiced(before, after),
-    )
-    proved require kept_lines
-
-    kept_approvals = tx.keeps_rule(
-      "only a supervisor approves, and only what was submitted",
-      rules.supervisors_approve(before, after, tx),
-    )
-    proved require kept_approvals
-
-    kept_history = tx.keeps_rule(
-      "a lodged version is never changed or removed",
-      rules.versions_are_fixed(before, after),
-    )
-    proved require kept_history
-
-    kept_authority = tx.keeps_rule(
-      "lodging takes a power of attorney that's in force",
-      rules.lodged_under_power(before, after, tx),
-    )
-    proved require kept_authority
-
-    kept_content =
-      tx.keeps_rule("what's lodged is what was approved", rules.lodged_as_approved(before, after))
-    proved require kept_content
-
-    kept_lodgers =
-      tx.keeps_rule("a broker lodges, in their own name", rules.brokers_lodge(before, after, tx))
-    proved require kept_lodgers
-
-    kept_sequence = tx.keeps_rule(
-      "a version is its draft's original, or directly follows the one that it amends",
-      rules.lodged_in_sequence(before, after),
-    )
-    proved require kept_sequence
-
-    kept_single_use =
-      tx.keeps_rule("lodging a version ends its draft", rules.lodging_ends_draft(before, after))
-    proved require kept_single_use
-
-    kept_filings = tx.keeps_rule(
-      "a draft is only marked lodged along with its version",
-      rules.lodged_drafts_are_filed(before, after),
-    )
-    proved require kept_filings
-
-    kept_roles = tx.keeps_rule(
-      "supervisors approve and return drafts, and brokers take the other steps",
-      rules.steps_fit_roles(before, after, tx),
-    )
-    proved require kept_roles
-
-    kept_notes = tx.keeps_rule(
-      "a draft keeps its last return, in that supervisor's own name",
-      rules.supervisors_return(before, after, tx),
-    )
-    proved require kept_notes
-
-    kept_stillness = tx.keeps_rule(
-      "once old data is counted, only a lodging moves a balance",
-      rules.only_lodging_moves_balances(before, after),
-    )
-    proved require kept_stillness
-
-    kept_balances = tx.keeps_rule(
-      "a lodging moves the balances by just what its version adds and drops",
-      rules.balances_follow_versions(before, after),
-    )
-    proved require kept_balances
-
-    kept_limits = tx.keeps_rule(
-      "no more is taken of a line than is left, and its last units take its last cents",
-      rules.nothing_is_overdeclared(before, after),
-    )
-    proved require kept_limits
-
-    tx.guard_rule(
-      "the open invoices are those with units left",
-      rules.open_invoices_have_units_left(before, after),
-    )
-
-    // This leaves out only the tests that break a rule on purpose, as package.stet ensures.
+    // These are proved, and never run. The `if` leaves out only the tests that break a rule on
+    // purpose, as package.stet ensures.
     if not tx.skips_proof {
+      // The ledger's are about every stored row, which is too much to read on each write.
       proved require if ledger.has_no_gaps(before) { ledger.has_no_gaps(after) }
       proved require if ledger.versions_match_drafts(before) { ledger.versions_match_drafts(after) }
       proved require if ledger.drafts_name_staff(before) { ledger.drafts_name_staff(after) }
+
+      // Checking these would repeat the walk through the forerunners' whole history, which is
+      // already what makes a replacement slow to lodge.
       proved require forerunners_spec.nothing_held_up_is_lodged(before, after)
       proved require forerunners_spec.new_declarations_wait(before, after)
     }
   }
+}
+
+// These are inline so that each `proved require` is proved where a route makes its change.
+inline fn keep_rules_on_people(before: State, after: State, edit tx: Tx) {
+  admin_adds_clients = tx.keeps_rule(
+    "only the administrator adds clients, and they stay",
+    rules.admin_adds_clients(before, after, tx),
+  )
+  proved require admin_adds_clients
+
+  admin_manages_users = tx.keeps_rule(
+    "only the administrator adds users, who can then only be deactivated",
+    rules.admin_manages_users(before, after, tx),
+  )
+  proved require admin_manages_users
+}
+
+inline fn keep_rules_on_invoices(before: State, after: State, edit tx: Tx) {
+  invoices_are_fixed = tx.keeps_rule(
+    "a broker records an invoice, and it never changes",
+    rules.invoices_are_fixed(before, after, tx),
+  )
+  proved require invoices_are_fixed
+
+  invoices_are_replaced_once = tx.keeps_rule(
+    "an invoice only replaces one of its client's, which no other has replaced",
+    rules.invoices_are_replaced_once(before, after),
+  )
+  proved require invoices_are_replaced_once
+}
+
+inline fn keep_rules_on_powers(before: State, after: State, edit tx: Tx) {
+  powers_are_only_revoked = tx.keeps_rule(
+    "a supervisor records a power, and staff can then only revoke it",
+    rules.powers_are_only_revoked(before, after, tx),
+  )
+  proved require powers_are_only_revoked
+}
+
+inline fn keep_rules_on_drafts(before: State, after: State, edit tx: Tx) {
+  drafts_stay = tx.keeps_rule("a draft stays with its client", rules.drafts_stay(before, after))
+  proved require drafts_stay
+
+  finished_drafts_are_final = tx.keeps_rule(
+    "a lodged or withdrawn draft is final",
+    rules.finished_drafts_are_final(before, after),
+  )
+  proved require finished_drafts_are_final
+
+  brokers_write_statements = tx.keeps_rule(
+    "only a broker writes a statement, and then it's unapproved",
+    rules.brokers_write_statements(before, after, tx),
+  )
+  proved require brokers_write_statements
+
+  lines_are_invoiced = tx.keeps_rule(
+    "a statement's lines are parts of its client's invoice lines, in its currency",
+    rules.lines_are_invoiced(before, after),
+  )
+  proved require lines_are_invoiced
+
+  supervisors_approve = tx.keeps_rule(
+    "only a supervisor approves, and only what was submitted",
+    rules.supervisors_approve(before, after, tx),
+  )
+  proved require supervisors_approve
+
+  steps_fit_roles = tx.keeps_rule(
+    "supervisors approve and return drafts, and brokers take the other steps",
+    rules.steps_fit_roles(before, after, tx),
+  )
+  proved require steps_fit_roles
+
+  supervisors_return = tx.keeps_rule(
+    "a draft keeps its last return, in that supervisor's own name",
+    rules.supervisors_return(before, after, tx),
+  )
+  proved require supervisors_return
+}
+
+inline fn keep_rules_on_versions(before: State, after: State, edit tx: Tx) {
+  versions_are_fixed = tx.keeps_rule(
+    "a lodged version is never changed or removed",
+    rules.versions_are_fixed(before, after),
+  )
+  proved require versions_are_fixed
+
+  lodged_under_power = tx.keeps_rule(
+    "lodging takes a power of attorney that's in force",
+    rules.lodged_under_power(before, after, tx),
+  )
+  proved require lodged_under_power
+
+  lodged_as_approved =
+    tx.keeps_rule("what's lodged is what was approved", rules.lodged_as_approved(before, after))
+  proved require lodged_as_approved
+
+  brokers_lodge =
+    tx.keeps_rule("a broker lodges, in their own name", rules.brokers_lodge(before, after, tx))
+  proved require brokers_lodge
+
+  lodged_in_sequence = tx.keeps_rule(
+    "a version is its draft's original, or directly follows the one that it amends",
+    rules.lodged_in_sequence(before, after),
+  )
+  proved require lodged_in_sequence
+
+  lodging_ends_draft =
+    tx.keeps_rule("lodging a version ends its draft", rules.lodging_ends_draft(before, after))
+  proved require lodging_ends_draft
+
+  lodged_drafts_are_filed = tx.keeps_rule(
+    "a draft is only marked lodged along with its version",
+    rules.lodged_drafts_are_filed(before, after),
+  )
+  proved require lodged_drafts_are_filed
+}
+
+inline fn keep_rules_on_balances(before: State, after: State, edit tx: Tx) {
+  only_lodging_moves_balances = tx.keeps_rule(
+    "once old data is counted, only a lodging moves a balance",
+    rules.only_lodging_moves_balances(before, after),
+  )
+  proved require only_lodging_moves_balances
+
+  balances_follow_versions = tx.keeps_rule(
+    "a lodging moves the balances by just what its version adds and drops",
+    rules.balances_follow_versions(before, after),
+  )
+  proved require balances_follow_versions
+
+  nothing_is_overdeclared = tx.keeps_rule(
+    "no more is taken of a line than is left, and its last units take its last cents",
+    rules.nothing_is_overdeclared(before, after),
+  )
+  proved require nothing_is_overdeclared
+
+  // This one is only checked. It counts an invoice's used-up lines, and no claim says how storing,
+  // lodging or counting changes that number, or the list. Only `open=true` reads the list, so a
+  // slip in it couldn't let a wrong lodging through.
+  tx.guard_rule(
+    "the open invoices are those with units left",
+    rules.open_invoices_have_units_left(before, after),
+  )
 }
