@@ -1,5 +1,6 @@
 // These tests break each rule on purpose. The routes never do, so nothing else would notice if a
-// rule were weakened or removed.
+// rule were weakened or removed. The shared helpers come first, and then the tests, in the order of
+// the rules.
 import time
 import server/saved_state
 import ./amounts { Amount, Money }
@@ -10,6 +11,12 @@ import ./people { Client }
 import ./samples { bolts, draft_after, stamp_of, statement_of, taker_of }
 import ./statement { Pick }
 
+// Records that pass the rules, for a test to spoil.
+
+const stamp = stamp_of("broker")
+
+fn late(true_stamp: Stamp) -> Stamp { Stamp { ..true_stamp, at: true_stamp.at + 1s } }
+
 fn user(role: Role) -> User {
   User {
     name: "Ann",
@@ -19,6 +26,46 @@ fn user(role: Role) -> User {
   }
 }
 
+fn invoice(number: Str, recorded: Stamp = stamp) -> Invoice {
+  Invoice { number, supplier: "Forge", currency: "USD", lines: [bolts()], recorded }
+}
+
+fn power(
+  last_day: Int,
+  revoked: Stamp? = none,
+  recorded: Stamp = stamp_of("supervisor"),
+) -> Private<Power> {
+  (valid_from, valid_through) =
+    (time.Date.from_day_number(-10), time.date(Moment.epoch() + 24h * last_day))
+  Private("acme", Power { signed_by: "Cy", valid_from, valid_through, recorded, revoked })
+}
+
+fn pick_of(invoice_id: Str, line: Int, goods: Goods = bolts()) -> Pick {
+  Pick { source: Source { invoice: invoice_id, line }, goods }
+}
+
+fn after_step_by(take draft: Draft, step: Step, taken: Stamp) -> Draft {
+  draft.advance(step, draft.revision, taken)
+  draft
+}
+
+// The version that the draft of `ready_to_lodge` should become.
+fn version(freight: Amount = 1) -> Version {
+  Version {
+    statement: statement_of(freight),
+    reason: none,
+    draft: "d",
+    power: "p",
+    prepared: stamp,
+    approved: stamp_of("supervisor"),
+    lodged: stamp,
+  }
+}
+
+const original: VersionKey = ("acme", "d", 0)
+
+// States to start from.
+
 // Has a user for each role, whose id is the role's name, and the invoice of `statement_of`.
 fn staffed() -> State {
   var state = State { count: :done }
@@ -27,6 +74,16 @@ fn staffed() -> State {
   put_invoice(edit state, "1", Private("acme", invoice("A")))
   state
 }
+
+// Has an approved draft with freight of 1.00, and a power that's in force.
+fn ready_to_lodge(amends: Amends? = none) -> State {
+  var state = staffed()
+  put_draft(edit state, draft_after([:submit, :approve], amends))
+  state.powers.put(("acme", "p"), power(0))
+  state
+}
+
+// Edits, which write to the tables as no route could.
 
 fn put_invoice(edit state: State, id: Str, row: Private<Invoice>) {
   state.invoices.put(("acme", id), row)
@@ -41,6 +98,36 @@ fn put_balance(edit state: State, id: Str, balance: Lot) {
   if balance.quantity <= 0 { state.open_invoices.remove(("acme", id)) }
 }
 
+fn put_draft(edit state: State, draft: Draft) {
+  state.drafts.put(("acme", "d"), Private("acme", draft))
+}
+
+fn put_version(edit state: State, key: VersionKey, filed: Version) {
+  state.versions.put(key, Private("acme", filed))
+}
+
+// Marks the draft as lodged, if it's approved.
+fn end_draft(edit state: State) {
+  row = state.drafts.get(("acme", "d")) else return
+  var draft = copy opened(row)
+  draft.advance(:lodge, draft.revision, stamp) catch _ { return }
+  put_draft(edit state, draft)
+}
+
+// Lodges the draft of `ready_to_lodge` as this version, and leaves its invoice's line with this
+// balance, if there is one.
+fn lodge_leaving(edit state: State, key: VersionKey, balance: Lot?) {
+  end_draft(edit state)
+  put_version(edit state, key, Version {
+    ..version(),
+    reason: if key.2 > 0 { "Why" } else { none },
+  })
+
+  if balance is some(left) { put_balance(edit state, "1", left) }
+}
+
+// What the rules say of an edit.
+
 // Returns the name of the first rule that refuses the edit.
 fn broken_rule(before: State, who: Str, make_edit: fn(edit State)) -> Text? {
   var after = copy before
@@ -53,6 +140,30 @@ fn broken_rule(before: State, who: Str, make_edit: fn(edit State)) -> Text? {
 fn is_allowed(before: State, who: Str, make_edit: fn(edit State)) -> Bool {
   broken_rule(before, who, make_edit) is none
 }
+
+fn draft_refusal(who: Str, earlier: Draft?, draft: Draft) -> Text? {
+  var before = staffed()
+  if earlier is some(stored) { put_draft(edit before, stored) }
+  broken_rule(before, who, state => put_draft(edit state, draft))
+}
+
+// Returns the name of the rule that refuses to lodge the draft as this version.
+fn lodging_refusal(before: State, filed: Version, key: VersionKey = original) -> Text? {
+  broken_rule(before, "broker", state => {
+    end_draft(edit state)
+    put_version(edit state, key, filed)
+    if key.2 == 0 { put_balance(edit state, "1", parts.no_units) }
+  })
+}
+
+const statement_rule = "only a broker writes a statement, and then it's unapproved"
+
+const sequence_rule =
+  "a version is its draft's original, or directly follows the one that it amends"
+
+const balance_rule = "a lodging moves the balances by just what its version adds and drops"
+
+// The rules on clients and users.
 
 test "only the administrator adds clients, and they stay" {
   who = each("admin", "broker", "supervisor", "client")
@@ -73,13 +184,7 @@ test "only the administrator adds users, who can then only be deactivated" {
   expect not is_allowed(staffed(), who, state => state.users.remove("broker"))
 }
 
-const stamp = stamp_of("broker")
-
-fn late(true_stamp: Stamp) -> Stamp { Stamp { ..true_stamp, at: true_stamp.at + 1s } }
-
-fn invoice(number: Str, recorded: Stamp = stamp) -> Invoice {
-  Invoice { number, supplier: "Forge", currency: "USD", lines: [bolts()], recorded }
-}
+// The rules on invoices.
 
 test "a broker records an invoice, and it never changes" {
   who = each("admin", "broker", "supervisor", "client")
@@ -106,15 +211,7 @@ test "an invoice only replaces one of its client's, which no other has replaced"
     == if id == "2" { none } else { some(rule) }
 }
 
-fn power(
-  last_day: Int,
-  revoked: Stamp? = none,
-  recorded: Stamp = stamp_of("supervisor"),
-) -> Private<Power> {
-  (valid_from, valid_through) =
-    (time.Date.from_day_number(-10), time.date(Moment.epoch() + 24h * last_day))
-  Private("acme", Power { signed_by: "Cy", valid_from, valid_through, recorded, revoked })
-}
+// The rules on powers.
 
 test "a supervisor records a power, and staff can then only revoke it" {
   who = each("admin", "broker", "supervisor", "client")
@@ -150,9 +247,7 @@ test "a power says who really recorded and revoked it, and when" {
   expect not is_allowed(before, "supervisor", state => state.powers.put(key, power(1, forged)))
 }
 
-fn put_draft(edit state: State, draft: Draft) {
-  state.drafts.put(("acme", "d"), Private("acme", draft))
-}
+// The rules on drafts.
 
 test "a draft stays with its client" {
   draft = Draft(statement_of(1), stamp)
@@ -168,24 +263,11 @@ test "a draft stays with its client" {
   expect not is_allowed(before, "broker", state => state.drafts.remove(("acme", "d")))
 }
 
-fn draft_refusal(who: Str, earlier: Draft?, draft: Draft) -> Text? {
-  var before = staffed()
-  if earlier is some(stored) { put_draft(edit before, stored) }
-  broken_rule(before, who, state => put_draft(edit state, draft))
-}
-
-fn after_step_by(take draft: Draft, step: Step, taken: Stamp) -> Draft {
-  draft.advance(step, draft.revision, taken)
-  draft
-}
-
 test "a lodged or withdrawn draft is final" {
   ended = draft_after([:submit, :approve, each(Step.lodge, Step.withdraw)])
   reopened = each(draft_after([]), draft_after([:submit]), draft_after([:submit, :approve]))
   expect draft_refusal("broker", ended, reopened) == "a lodged or withdrawn draft is final"
 }
-
-const statement_rule = "only a broker writes a statement, and then it's unapproved"
 
 test "only a broker writes a statement, and then it's unapproved" {
   who = each("admin", "broker", "supervisor", "client")
@@ -215,10 +297,6 @@ test "a draft says who really prepared it, and when" {
 test "a draft's revision never goes back" {
   second = draft_after([:revise(statement_of(2))])
   expect draft_refusal("broker", second, Draft(statement_of(2), stamp)) == statement_rule
-}
-
-fn pick_of(invoice_id: Str, line: Int, goods: Goods = bolts()) -> Pick {
-  Pick { source: Source { invoice: invoice_id, line }, goods }
 }
 
 test "a statement's lines are parts of its client's invoice lines, in its currency" {
@@ -305,49 +383,7 @@ test "a second return isn't put down to the first supervisor" {
     == "a draft keeps its last return, in that supervisor's own name"
 }
 
-// The version that the draft of `ready_to_lodge` should become.
-fn version(freight: Amount = 1) -> Version {
-  Version {
-    statement: statement_of(freight),
-    reason: none,
-    draft: "d",
-    power: "p",
-    prepared: stamp,
-    approved: stamp_of("supervisor"),
-    lodged: stamp,
-  }
-}
-
-// Has an approved draft with freight of 1.00, and a power that's in force.
-fn ready_to_lodge(amends: Amends? = none) -> State {
-  var state = staffed()
-  put_draft(edit state, draft_after([:submit, :approve], amends))
-  state.powers.put(("acme", "p"), power(0))
-  state
-}
-
-const original: VersionKey = ("acme", "d", 0)
-
-fn put_version(edit state: State, key: VersionKey, filed: Version) {
-  state.versions.put(key, Private("acme", filed))
-}
-
-// Marks the draft as lodged, if it's approved.
-fn end_draft(edit state: State) {
-  row = state.drafts.get(("acme", "d")) else return
-  var draft = copy opened(row)
-  draft.advance(:lodge, draft.revision, stamp) catch _ { return }
-  put_draft(edit state, draft)
-}
-
-// Returns the name of the rule that refuses to lodge the draft as this version.
-fn lodging_refusal(before: State, filed: Version, key: VersionKey = original) -> Text? {
-  broken_rule(before, "broker", state => {
-    end_draft(edit state)
-    put_version(edit state, key, filed)
-    if key.2 == 0 { put_balance(edit state, "1", parts.no_units) }
-  })
-}
+// The rules on versions.
 
 test "a lodged version is never changed or removed" {
   rule = "a lodged version is never changed or removed"
@@ -414,9 +450,6 @@ test "a broker lodges, in their own name" {
   expect lodging_refusal(ready_to_lodge(), Version { ..version(), lodged: late(stamp) }) == rule
 }
 
-const sequence_rule =
-  "a version is its draft's original, or directly follows the one that it amends"
-
 test "an original is version 0, and has its draft's id" {
   key: VersionKey = ("acme", each("d", "other"), each(-1..=1))
   expect lodging_refusal(ready_to_lodge(), version(), key)
@@ -455,6 +488,8 @@ test "a draft is only marked lodged along with its version" {
   expect broken_rule(before, "broker", state => end_draft(edit state)) == rule
 }
 
+// The rules on balances.
+
 test "once old data is counted, only a lodging moves a balance" {
   rule = "once old data is counted, only a lodging moves a balance"
   var before = staffed()
@@ -464,20 +499,6 @@ test "once old data is counted, only a lodging moves a balance" {
   put_balance(edit before, "1", parts.no_units)
   expect broken_rule(before, "broker", state => state.balances.remove(("acme", "1", 1))) == rule
 }
-
-// Lodges the draft of `ready_to_lodge` as this version, and leaves its invoice's line with this
-// balance, if there is one.
-fn lodge_leaving(edit state: State, key: VersionKey, balance: Lot?) {
-  end_draft(edit state)
-  put_version(edit state, key, Version {
-    ..version(),
-    reason: if key.2 > 0 { "Why" } else { none },
-  })
-
-  if balance is some(left) { put_balance(edit state, "1", left) }
-}
-
-const balance_rule = "a lodging moves the balances by just what its version adds and drops"
 
 test "a lodging takes just its own parts from the balances" {
   var before = ready_to_lodge()
