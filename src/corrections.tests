@@ -1,6 +1,6 @@
 import random { Rng }
 import tasks
-import server/scenarios { kill, Reply, start }
+import server/scenarios { kill, start }
 import ./bodies { InvoiceBody }
 import ./scenes { is_refusal, open_desk, with_server }
 

@@ -50,7 +50,7 @@ fn forerunners_of(state: State, viewer: Viewer, id: Str) -> Set<Text> {
   }
 
   var found = List<Text>(), oldest: Text = id
-  while replaced(state, viewer, oldest) is some(older) {
+  while direct_forerunner(state, viewer, oldest) is some(older) {
     invariant earlier(state.invoices, viewer.client(), id, found.size) == oldest
     invariant every i in 0..found.size {
       earlier(state.invoices, viewer.client(), id, i + 1) == found[i]
@@ -71,7 +71,8 @@ fn forerunners_of(state: State, viewer: Viewer, id: Str) -> Set<Text> {
   Set.of(found)
 }
 
-fn replaced(state: State, viewer: Viewer, id: Str) -> Text? {
+// Returns the id of the invoice that this one replaces.
+fn direct_forerunner(state: State, viewer: Viewer, id: Str) -> Text? {
   state.invoices.read(viewer.key(id), row => copy viewer.open(row).replaces)
     else panic("the invoice is stored")
 }

@@ -1,5 +1,5 @@
 import tasks
-import server/scenarios { kill, Reply, start }
+import server/scenarios { kill, start }
 import ./bodies { GoodsBody, InvoiceBody, PartBody, StatementBody, ten_bolts }
 import ./scenes { Desk, figures, is_pending, is_refusal, take_step, with_invoice }
 

@@ -11,7 +11,7 @@ import server/saved_state
 import ./access
 import ./old_data/counting
 import ./people { admin_rank }
-import ./privacy
+import ./privacy  // Nothing calls it, but its proofs are part of this program.
 import ./routes/clients
 import ./routes/declarations
 import ./routes/drafts

@@ -1,8 +1,9 @@
-// Compares the server with a plain model of parts, which adds up every declaration afresh. The
-// lines have few units and awkward values, so that drafts often compete for the last of them.
+// Compares the server with a plain model of drafts, amendments, lodgings and corrections, which
+// adds up every declaration afresh. The lines have few units and awkward values, so that drafts
+// often compete for the last of them.
 import random { Rng }
 import server/scenarios { kill, Reply, start }
-import ./bodies { GoodsBody, InvoiceBody, PartBody, parts_of, StatementBody }
+import ./bodies { GoodsBody, InvoiceBody, PartBody, StatementBody }
 import ./scenes {
   declaration_of, Desk, is_about_line, is_pending, is_refusal, open_desk, take_step, with_server,
 }

@@ -219,7 +219,7 @@ test "a part can't be lodged for more value than is left, though it leaves some 
   )
 }
 
-test "lodging's old refusals come first, then any line that's short, and then a changed value" {
+test "lodging looks at the status and the power, then for a short line, then for a changed value" {
   with_invoice(a1_lines, (desk, invoice) => {
     late = desk.add_draft(parts_of(invoice, [(1, 1), (2, 1)]))
     _ = desk.lodge(desk.add_draft(parts_of(invoice, [(1, 2), (2, 1)])))

@@ -1,7 +1,6 @@
 // Helpers for the tests of what older releases wrote. Each before_… folder here has a release's
 // data folder in data/. If its replies are still sent unchanged, they're in replies.txt, where each
 // line has a path below the client's, a space and the reply. Never regenerate any of them.
-import server/scenarios
 import ../scenes { admin, Desk, desk_for, with_files }
 
 // The ids of a saved client's invoices, and the paths of its declarations and drafts.
