@@ -54,14 +54,19 @@ pub fn add_power(supervisor: web.Client, client: Str) -> Text {
 }
 
 pub const max_amount = "9999999999.99"
+pub const max_lines = 999
+pub const max_quantity = 999_999_999
 
 // Each line has the longest description, made of `letter`, and the largest amounts. The number is
 // random, so that no invoice is a duplicate.
-pub fn invoice_json(line_count: Size, letter: Str = "x") -> Text {
-  description = json.quote(letter.repeat(500))
-  amounts = "\"quantity\":999999999,\"value\":{max_amount},\"weight_kg\":999999999.999"
-  line = "\{\"description\":{description},{amounts}}"
-  lines = List.filled(line_count, line).join(",")
-  number = codec.hex(Random.bytes(16))
-  "\{\"number\":\"{number}\",\"supplier\":\"Forge\",\"currency\":\"USD\",\"lines\":[{lines}]}"
+pub fn invoice_json(line_count: Size, letter: Str = "x", replaces: Str? = none) -> Text {
+  line = json.object()
+    .put("description", letter.repeat(500))
+    .put("quantity", max_quantity)
+    .raw("value", max_amount)
+    .raw("weight_kg", "999999999.999")
+    .finish()
+  var body = json.object().put("number", codec.hex(Random.bytes(16))).put("supplier", "Forge")
+  if replaces is some(id) { body = body.put("replaces", id) }
+  body.put("currency", "USD").raw_list("lines", List.filled(line_count, line)).finish()
 }

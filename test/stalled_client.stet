@@ -5,9 +5,7 @@ import json
 import net
 import settings
 import tasks
-import ./built { add_user, Added, invoice_json }
-
-const max_lines = 999
+import ./built { add_user, Added, invoice_json, max_lines }
 
 fn draft_json(invoice: Str) -> Text {
   lines = List
