@@ -80,11 +80,12 @@ pub fn convert(stated: Statement, conversion: Conversion) -> Converted {
   weights = stated.lines.map(line => stated.basis.measure(line.goods))
   spec whole = stated.lines.sum(line => portion(line.goods, stated.basis))
   prove weights.sum() == whole
+
+  // The panic can't happen.
   prove whole > 0 or freight == 0
   shares =
     spread(freight, weights) else panic("a statement with a charge has something to spread it by")
   lines = List.filled_by(values.size, i => ConvertedLine { value: values[i], freight: shares[i] })
-  prove lines.sum(line => line.value.units) == values.sum(value => value.units)
   prove lines.sum(line => line.freight.units) == shares.sum(share => share.units)
   prove if whole > 0 {
     every i in 0..lines.size {

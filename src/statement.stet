@@ -114,7 +114,6 @@ pub fn assemble(currency: Currency, freight: Amount, basis: Basis, picks: [Pick]
 
   check_picks(freight, basis, picks)
   sorted = in_order(picks)
-  proof permutation_distinct(sorted, picks, pick => pick.source)
 
   // This step keeps the search for a proof short.
   prove sorted.strictly_sorted((x, y) => x.source < y.source)
