@@ -225,7 +225,7 @@ An error has a code in `error`, and a `message`. These are the main ones:
 - A step is only taken on the revision that it names, and it's proved that each handler passes on the request's.
 - A statement that's accepted has the lines, quantities, currency, charge, basis and conversion that were asked for. Converting it changes no other figure.
 - An amendment keeps each remaining line's quantity, unless the broker gives another. Any other line with no quantity gets the whole invoice line's.
-- Spreading freight, or checking whole lines before it, only fails for a repeated line, or a charge with nothing to spread it by. Working out converted figures only fails for the same currency, or a customs value above the limit. That covers just those calculations. That a good statement is accepted, with or without a conversion, is only tested.
+- Spreading freight only fails for a repeated line, or a charge with nothing to spread it by. Working out converted figures only fails for the same currency, or a customs value above the limit. That covers just those two calculations. That a good statement is accepted, with or without a conversion, is only tested.
 - What's left of a line is its balance, but not below zero, or nothing if its invoice was replaced. An invoice's declarations are found from just the current versions that have its lines, in order.
 - A draft or a version shows its stored lines, and totals that are their sums. It shows the stored rate and converted figures in the same way, and has no `converted` if there's no conversion. That it names the statement's own currency and basis rightly is only tested.
 
@@ -247,6 +247,6 @@ An error has a code in `error`, and a `message`. These are the main ones:
 - A bad request gets the right error, and the same one when it has several faults. Replies show the right records and their other fields, and paging gives each item once.
 - Lists, a declaration's current version and writes tell a client nothing about another. The tests run the server with and without a secret.
 - Tokens work until they're deactivated, a bad `ADMIN_TOKEN` is refused, and only the right people read the users, the clients and the review queue.
-- The rules hold through races, crashes and disk faults, in simulation.
+- Simulations race requests against each other, and lodge and revoke amid crashes and disk faults.
 - A client's open requests are limited.
 - The built server takes the largest declaration, revokes and deactivates when memory is full, and lets staff work while a client leaves replies unread.
